@@ -3,7 +3,7 @@
 ## Open questions
 The spec leaves these open. Each is decided in the way that keeps mail, since a deletion is final.
 
-- **When does a message's age begin?** At the later of its Date and its topmost Received date. So a
+- **When does a message's age begin?** At the latest date in its Date and Received fields. So a
   sender whose clock is behind can't shorten the period, but one whose clock is ahead lengthens it.
 - **What about mail with no readable date, or in a folder with no category?** It is kept, and reported.
 - **What if a hold names a message that the archive knows nothing of?** It may be mistyped, so nothing

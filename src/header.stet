@@ -1,0 +1,78 @@
+// Reads what the purger needs from a message's header: its IDs and its date.
+import zone
+import extra/mime
+
+pub data Header {
+  id: Text,
+  // The IDs in In-Reply-To and References, and any further Message-IDs.
+  links: List<Text> = [],
+  date: Moment? = none,
+}
+
+// A message with no Message-ID goes by `fallback_id`, so that it can still be held.
+pub fn parse(message: [u8], fallback_id: Str) -> Header {
+  fields = mime.Headers.parse(mend_stray_lines(message))
+  own_ids = ids_in(fields, "message-id")
+  id = own_ids.first() else fallback_id
+  var links = Set.of(own_ids + ids_in(fields, "references") + ids_in(fields, "in-reply-to"))
+  links.retain(link => link != id)
+  Header { id, links: links.keys(), date: latest_date(fields) }
+}
+
+// mime may take a line that isn't a field for the start of the body, which would hide the links
+// after it. So such a line is made to continue the field before it.
+fn mend_stray_lines(message: [u8]) -> List<u8> {
+  var header = List<u8>()
+  for line in (message.strip_prefix("\u{feff}") else message).split('\n') {
+    if ends_header(line) { break }
+    if not starts_field(line) {
+      if header.is_empty() { continue }
+      header.push(' ')
+    }
+
+    header.extend(line)
+    header.push('\n')
+  }
+
+  header
+}
+
+// `line` doesn't include its line feed.
+pub fn ends_header(line: [u8]) -> Bool { line.is_empty() or line == "\r".bytes }
+
+fn starts_field(line: [u8]) -> Bool {
+  (before_colon, some(_)) = line.cut(':') else return false
+  name = before_colon.trim_end()
+  not name.is_empty() and name.all(byte => byte is '!'..='~')
+}
+
+fn ids_in(fields: mime.Headers, name: Str) -> List<Text> {
+  fields.get_all(name).flat_map(value => {
+    ids = mime.parse_message_ids(value).filter(id => not id.is_empty())
+    if ids.is_empty() { malformed_ids(value.utf8_lossy()) } else { ids }
+  })
+}
+
+const id_separators = ascii_set(" \t<>,")
+
+// Some mailers leave out the angle brackets, or don't close a bracket or a comment.
+fn malformed_ids(value: Str) -> List<Text> {
+  words: List<Text> =
+    value.split_in(id_separators).filter(word => not word.is_empty()).map(word => copy word)
+  if words.size == 1 { words } else { words.filter(word => word.has('@')) }
+}
+
+// The sender chooses Date, so it alone could make new mail look old. Each server that handled the
+// message put its own date at the end of a Received field.
+fn latest_date(fields: mime.Headers) -> Moment? {
+  sent = fields.get_all("date").filter_map(value => parse_date(value))
+  received = fields.get_all("received").filter_map(value => parse_date(try value.cut_last(';').1))
+  (sent + received).max()
+}
+
+// A date whose zone is missing or unknown is taken in UTC-12, the latest that it could be.
+fn parse_date(value: [u8]) -> Moment? {
+  parsed = try zone.parse_email_date(value.utf8_lossy().trim())
+  local = parsed.local_time()
+  parsed.moment() else local.date.at(local.time) + 12h
+}

@@ -1,0 +1,57 @@
+import time
+
+fn parsed(message: Str) -> Header { parse(message, "file") }
+
+fn date_in(message: Str) -> Text { time.format(parsed(message).date else return "none") }
+
+test "every ID in the header is found, and none in the body" {
+  line_end = each("\n", "\r\n")
+  message = """
+    message-id: <c@x>
+    References: <a@x>
+    \t<b@x> (a comment <no@x>)
+    In-Reply-To: Ann's message <b@x>
+    IN-REPLY-TO: <d@x>
+    Message-ID: <e@x>
+
+    References: <quoted@x>
+    """
+  expect parsed(message.replace("\n", line_end))
+    == Header { id: "c@x", links: ["e@x", "a@x", "b@x", "d@x"] }
+}
+
+test "a malformed header doesn't hide a link" {
+  message = each(
+    "From ann@x Mon Jan  1 00:00:00 2020\nMessage-ID: <b@x>\nReferences: <a@x>\n\n",
+    "\u{feff}Message-ID: <b@x>\nReferences: <a@x>",
+    "stray\nMessage-ID: <b@x>\nReferences: <a@x>\n\n",
+    "Subject: a long\nsubject\nMessage-ID: <b@x>\nReferences:\n<a@x>\n\n",
+    "Subject: x\n \nMessage-ID : <b@x>\nReferences: <a@x>\n\n",
+    "Message-ID: b@x\nIn-Reply-To: a@x\n\n",
+    "Message-ID: <b@x\nIn-Reply-To: (from Ann <a@x>\n\n",
+    "Message-ID: <b@x>\nReferences: <> <a@\n x>\n\n",
+  )
+  expect parsed(message) == Header { id: "b@x", links: ["a@x"] }
+}
+
+test "a message with no ID of its own goes by the fallback" {
+  expect parsed(each("", "Subject: x\n\n", "Message-ID: <>\n\n")) == Header { id: "file" }
+  expect parsed("In-Reply-To: <a@x>\n\n") == Header { id: "file", links: ["a@x"] }
+}
+
+test date_in {
+  "Date: Tue, 7 Jan 2020 10:00:00 +0100\n"                             => "2020-01-07T09:00:00.000Z"
+  "Date: Tue, 7 Jan 2020 10:00:00\n"                                   => "2020-01-07T22:00:00.000Z"
+  "Date: Tue, 7 Jan 2020 10:00:00 IST\n"                               => "2020-01-07T22:00:00.000Z"
+  "Received: by a; b;\n 7 Jan 2020 10:00 GMT\nDate: 1 Jan 1970 00:00 GMT\n" => "2020-01-07T10:00:00.000Z"
+  "Received: by a; 7 Jan 2020 10:00 GMT\nDate: 1 Jan 2099 00:00 GMT\n" => "2099-01-01T00:00:00.000Z"
+  "Received: by a; 7 Jan 2020 10:00 GMT\nDate: soon\n"                 => "2020-01-07T10:00:00.000Z"
+  "Date: 31 Feb 2020 10:00 GMT\n"                                      => "none"
+  "Subject: x\n\nDate: 7 Jan 2020 10:00 GMT\n"                         => "none"
+}
+
+test "no junk between two fields hides the second" (junk: List<u8>) {
+  lines = junk.split('\n').filter(line => not ends_header(line)).map(line => concat([line, "\n"]))
+  header = parse(concat(["Message-ID: <b@x>\n", lines.join(""), "References: <a@x>\n\n"]), "file")
+  expect header.id == "b@x" and header.links.has("a@x")
+}
