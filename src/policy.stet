@@ -1,0 +1,78 @@
+// The policy file, which gives the categories, the folders in each, and the holds:
+//
+//     category invoices: 7 years
+//     folder Accounts/Invoices: invoices
+//     hold <1234@example.com>
+//
+// A line that isn't understood rejects the whole file, since it may have been meant as a hold.
+import ./retention { Period }
+
+pub data Category { name: Text, period: Period }
+
+pub data Policy {
+  category_by_folder: Map<Text, Category> = Map(),
+  holds: List<Text> = [],  // Message-IDs, without their angle brackets
+}
+
+pub table Problem   | message: Str {
+  unknown_keyword   | "expected a line that begins with category, folder, hold or #"
+  bad_category      | "expected `category NAME: PERIOD`"
+  bad_period        | "expected a period such as 30 days, 1 month, 7 years or forever"
+  repeated_category | "this category already has a period"
+  bad_folder        | "expected `folder PATH: CATEGORY`"
+  unknown_category  | "no line above this one defines that category"
+  repeated_folder   | "this folder already has a category"
+  bad_hold          | "expected `hold <MESSAGE-ID>`, with one ID and nothing after it"
+}
+
+pub data InvalidLine { number: Int, problem: Problem }
+
+type Parser { policy: Policy = Policy {}, periods: Map<Text, Period> = Map() }
+
+pub fn parse(text: Str) -> Policy {
+  var parser = Parser {}
+  for index, line in text.trim_prefix("\u{feff}").lines() {
+    parser.read_line(line.trim()) catch problem { fail InvalidLine { number: index + 1, problem } }
+  }
+
+  parser.policy
+}
+
+fn Parser.read_line(edit self, line: Str) {
+  keyword = line.words().first() else return
+  if keyword.starts_with("#") { return }
+  rest = line.trim_prefix(keyword).trim()
+  match keyword {
+    "category" => @add_category(rest)
+    "folder" => @add_folder(rest)
+    "hold" => @add_hold(rest)
+    else => fail Problem.unknown_keyword
+  }
+}
+
+fn Parser.add_category(edit self, text: Str) {
+  (name, period) = split_pair(text) else fail Problem.bad_category
+  if name.has(':') { fail Problem.bad_category }
+  if @periods.has(name) { fail Problem.repeated_category }
+  @periods[name] = Period.parse(period) else fail Problem.bad_period
+}
+
+fn Parser.add_folder(edit self, text: Str) {
+  (folder, name) = split_pair(text) else fail Problem.bad_folder
+  period = @periods.get(name) else fail Problem.unknown_category
+  if @policy.category_by_folder.has(folder) { fail Problem.repeated_folder }
+  @policy.category_by_folder[folder] = Category { name, period }
+}
+
+fn Parser.add_hold(edit self, text: Str) {
+  id = text.strip_prefix("<")?.strip_suffix(">") else fail Problem.bad_hold
+  if id.is_empty() or id.has('>') { fail Problem.bad_hold }
+  @policy.holds.push(id)
+}
+
+// Splits "left: right" at the last colon, since a folder's name may have one.
+fn split_pair(text: Str) -> (Str, Str)? {
+  (left, some(right)) = text.cut_last(':') else return none
+  if left.is_blank() or right.is_blank() { return none }
+  (left.trim(), right.trim())
+}
