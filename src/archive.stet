@@ -1,0 +1,119 @@
+// The messages that have been found, and the decision about each. Nothing here touches a file.
+import idmap { Id, NamedIdMap }
+import ./header { Header }
+import ./policy { Category, Policy }
+import ./retention
+import ./threads { Threads }
+
+// `path` and `folder` are relative to the top of the archive.
+pub data Message { path: Text, folder: Text, header: Header }
+
+// A message whose retention period has ended.
+pub data Expired { message: Message, category: Category, date: Moment }
+
+pub type Verdict =
+  | delete(Expired)
+  | held(by: Text)  // It has expired, but this message in its thread is held.
+  | not_expired
+  | future_date
+  | no_date
+  | no_category
+
+pub type Archive {
+  pub readonly policy: Policy,
+  // By path. None is ever removed, so an id always finds its message.
+  pub readonly messages: NamedIdMap<Text, Message> = NamedIdMap.new(),
+  threads: Threads,
+  // The holds on IDs that no message has or names.
+  pub readonly unmatched_holds: Set<Text>,
+}
+  // Every hold is in force, and every message is linked with all that it names.
+  claim @threads.holds == @policy.holds
+  claim every id: Id<Message> {
+    if @messages.get(id) is some(message) { has_links(@threads, message.header) }
+  }
+
+spec fn has_links(threads: Threads, header: Header) -> Bool {
+  every named in header.links { threads.has_link(header.id, named) }
+}
+
+pub fn Archive.new(take policy: Policy) -> Archive {
+  claim identical(result.policy, old policy)
+
+  var threads = Threads.new()
+  for at, id in policy.holds {
+    invariant threads.holds == policy.holds[..at]
+
+    threads.hold(id)
+  }
+
+  Archive { unmatched_holds: Set.of(policy.holds), policy, threads }
+}
+
+// Adds a message, in place of any that had its path. That one's links stay.
+pub fn Archive.add(edit self, message: Message) -> Id<Message> {
+  claim @messages.get(result) == message
+  claim every id: Id<Message> {
+    if (old self).messages.has(id) { @messages.has(id) }
+  }
+
+  @add_links(message.header)
+  id = @messages.find_or_add_by(message.path, _ => message)
+  @messages.at(id) = message
+  id
+}
+
+fn Archive.add_links(edit self, header: Header) {
+  claim has_links(@threads, header)
+  claim every link in old @threads.links { @threads.links.has(link) }
+  claim identical(@messages, old @messages)
+
+  _ = @unmatched_holds.swap_remove(header.id)
+  for named in header.links {
+    _ = @unmatched_holds.swap_remove(named)
+    @threads.link(header.id, named)
+  }
+}
+
+pub fn Archive.verdict(self, id: Id<Message>, now: Moment) -> Verdict {
+  require @messages.has(id)
+  claim if result is :delete(expired) {
+    message = @messages.at(id)
+    expired.message == message
+      and message.header.date == expired.date
+      and @policy.category_by_folder.get(message.folder) == expired.category
+      and retention.is_older_than(expired.category.period, expired.date, now)
+  }
+
+  message = @messages.at(id)
+  category = @policy.category_by_folder.get(message.folder) else return :no_category
+  date = message.header.date else return :no_date
+  if date > now { return :future_date }
+  if not category.period.is_exceeded(date, now) { return :not_expired }
+  if @threads.hold_on(message.header.id) is some(held) { return :held(held) }
+  :delete(Expired { message, category, date })
+}
+
+// Some message in the archive has the ID `from`, and names `to`.
+spec fn Archive.names(self, from: Str, to: Str) -> Bool {
+  any id: Id<Message> {
+    @messages.get(id) is some(message)
+      and message.header.id == from
+      and message.header.links.has(to)
+  }
+}
+
+// If any chain of IDs leads from a hold to a message, that message isn't deleted. This is true of
+// every Archive, so it doesn't matter when or in what order its messages were added.
+pub proof fn a_held_thread_survives(archive: Archive, chain: [Text], id: Id<Message>, now: Moment) {
+  require archive.messages.has(id) and chain.size >= 1
+  require archive.policy.holds.has(chain[0])
+  require chain[chain.size - 1] == archive.messages.at(id).header.id
+  require every at in 1..chain.size {
+    archive.names(chain[at - 1], chain[at]) or archive.names(chain[at], chain[at - 1])
+  }
+
+  claim archive.verdict(id, now) is not :delete(_)
+
+  threads.a_chain_is_one_thread(archive.threads, chain)
+}
