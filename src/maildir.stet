@@ -1,0 +1,41 @@
+// Finds and reads the messages in a tree of maildirs. Paths are relative to the top of the tree.
+import io
+import ./archive { Message }
+import ./header
+
+// Returns the maildir that `path` is a message of, or none if it's another file, such as an index
+// or a delivery that's still in tmp. The maildir at the top of the tree is ".".
+pub fn folder_of(path: Str) -> Str? {
+  (parent, some(name)) = path.cut_last('/') else return none
+  if name.starts_with(".") { return none }
+  if parent is "cur" | "new" { return "." }
+  parent.strip_suffix("/cur") else parent.strip_suffix("/new")
+}
+
+// A mail program changes what follows the colon as it marks a message, and never what precedes it.
+fn unique_name(path: Str) -> Str { (path.cut_last('/').1 else path).cut(':').0 }
+
+// Returns the path of everything in the tree.
+pub fn list(top: io.Folder) -> List<Text> { top.walk(enter: _ => true).map(entry => entry.name) }
+
+// Returns the message at `path`, or none if there isn't one. It fails for a symbolic link, which
+// may lead to mail that belongs in a held thread.
+pub fn read(top: io.Folder, path: Str) -> Message? {
+  stat = try top.stat(path)
+  if stat.kind is :link { fail top.error(path, :link) }
+  if stat.kind is not :file { return none }
+  folder = try folder_of(path)
+  file = top.open(path) catch io.Error { reason: :missing, .. } { return none }
+  Message { path, folder, header: header.parse(read_header(file), unique_name(path)) }
+}
+
+// The body may be huge, and isn't needed.
+fn read_header(file: io.File) -> List<u8> {
+  var reader = file.reader(), lines = List<u8>()
+  while reader.read_until('\n') is some(line) and not header.ends_header(line) {
+    lines.extend(line)
+    lines.push('\n')
+  }
+
+  lines
+}

@@ -1,0 +1,46 @@
+// What a run prints.
+import printf
+import time
+import ./archive { Message, Verdict }
+
+// Returns a dry run's line for a message, or none if it's simply too young to delete.
+pub fn explain(message: Message, verdict: Verdict) -> Text? {
+  (action, reason) = match verdict {
+    :delete(expired) => (
+      "delete",
+      "dated {time.date(expired.date)}, and category {expired.category.name} is kept for {expired.category.period}",
+    )
+    :held(id) => ("keep", "expired, but the hold on <{id}> covers its thread")
+    :future_date => ("keep", "dated in the future")
+    :no_date => ("keep", "no readable date")
+    :no_category => ("keep", "folder {message.folder} has no category")
+    :not_expired => return none
+  }
+
+  // Strangers choose the IDs, and mustn't be able to forge a line or control the terminal.
+  printf.replace_control_chars("{action} {message.path} <{message.header.id}>: {reason}")
+}
+
+pub data Tally {
+  deleted: Int = 0,
+  held: Int = 0,
+  not_expired: Int = 0,
+  badly_dated: Int = 0,
+  no_category: Int = 0,
+}
+
+pub fn Tally.count(edit self, verdict: Verdict) {
+  match verdict {
+    :delete(_) => @deleted += 1
+    :held(_) => @held += 1
+    :not_expired => @not_expired += 1
+    :future_date | :no_date => @badly_dated += 1
+    :no_category => @no_category += 1
+  }
+}
+
+// `verb` is "deleted" or "would delete".
+pub fn Tally.summary(self, verb: Str) -> Text {
+  "{verb} {@deleted}; kept {@held} on hold, {@not_expired} not expired, "
+    + "{@badly_dated} with a bad date, {@no_category} with no category"
+}
