@@ -1,22 +1,68 @@
-// purger ARCHIVE --policy FILE
+// purger ARCHIVE --policy FILE --audit FILE [--dry-run]
 import cli
 import io
 import system
+import ./archive
+import ./audit
 import ./policy
 import ./purge
 
-// Lists the archived mail whose retention period has ended, and whose thread has no legal hold.
+// A file is removed only on the latest verdict, and only once its audit line has been written.
+claim before io.Folder.remove(_, path, _) {
+  last archive.Archive.verdict returned :delete(expired) and expired.message.path == path
+}
+
+claim before io.Folder.remove(_, path, _) {
+  last audit.announce(_, expired) returned _ and expired.message.path == path
+}
+
+// There's no other way to lose a file.
+claim never uses files except [
+  files.read,
+  io.Folder.open_to_edit,
+  io.Folder.lock,
+  io.Folder.remove,
+  io.append_lines,
+]
+
+// Deletes the archived mail whose retention period has ended, and whose thread has no legal hold.
 data Options {
   archive: cli.File,
   policy: cli.File,  // the file of categories, folders and holds
+  audit: cli.File,   // the log that each deletion is added to
+  dry_run: Bool,     // list what would go and why, and change nothing
 }
 
-Options is cli.Cli { archive as "ARCHIVE", policy as "--policy FILE" }
+Options is cli.Cli {
+  archive as "ARCHIVE",
+  policy as "--policy FILE",
+  audit as "--audit FILE",
+  dry_run as "-n --dry-run"
+}
 
 fn run(options: Options) -> u8 {
-  paths = purge.Paths { archive: options.archive.path(), policy: options.policy.path() }
-  for line in purge.dry_run(paths, Clock.now()) { Console.print(line) }
-  0
+  claim if options.dry_run {
+    io.Folder.remove never called and io.append_lines never called
+  }
+
+  paths = purge.Paths {
+    archive: options.archive.path(),
+    policy: options.policy.path(),
+    audit: options.audit.path(),
+  }
+
+  if io.is_same_file(paths.audit, paths.policy) {
+    return stop(2, "the audit log and the policy are the same file")
+  }
+
+  if options.dry_run {
+    for line in purge.dry_run(paths, Clock.now()) { Console.print(line) }
+    return 0
+  }
+
+  tally = purge.purge(paths, Clock.now())
+  Console.print(tally.summary("deleted"))
+  if tally.failed == 0 { 0 } else { 1 }
 }
 
 fn stop(exit_code: u8, message: Str) -> u8 {

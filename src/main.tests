@@ -3,7 +3,8 @@ import file_details
 import server/scenarios { CommandResult, main_host, read_file, run_command, write_file }
 import ./helpers { categories, last_year, long_ago, mail, yesterday }
 
-const dry_run = "mail --policy policy"
+const real_run = "mail --policy policy --audit audit"
+const dry_run = "{real_run} --dry-run"
 
 // Runs a scene on an archive that has a message for each verdict.
 fn with_archive(scene: fn()) {
@@ -22,6 +23,14 @@ fn with_archive(scene: fn()) {
   })
 }
 
+fn files() -> Map<Text, List<u8>> { main_host().edit_disk(disk => disk.files) }
+
+fn audit_log() -> Text { read_file("audit") else panic("there is no audit log") }
+
+fn set_mode(path: Str, mode: Int) {
+  main_host().run_function(() => file_details.chmod(system.any_path(path), mode))
+}
+
 test "a dry run says what would go and why" with scenarios {
   stdout = """
     keep Inbox/cur/1 <inbox@x>: folder Inbox has no category
@@ -33,7 +42,62 @@ test "a dry run says what would go and why" with scenarios {
     would delete 2; kept 1 on hold, 2 not expired, 2 with a bad date, 1 with no category
 
     """
-  with_archive(() => { expect run_command(dry_run) == CommandResult { stdout } })
+  with_archive(() => {
+    before = files()
+    expect run_command(dry_run) == CommandResult { stdout }
+    expect files() == before
+  })
+}
+
+test "a run deletes just those, and logs each" with scenarios {
+  with_archive(() => {
+    var expected = files()
+    expected.retain((path, _) => path is not "mail/Invoices/cur/2" | "mail/News/new/8:2,S")
+    kept = "kept 1 on hold, 2 not expired, 2 with a bad date, 1 with no category\n"
+    expect run_command(real_run) == CommandResult { stdout: "deleted 2; {kept}" }
+    expect run_command(real_run) == CommandResult { stdout: "deleted 0; {kept}" }
+
+    log = audit_log()
+    expected["audit"] = copy log.bytes
+    expect files() == expected
+
+    [invoice, newsletter] = log.lines() else panic("expected two lines")
+    expect invoice.starts_with(`{"event":"delete","time":"2027-03-01T`)
+    expect invoice.ends_with(
+      `"path":"Invoices/cur/2","id":"old-invoice@x","links":[],`
+        + `"date":"2015-01-01T10:00:00.000Z","category":"invoices","retention":"7 years"}`
+    )
+    expect newsletter.contains(`"path":"News/new/8:2,S"`)
+  })
+}
+
+test "a file that can't be removed is reported, and the others still go" with scenarios {
+  with_archive(() => {
+    set_mode("mail/Invoices/cur", 0o500)
+    result = run_command(real_run)
+    expect result.exit_code == 1 and result.stdout.starts_with("deleted 1; failed to delete 1;")
+    expect result.stderr.contains(`couldn't delete "mail/Invoices/cur/2": access is denied`)
+    expect read_file("mail/News/new/8:2,S") is none
+
+    cancellation = audit_log().lines()[1]
+    expect cancellation.contains(`"event":"cancel"`) and cancellation.contains("Invoices/cur/2")
+  })
+}
+
+test "nothing is deleted if the audit log can't be written" with scenarios {
+  with_archive(() => {
+    write_file("audit", "")
+    set_mode("audit", 0o400)
+    before = files()
+    expect run_command(real_run).exit_code == 1 and files() == before
+
+    expect run_command("mail --policy policy --audit ./policy").exit_code == 2 and files() == before
+  })
+}
+
+test "two runs at once act as if one ran after the other" with scenarios {
+  (first, second) = each((real_run, real_run), (real_run, dry_run), (dry_run, real_run))
+  with_archive(() => scenarios.check_concurrent(first, second, reads: [dry_run]))
 }
 
 test "a message with no Message-ID is held by its file's name" with scenarios {
@@ -51,9 +115,14 @@ test "a name or an ID can't forge a line or control the terminal" with scenarios
   })
 }
 
-// Checks that the command stops with this exit code and message.
+// Checks that both kinds of run stop with this exit code and message, and change nothing.
 fn expect_refusal(exit_code: Int, message: Str) {
-  expect run_command(dry_run) == CommandResult { exit_code, stderr: "purger: {message}\n" }
+  before = files()
+  for command in [dry_run, real_run] {
+    expect run_command(command) == CommandResult { exit_code, stderr: "purger: {message}\n" }
+  }
+
+  expect files() == before
 }
 
 test "a mistake in the policy stops the run" with scenarios {
@@ -72,7 +141,7 @@ test "a mistake in the policy stops the run" with scenarios {
 test "mail that can't be read stops the run, since it may be in a held thread" with scenarios {
   path = each("mail/Inbox/cur/1", "mail/Inbox/cur")
   with_archive(() => {
-    main_host().run_function(() => file_details.chmod(system.any_path(path), 0))
+    set_mode(path, 0)
     expect_refusal(1, "stopped: \"{path}\": access is denied")
   })
 }

@@ -23,6 +23,7 @@ pub fn explain(message: Message, verdict: Verdict) -> Text? {
 
 pub data Tally {
   deleted: Int = 0,
+  failed: Int = 0,
   held: Int = 0,
   not_expired: Int = 0,
   badly_dated: Int = 0,
@@ -41,6 +42,7 @@ pub fn Tally.count(edit self, verdict: Verdict) {
 
 // `verb` is "deleted" or "would delete".
 pub fn Tally.summary(self, verb: Str) -> Text {
-  "{verb} {@deleted}; kept {@held} on hold, {@not_expired} not expired, "
+  failures = if @failed == 0 { "" } else { "; failed to delete {@failed}" }
+  "{verb} {@deleted}{failures}; kept {@held} on hold, {@not_expired} not expired, "
     + "{@badly_dated} with a bad date, {@no_category} with no category"
 }

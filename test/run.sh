@@ -37,15 +37,22 @@ mail News/cur/old old@x '32 days ago'
 mail "News/new/$(printf 'not-utf8-\377')" odd@x '1 year ago'
 mkfifo mail/News/cur/pipe
 
-expect_exit 0 "$PROGRAM" mail --policy policy
+expect_exit 0 "$PROGRAM" mail --policy policy --audit audit --dry-run
+test ! -e audit
 expect_text out 'delete News/cur/old <old@x>'
 expect_text out 'would delete 2; kept 2 on hold, 1 not expired'
 
 # A link may lead to mail that isn't seen.
 ln -s News mail/Linked
-expect_exit 1 "$PROGRAM" mail --policy policy
+expect_exit 1 "$PROGRAM" mail --policy policy --audit audit
 expect_text err 'mail/Linked'
 rm mail/Linked
+
+expect_exit 0 "$PROGRAM" mail --policy policy --audit audit
+expect_text out 'deleted 2; kept 2 on hold, 1 not expired'
+expect_text audit '"id":"old@x"'
+expect_text audit '"id":"odd@x"'
+test "$(find mail -type f | sort | tr '\n' ' ')" = 'mail/News/cur/held mail/News/cur/reply mail/News/cur/young '
 
 expect_exit 0 "$PROGRAM" --help
 expect_text out usage

@@ -1,0 +1,60 @@
+// The audit log, which has a line of JSON for each deletion.
+import io
+import json { Json }
+import ./archive { Expired }
+
+pub type Entry = delete(Deletion) | cancel(Cancellation)
+
+pub Entry is Json {
+  tag = :member("event")
+  is_saved = true
+}
+
+pub data Deletion {
+  time: Moment,
+  path: Text,
+  id: Text,
+  links: List<Text>,
+  date: Moment,
+  category: Text,
+  retention: Text,
+}
+
+// Follows a deletion that was announced and then didn't go through.
+pub data Cancellation { time: Moment, path: Text, reason: Text }
+
+// The line is on the disk when this returns.
+pub fn announce(log: Path, expired: Expired) {
+  claim if succeeds {
+    any append(file, entry) returned _ {
+      file == log
+        and entry is :delete(deletion)
+        and deletion.path == expired.message.path
+        and deletion.id == expired.message.header.id
+    }
+  }
+
+  append(log, :delete(Deletion {
+    time: Clock.now(),
+    path: expired.message.path,
+    id: expired.message.header.id,
+    links: expired.message.header.links,
+    date: expired.date,
+    category: expired.category.name,
+    retention: "{expired.category.period}",
+  }))
+}
+
+pub fn cancel(log: Path, path: Str, reason: Str) {
+  append(log, :cancel(Cancellation { time: Clock.now(), path, reason }))
+}
+
+fn append(log: Path, entry: Entry) {
+  claim if succeeds {
+    any io.append_lines(file, lines) returned _ { file == log and lines == line_for(entry).bytes }
+  }
+
+  io.append_lines(log, line_for(entry))
+}
+
+fn line_for(entry: Entry) -> Text { json.encode(entry) + "\n" }

@@ -1,0 +1,45 @@
+import system { FakeDisk }
+import unix { FileControl }
+import ./helpers { categories, long_ago, mail }
+
+const paths = Paths { archive: "mail", policy: "policy", audit: "audit" }
+
+fn disk_with_expired_mail() -> FakeDisk {
+  var disk = FakeDisk.new()
+  disk.write_file("policy", categories)
+  for name in ["a", "b", "c"] {
+    disk.write_file("mail/News/cur/{name}", mail("{name}@x", long_ago))
+  }
+
+  disk
+}
+
+with Fs, Disk, FileInfo, FileControl = disk_with_expired_mail()
+
+test "each audit line is written and synced before its file is removed" {
+  expect purge(paths, Clock.now()).deleted == 3
+  expect FileControl.remove_in.calls.size == 3
+  expect before FileControl.remove_in(_, name) {
+    any FileControl.append(_, line) returned :done {
+      line.contains(concat([`"path":"News/cur/`, name, `"`]))
+    }
+  }
+
+  expect before FileControl.remove_in(_, _) {
+    after FileControl.append(_, _) returned :done { Disk.sync_yielding returned :done }
+  }
+}
+
+test "after a power cut at any point, every message is in the archive or in the audit log" {
+  Disk.power_loss_after = each(0..20)
+  _ = purge(paths, Clock.now()) catch _ {}
+  Disk.restart(each(0..10))
+
+  log = Fs.files.get("audit") else []
+  for name in ["a", "b", "c"] {
+    expect Fs.files.has("mail/News/cur/{name}") or log.contains("\"id\":\"{name}@x\"")
+  }
+
+  _ = purge(paths, Clock.now())
+  expect not Fs.files.any((path, _) => path.starts_with("mail/"))
+}
