@@ -63,7 +63,8 @@ pub fn Archive.add(edit self, message: Message) -> Id<Message> {
   id
 }
 
-fn Archive.add_links(edit self, header: Header) {
+// Adds just a message's links. A message that has been deleted still joins the rest of its thread.
+pub fn Archive.add_links(edit self, header: Header) {
   claim has_links(@threads, header)
   claim every link in old @threads.links { @threads.links.has(link) }
   claim identical(@messages, old @messages)

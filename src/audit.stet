@@ -1,7 +1,9 @@
-// The audit log, which has a line of JSON for each deletion.
+// The audit log, which has a line of JSON for each deletion. The line includes the message's links,
+// so that later runs still know how the rest of its thread is connected.
 import io
 import json { Json }
 import ./archive { Expired }
+import ./header { Header }
 
 pub type Entry = delete(Deletion) | cancel(Cancellation)
 
@@ -47,6 +49,21 @@ pub fn announce(log: Path, expired: Expired) {
 
 pub fn cancel(log: Path, path: Str, reason: Str) {
   append(log, :cancel(Cancellation { time: Clock.now(), path, reason }))
+}
+
+// Calls `visit` with the header of each message in the log, which needn't exist yet.
+pub fn each_deleted(log: Path, visit: fn(Header)) {
+  file = io.open(log) catch io.Error { reason: :missing, .. } { return }
+  var line_number = 0
+  file.each_line(line => {
+    line_number += 1
+    match json.try_decode<Entry>(line.utf8_lossy()) {
+      some(:delete(deletion)) => visit(Header { id: deletion.id, links: deletion.links })
+      some(:cancel(_)) => {}
+      // A crash can tear a line, but then its message wasn't removed.
+      none => Log.line("purger: skipped line {line_number} of the audit log, which is damaged")
+    }
+  })
 }
 
 fn append(log: Path, entry: Entry) {

@@ -71,6 +71,32 @@ test "a run deletes just those, and logs each" with scenarios {
   })
 }
 
+test "a message that was deleted before a hold still joins its thread" with scenarios {
+  held = each("first@x", "middle@x")
+  with_archive(() => {
+    write_file("mail/Invoices/cur/first", mail("first@x", last_year))
+    write_file("mail/News/cur/middle", mail("middle@x", last_year, "<first@x>"))
+    write_file("mail/Invoices/cur/last", mail("last@x", last_year, "<middle@x>"))
+    expect run_command(real_run).exit_code == 0 and read_file("mail/News/cur/middle") is none
+
+    write_file("policy", "category all: 1 day\nfolder Invoices: all\nhold <{held}>\n")
+    expect run_command(real_run).exit_code == 0
+    expect read_file("mail/Invoices/cur/3") is none
+    expect files().has("mail/Invoices/cur/first") and files().has("mail/Invoices/cur/last")
+  })
+}
+
+test "a torn audit line is reported and left as it is" with scenarios {
+  torn = `{"event":"delete","ti`
+  with_archive(() => {
+    write_file("audit", torn)
+    result = run_command(real_run)
+    expect result.exit_code == 0
+    expect result.stderr == "purger: skipped line 1 of the audit log, which is damaged\n"
+    expect audit_log().lines().size == 3 and audit_log().lines()[0] == torn
+  })
+}
+
 test "a file that can't be removed is reported, and the others still go" with scenarios {
   with_archive(() => {
     set_mode("mail/Invoices/cur", 0o500)

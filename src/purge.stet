@@ -64,6 +64,7 @@ fn delete(top: io.Folder, log: Path, expired: Expired) -> Bool {
 // Fails if anything can't be read, since any message may be the link between a hold and a thread.
 fn load(top: io.Folder, paths: Paths) -> Archive {
   var archive = Archive.new(policy.parse(io.read_text(paths.policy)))
+  audit.each_deleted(paths.audit, header => archive.add_links(header))
   for path in maildir.list(top) {
     if maildir.read(top, path) is some(message) { _ = archive.add(message) }
   }
