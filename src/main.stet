@@ -6,6 +6,7 @@ import ./archive
 import ./audit
 import ./policy
 import ./purge
+import ./scan
 
 // A file is removed only on the latest verdict, and only once its audit line has been written.
 claim before io.Folder.remove(_, path, _) {
@@ -45,7 +46,7 @@ fn run(options: Options) -> u8 {
     io.Folder.remove never called and io.append_lines never called
   }
 
-  paths = purge.Paths {
+  paths = scan.Paths {
     archive: options.archive.path(),
     policy: options.policy.path(),
     audit: options.audit.path(),
@@ -75,7 +76,9 @@ fn main() -> u8 {
     match failure {
       io.Error(error) => stop(1, "stopped: {error}")
       policy.InvalidLine(line) => stop(2, "policy line {line.number}: {line.problem.message}")
-      purge.UnmatchedHolds(holds) => {
+      scan.PolicyChanged(_) =>
+        stop(1, "stopped: the policy changed during the run, so run it again")
+      scan.UnmatchedHolds(holds) => {
         ids = holds.ids.map(id => "<{id}>").join(", ")
         stop(2, "no message has or names these held IDs, so nothing can be deleted: {ids}")
       }

@@ -1,5 +1,7 @@
 // These tests run the real main on a simulated machine.
 import file_details
+import io
+import sim
 import server/scenarios { CommandResult, main_host, read_file, run_command, write_file }
 import ./helpers { categories, last_year, long_ago, mail, yesterday }
 
@@ -169,5 +171,74 @@ test "mail that can't be read stops the run, since it may be in a held thread" w
   with_archive(() => {
     set_mode(path, 0)
     expect_refusal(1, "stopped: \"{path}\": access is denied")
+  })
+}
+
+const victim = "mail/News/cur/victim"
+const most_file_operations = 130
+
+// Starts a run that would delete `victim`, and calls `meddle` before one of its file operations.
+// Returns the run's result, and whether `meddle` came before the victim's audit line was written.
+fn run_interrupted(operation: Int, meddle: concurrent fn()) -> (CommandResult, Bool) {
+  // The simulator would delay the reading of changes that are already queued, which then looks like
+  // an empty queue. The real read is immediate, as test/races.sh checks.
+  sim.set_max_delay(0ms)
+
+  write_file("policy", categories + "hold <held@x>\n")
+  write_file("mail/Invoices/cur/held", mail("held@x", yesterday))
+  write_file(victim, mail("victim@x", long_ago))
+  (result, was_in_time) = sim.pause_at_file_operation(
+    operation,
+    1m,
+    () => run_command(real_run),
+    _ => {
+      meddle()
+      (read_file("audit") else "").is_empty()
+    },
+  )
+
+  if operation == most_file_operations { expect was_in_time is none }  // So none was left out.
+  (result, was_in_time == true)
+}
+
+// The audit log ends with a deletion just if the victim is gone.
+fn is_audit_log_true() -> Bool {
+  last_line = (read_file("audit") else "").lines().last() else ""
+  last_line.contains(`"event":"delete"`) == (read_file(victim) is none)
+}
+
+test "a reply that arrives during a run protects its thread" with scenarios {
+  folder = each("Invoices", "Made/Just/Now")
+  operation = each(1..=most_file_operations)
+  scenarios.run(main, autostart: false, () => {
+    reply = mail("late@x", yesterday, "<held@x> <victim@x>")
+    (result, was_in_time) =
+      run_interrupted(operation, () => write_file("mail/{folder}/new/late", reply))
+    expect result.exit_code == 0 and is_audit_log_true()
+    if was_in_time {
+      expect files().has(victim) and result.stdout.contains("kept 1 on hold")
+    }
+  })
+}
+
+test "a hold that is placed during a run protects its thread" with scenarios {
+  operation = each(1..=most_file_operations)
+  scenarios.run(main, autostart: false, () => {
+    (_, was_in_time) =
+      run_interrupted(operation, () => write_file("policy", categories + "hold <victim@x>\n"))
+    expect is_audit_log_true()
+    if was_in_time { expect files().has(victim) }
+  })
+}
+
+test "a link that is moved during a run isn't missed" with scenarios {
+  (from, to): (Path, Path) =
+    each(("mail/Old/cur/link", "mail/Invoices/cur/link:2,S"), ("mail/Old", "mail/Archived"))
+  operation = each(1..=most_file_operations)
+  scenarios.run(main, autostart: false, () => {
+    write_file("mail/Old/cur/link", mail("link@x", yesterday, "<held@x> <victim@x>"))
+    (result, _) =
+      run_interrupted(operation, () => main_host().run_function(() => io.rename(from, to)))
+    expect result.exit_code == 0 and files().has(victim)
   })
 }

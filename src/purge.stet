@@ -1,15 +1,10 @@
-// One run over an archive.
+// One run over an archive. If another run has the archive, this one waits for it.
+import idmap { Id }
 import io
-import ./archive { Archive, Expired }
+import ./archive { Message, Verdict }
 import ./audit
-import ./maildir
-import ./policy
 import ./report { Tally }
-
-pub data Paths { archive: Path, policy: Path, audit: Path }
-
-// A mistyped hold would leave the thread that it was meant for unprotected.
-pub data UnmatchedHolds { ids: List<Text> }
+import ./scan { Paths, Scan }
 
 // Returns a line for each message that would go, or that is kept for a reason other than its age,
 // and then a summary.
@@ -18,60 +13,60 @@ pub fn dry_run(paths: Paths, now: Moment) -> List<Text> {
 
   top = io.Folder.open_to_read(paths.archive)
   _lock = top.lock(shared: true)
-  archive = load(top, paths)
-  var lines = List<Text>(), tally = Tally {}
-  for id in archive.messages.by_id.ids() {
-    verdict = archive.verdict(id, now)
+  var mail = Scan.start(top, paths), lines = List<Text>(), tally = Tally {}
+  for id in mail.archive.messages.by_id.ids() {
+    verdict = mail.verdict(id, now) else continue
     tally.count(verdict)
-    if report.explain(archive.messages.at(id), verdict) is some(line) { lines.push(line) }
+    if report.explain(mail.archive.messages.at(id), verdict) is some(line) { lines.push(line) }
   }
 
   lines.push(tally.summary("would delete"))
   lines
 }
 
-// Deletes what has expired and isn't held. If another run has the archive, it waits for that one.
+// Deletes what has expired and isn't held. Mail that arrives meanwhile is left for the next run.
 pub fn purge(paths: Paths, now: Moment) -> Tally {
   top = io.Folder.open_to_edit(paths.archive)
   _lock = top.lock()
-  archive = load(top, paths)
-  var tally = Tally {}
-  for id in archive.messages.by_id.ids() {
-    verdict = archive.verdict(id, now)
-    if verdict is :delete(expired) and not delete(top, paths.audit, expired) {
-      tally.failed += 1
-    } else {
-      tally.count(verdict)
+  var mail = Scan.start(top, paths), tally = Tally {}
+  for id in mail.archive.messages.by_id.ids() {
+    match delete_if_due(edit mail, id, now) {
+      :carried_out(verdict) => tally.count(verdict)
+      :changed => {}
+      :failed => tally.failed += 1
     }
   }
 
   tally
 }
 
-// Returns false if the file couldn't be removed, which needn't hold up the others. It fails if the
-// audit log can't be written.
-fn delete(top: io.Folder, log: Path, expired: Expired) -> Bool {
-  audit.announce(log, expired)
-  top.remove(expired.message.path) catch error {
+type Outcome =
+  | carried_out(Verdict)
+  | changed  // Another program moved, replaced or removed the file.
+  | failed   // The file couldn't be removed, which needn't hold up the others.
+
+fn delete_if_due(edit mail: Scan, id: Id<Message>, now: Moment) -> Outcome {
+  verdict = mail.verdict(id, now) else return :changed
+  :delete(expired) = verdict else return :carried_out(verdict)
+  path = expired.message.path
+  audit.announce(mail.paths.audit, expired)
+
+  // That waited for the disk, which is long enough for a reply or a hold to arrive.
+  latest = mail.verdict(id, now) catch failure {
+    audit.cancel(mail.paths.audit, path, "the run was stopped")
+    fail failure
+  }
+
+  if latest != verdict {
+    audit.cancel(mail.paths.audit, path, "the message or its thread changed")
+    return if latest is some(:held(by)) { :carried_out(:held(by)) } else { :changed }
+  }
+
+  mail.top.remove(path) catch error {
     Log.line("purger: couldn't delete {error}")
-    audit.cancel(log, expired.message.path, error.unquoted())
-    return false
+    audit.cancel(mail.paths.audit, path, error.unquoted())
+    return :failed
   }
 
-  true
-}
-
-// Fails if anything can't be read, since any message may be the link between a hold and a thread.
-fn load(top: io.Folder, paths: Paths) -> Archive {
-  var archive = Archive.new(policy.parse(io.read_text(paths.policy)))
-  audit.each_deleted(paths.audit, header => archive.add_links(header))
-  for path in maildir.list(top) {
-    if maildir.read(top, path) is some(message) { _ = archive.add(message) }
-  }
-
-  if not archive.unmatched_holds.is_empty() {
-    fail UnmatchedHolds { ids: archive.unmatched_holds.keys().sorted() }
-  }
-
-  archive
+  :carried_out(verdict)
 }

@@ -1,5 +1,5 @@
-import system { FakeDisk }
-import unix { FileControl }
+import system { Disks, FakeDisk }
+import unix { FakeWatch, FileControl }
 import ./helpers { categories, long_ago, mail }
 
 const paths = Paths { archive: "mail", policy: "policy", audit: "audit" }
@@ -14,7 +14,7 @@ fn disk_with_expired_mail() -> FakeDisk {
   disk
 }
 
-with Fs, Disk, FileInfo, FileControl = disk_with_expired_mail()
+with Fs, Disk, FileInfo, FileControl, Disks = disk_with_expired_mail(), Watch = FakeWatch.new()
 
 test "each audit line is written and synced before its file is removed" {
   expect purge(paths, Clock.now()).deleted == 3

@@ -1,0 +1,100 @@
+// Reads an archive from the disk, and follows its changes for as long as the run lasts.
+//
+// Mail servers don't wait for the purger. A reply that arrives mid-run can bring a thread under a
+// hold, and a listing can miss a message that's being moved. The kernel reports both.
+import file_watch { TreeWatch }
+import idmap { Id }
+import io
+import system
+import tasks
+import unix
+import ./archive { Archive, Message, Verdict }
+import ./audit
+import ./maildir
+import ./policy
+
+pub data Paths { archive: Path, policy: Path, audit: Path }
+
+// A mistyped hold would leave the thread that it was meant for unprotected.
+pub data UnmatchedHolds { ids: List<Text> }
+
+// The policy may have a new hold, or be half saved.
+pub data PolicyChanged {}
+
+pub unique type Scan {
+  pub readonly paths: Paths,
+  pub readonly top: io.Folder,
+  pub readonly archive: Archive,
+  watch: TreeWatch,
+  policy_text: Text,
+}
+
+// Fails if anything can't be read, since any message may be the link between a hold and a thread.
+pub fn Scan.start(take top: io.Folder, paths: Paths) -> Scan {
+  policy_text = io.read_text(paths.policy)
+  var archive = Archive.new(policy.parse(policy_text))
+  audit.each_deleted(paths.audit, header => archive.add_links(header))
+
+  // The watch has to begin before the listing, so that no change falls between them.
+  watch = file_watch.watch_tree(paths.archive, [])
+  var scan = Scan { paths, top, archive, watch, policy_text }
+  scan.read_all()
+  scan.catch_up()
+  if not scan.archive.unmatched_holds.is_empty() {
+    fail UnmatchedHolds { ids: scan.archive.unmatched_holds.keys().sorted() }
+  }
+
+  scan
+}
+
+// Returns the verdict on a message. One to delete it rests on how things stand at this moment, and
+// is none if its file has been moved or removed.
+pub fn Scan.verdict(edit self, id: Id<Message>, now: Moment) -> Verdict? {
+  verdict = @archive.verdict(id, now)
+  if verdict is not :delete(_) { return verdict }
+
+  @catch_up()
+  if io.read_text(@paths.policy) != @policy_text { fail PolicyChanged {} }
+  if not @top.exists(@archive.messages.at(id).path) { return none }
+  @archive.verdict(id, now)
+}
+
+fn Scan.read_all(edit self) {
+  for path in maildir.list(@top) { @read(path) }
+}
+
+fn Scan.read(edit self, path: Str) {
+  if maildir.read(@top, path) is some(message) { _ = @archive.add(message) }
+}
+
+// Reads all that has changed, including what changes while it does so.
+fn Scan.catch_up(edit self) {
+  while pending_changes(edit @watch) is some(changes) {
+    for change in changes {
+      path = system.decode_file_name(change.name)
+      match change.kind {
+        :created | :moved_here | :written | :closed_after_write => @read(path)
+        :removed | :moved_away | :metadata_changed => {}
+        :events_lost => @read_all()
+        :unreadable => fail @top.error(path, :denied)
+        :watch_ended => fail @top.error("", :changed)
+      }
+    }
+  }
+}
+
+// Returns the changes that the kernel has queued, without waiting for more. With a short time limit
+// in place of the race, the time could run out before the queue was read.
+fn pending_changes(edit watch: TreeWatch) -> List<unix.Change>? {
+  var failure: io.Error? = none
+  (changes, _) = tasks.race(
+    () => watch.next() catch error {
+      failure = error
+      none
+    },
+    () => tasks.sleep(0s),
+  )
+
+  if failure is some(error) { fail error }
+  changes
+}
