@@ -242,3 +242,90 @@ test "a link that is moved during a run isn't missed" with scenarios {
     expect result.exit_code == 0 and files().has(victim)
   })
 }
+
+test "whatever fails, held mail stays and deleted mail is in the audit log" with scenarios {
+  with_archive(() => {
+    before = files()
+    _ = simulate(() => run_command(real_run))
+    scenarios.power_loss()
+    main_host().start()
+
+    log = read_file("audit") else ""
+    for path in before.keys().filter(path => read_file(path) is none) {
+      expect path is "mail/Invoices/cur/2" | "mail/News/new/8:2,S"
+      expect log.contains("\"path\":\"{path.trim_prefix("mail/")}\"")
+    }
+
+    expect run_command(real_run).exit_code == 0
+    expect run_command(dry_run).stdout.contains("would delete 0; kept 1 on hold, 2 not expired")
+  })
+}
+
+// There are few IDs, so that they are often shared, repeated or absent.
+type Number = Int where 0 <= it < 10
+type Age = day | year | decade
+type Folder = news | invoices | inbox
+
+data Letter {
+  id: Number,
+  in_reply_to: Number?,
+  reference: Number?,
+  age: Age,
+  folder: Folder,
+  is_held: Bool,
+}
+
+fn Letter.ids(self) -> List<Int> { [some(@id), @in_reply_to, @reference].filter_map(id => id) }
+
+fn Letter.path(self, number: Int) -> Text {
+  folder = match @folder {
+    :news => "News"
+    :invoices => "Invoices"
+    :inbox => "Inbox"
+  }
+
+  "{folder}/cur/{number}"
+}
+
+fn Letter.contents(self) -> Text {
+  date = match @age {
+    :day => yesterday
+    :year => last_year
+    :decade => long_ago
+  }
+
+  in_reply_to = if @in_reply_to is some(id) { "In-Reply-To: <{id}@x>\n" } else { "" }
+  in_reply_to + mail("{@id}@x", date, if @reference is some(id) { "<{id}@x>" } else { "" })
+}
+
+// The spec's rules, in the slowest and plainest way.
+fn should_go(letter: Letter, letters: [Letter]) -> Bool {
+  var thread = Set.of(letter.ids())
+  for _ in letters {
+    for other in letters {
+      if other.ids().any(id => thread.has(id)) { thread.extend(other.ids()) }
+    }
+  }
+
+  has_expired = (letter.folder, letter.age) is (:news, :year | :decade) | (:invoices, :decade)
+  has_expired and not letters.any(other => other.is_held and thread.has(other.id))
+}
+
+test "both kinds of run match a plain model of the spec" (drawn: [Letter?; 10]) with scenarios {
+  letters = drawn.filter_map(letter => letter)
+  holds = letters.filter(letter => letter.is_held).map(letter => "hold <{letter.id}@x>\n")
+  scenarios.run(main, autostart: false, files: [("mail/index", "")], () => {
+    write_file("policy", categories + holds.join(""))
+    for number, letter in letters { write_file("mail/{letter.path(number)}", letter.contents()) }
+
+    listing = run_command(dry_run).stdout
+    expect run_command(real_run).exit_code == 0
+    for number, letter in letters {
+      path = letter.path(number)
+      goes = should_go(letter, letters)
+      expect listing.lines().any(line => line.starts_with("delete {path} ")) == goes
+      expect (read_file("mail/{path}") is none) == goes
+      expect (read_file("audit") else "").contains("\"path\":\"{path}\"") == goes
+    }
+  })
+}
