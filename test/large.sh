@@ -1,0 +1,38 @@
+#!/bin/sh
+# Purges a large archive: two threads that are each one long chain, of which one is held at its far
+# end, a message with a huge header, and one with a huge body.
+set -eu
+count=${MESSAGES:-40000}
+
+mkdir -p mail/News/cur mail/News/new
+awk -v count="$count" 'BEGIN {
+  for (n = 0; n < count; n++) {
+    file = "mail/News/cur/" n
+    date = n < count / 10 ? "1 Jan 2015" : "1 Jan 2099"
+    printf "Message-ID: <%d@x>\nIn-Reply-To: <%d@x>\nDate: %s 10:00 GMT\n\nHello.\n", n, n - 2, date > file
+    close(file)
+  }
+}'
+
+{
+  printf 'Date: 1 Jan 2015 10:00 GMT\nReferences:\n'
+  seq -f ' <absent-%.0f@x>' 200000
+  printf ' <0@x>\n\n'
+} > mail/News/new/long-header
+
+printf 'Date: 1 Jan 2015 10:00 GMT\n\n' > mail/News/new/long-body
+truncate -s 20G mail/News/new/long-body
+
+printf 'category news: 1 month\nfolder News: news\nhold <%d@x>\n' $((count - 2)) > policy
+outcome="$((count / 20 + 1)); kept $((count / 20 + 1)) on hold,"
+
+"$PROGRAM" mail --policy policy --audit audit --dry-run > out
+grep -q "^would delete $outcome" out
+
+"$PROGRAM" mail --policy policy --audit audit > out
+grep -q "^deleted $outcome" out
+test "$(wc -l < audit)" -eq $((count / 20 + 1))
+test -e mail/News/cur/0
+test -e mail/News/new/long-header
+test ! -e mail/News/cur/1
+test ! -e mail/News/new/long-body
