@@ -41,11 +41,7 @@ pub fn Archive.new(take policy: Policy) -> Archive {
   claim identical(result.policy, old policy)
 
   var threads = Threads.new()
-  for at, id in policy.holds {
-    invariant threads.holds == policy.holds[..at]
-
-    threads.hold(id)
-  }
+  for id in policy.holds { threads.hold(id) }
 
   Archive { unmatched_holds: Set.of(policy.holds), policy, threads }
 }

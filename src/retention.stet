@@ -104,8 +104,6 @@ proof fn years_have_365_days(first: time.Date, last: time.Date, count: Size) {
   prove last.year == first.year + count and last.month == first.month
 
   same_month_is_years_apart(first.year, last.year, first.month)
-  days_into_month(first)
-  days_into_month(last)
   if last.day < first.day {
     prove first.month == 2 and first.day == 29 and last.day == 28 and count > 0
     same_month_is_years_apart(first.year + 1, last.year, 2)
@@ -121,10 +119,6 @@ proof fn same_month_is_years_apart(first: time.Year, last: time.Year, month: tim
   require first <= last
   claim time.days_between(month_start(first, month), month_start(last, month))
     >= 365 * (last - first)
-}
-
-proof fn days_into_month(date: time.Date) {
-  claim time.days_between(month_start(date.year, date.month), date) == date.day - 1
 }
 
 proof fn leap_february(date: time.Date) {
