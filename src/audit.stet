@@ -53,7 +53,9 @@ pub fn cancel(log: Path, path: Str, reason: Str) {
 
 // Calls `visit` with the header of each message in the log, which needn't exist yet.
 pub fn each_deleted(log: Path, visit: fn(Header)) {
-  file = io.open(log) catch io.Error { reason: :missing, .. } { return }
+  stat = io.stat(log) else return
+  if stat.kind is not :file { fail io.error(log, :not_file) }  // /dev/null would lose every line.
+  file = io.open(log)
   var line_number = 0
   file.each_line(line => {
     line_number += 1

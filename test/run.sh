@@ -48,6 +48,10 @@ expect_exit 1 "$PROGRAM" mail --policy policy --audit audit
 expect_text err 'mail/Linked'
 rm mail/Linked
 
+# Nothing is deleted without a lasting record.
+expect_exit 1 "$PROGRAM" mail --policy policy --audit /dev/null
+test -e mail/News/cur/old
+
 expect_exit 0 "$PROGRAM" mail --policy policy --audit audit
 expect_text out 'deleted 2; kept 2 on hold, 1 not expired'
 expect_text audit '"id":"old@x"'
