@@ -18,3 +18,23 @@ The spec leaves these open. Each is decided in the way that keeps mail, since a 
 4. The audit line for every deleted message is written before its file is removed.
 5. A dry run changes nothing, and lists just what a real run would delete.
 6. Mail that has expired and isn't protected by a hold does get deleted.
+
+## Other rules
+- A message is a regular file in a folder named cur or new, unless its name begins with a dot.
+- A `folder` line covers just that maildir, and not those below it. It comes after its category's line.
+- Each copy of a message follows its own folder's category, and a hold covers every copy.
+- Months and years are the calendar's, in UTC. A month from 31 January ends on February's last day.
+- A date with no known zone is taken in UTC-12, the latest that it could be.
+- IDs are compared exactly, including their case. Two replies to an absent message share a thread.
+- A message with no Message-ID is held by its file's name up to the colon, as the dry run shows it.
+- Compressed or encrypted files aren't opened up. They're kept as having no date, and their links
+  aren't seen.
+- A message or folder that can't be read, or a symbolic link anywhere in the archive, stops the run,
+  since it may hide part of a held thread.
+- A policy line that isn't understood stops the run, and so does an edit to the policy during it.
+- Mail that arrives or is renamed during a run counts toward threads at once, but may have to wait
+  for the next run to be deleted.
+- If a deletion is announced and then doesn't happen, a `cancel` line follows it in the audit log. After
+  a crash that line may be missing, and the next run announces the message again.
+- The audit log has to be a regular file. A damaged line in it is skipped, with a warning on each run.
+- A second run on the same archive waits for the first.
