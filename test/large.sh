@@ -1,6 +1,9 @@
 #!/bin/sh
 # Purges a large archive: two threads that are each one long chain, of which one is held at its far
 # end, a message with a huge header, and one with a huge body.
+#
+# This takes seconds, but over a minute with a development build, which rechecks all of an IdMap at
+# each addition.
 set -eu
 count=${MESSAGES:-40000}
 
