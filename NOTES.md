@@ -1,14 +1,7 @@
 # Notes
 
 ## Open questions
-The spec leaves these open. Each is decided in the way that keeps mail, since a deletion is final.
-
-- **When does a message's age begin?** At the latest date in its Date and Received fields. So a
-  sender whose clock is behind can't shorten the period, but one whose clock is ahead lengthens it.
-- **What about mail with no readable date, or in a folder with no category?** It is kept, and reported.
-- **What if a hold names a message that the archive knows nothing of?** It may be mistyped, so nothing
-  at all is deleted until the hold is corrected, or the message or a reply to it arrives.
-- **Does a message that was deleted before a hold still link its thread?** Yes.
+None.
 
 ## Rules that must always hold
 1. No message in a thread that contains a held message is ever deleted, whenever that message arrived.
@@ -20,6 +13,12 @@ The spec leaves these open. Each is decided in the way that keeps mail, since a 
 6. Mail that has expired and isn't protected by a hold does get deleted.
 
 ## Other rules
+- A message's age begins at the latest date in its Date and Received fields. So a sender whose clock
+  is behind can't shorten the period, but one whose clock is ahead lengthens it.
+- Mail with no readable date, or in a folder with no category, is kept and reported.
+- A hold on an ID that no message has or names may be mistyped, so nothing at all is deleted until the
+  hold is corrected, or the message or a reply to it arrives.
+- A message that has been deleted still links its thread.
 - A message is a regular file in a folder named cur or new, unless its name begins with a dot.
 - A `folder` line covers just that maildir, and not those below it. It comes after its category's line.
 - Each copy of a message follows its own folder's category, and a hold covers every copy.
