@@ -143,6 +143,112 @@ test "a name or an ID can't forge a line or control the terminal" with scenarios
   })
 }
 
+// Runs a scene on an archive whose top folder has an expired message for each of these headers.
+fn with_expired_mail(held: Str, headers: [Str], scene: fn()) {
+  scenarios.run(main, autostart: false, () => {
+    write_file("policy", "category c: 7 years\nfolder .: c\nhold <{held}>\n")
+    for index, header in headers {
+      write_file("mail/cur/{index + 1}", "{header}\nDate: {long_ago}\n\nHello.\n")
+    }
+
+    scene()
+  })
+}
+
+// Checks that a dry run lists the held messages, the first of which has the hold, and then the
+// rest.
+fn expect_listing(held: [Str], deleted: [Str] = []) {
+  var stdout = ""
+  for index, id in held {
+    stdout.add("keep cur/{index + 1} <{id}>: ")
+    stdout.add("expired, but the hold on <{held[0]}> covers its thread\n")
+  }
+
+  for index, id in deleted {
+    stdout.add("delete cur/{held.size + index + 1} <{id}>: ")
+    stdout.add("dated 2015-01-01, and category c is kept for 7 years\n")
+  }
+
+  stdout.add("would delete {deleted.size}; kept {held.size} on hold, ")
+  stdout.add("0 not expired, 0 with a bad date, 0 with no category\n")
+  expect run_command(dry_run) == CommandResult { stdout }
+}
+
+test "a hold covers a reply that names its message in encoded words" with scenarios {
+  held = "AM0PR07MB4099C1D2E3F4A5B6C7D8E9F0A1B2C3D4E@AM0PR07MB4099.eurprd07.prod.outlook.com"
+  reply = """
+    Message-ID: <r@firm.example>
+    In-Reply-To: =?utf-8?q?=3CAM0PR07MB4099C1D2E3F4A5B6C7D8E9F0A1B2C3D4E=40AM0PR?=
+     =?utf-8?q?07MB4099=2Eeurprd07=2Eprod=2Eoutlook=2Ecom=3E?=
+    """
+  with_expired_mail(held, ["Message-ID: <{held}>", reply], () => {
+    expect_listing([held, "r@firm.example"])
+  })
+}
+
+test "a field may mix plain and encoded IDs" with scenarios {
+  headers = [
+    "Message-ID: <held@x.example>",
+    "Message-ID: <a@x.example>",
+    "Message-ID: <b@x.example>",
+    "Message-ID: <r@x.example>\nReferences: <a@x.example> =?ISO-8859-1?B?PGhlbGRAeC4=?=\n\t=?ISO-8859-1?b?ZXhhbXBsZT4=?= <b@x.example>",
+    "Message-ID: <other@x.example>\nReferences: =?utf-8?q?=3Cabsent=40x=2Eexample=3E?=",
+  ]
+  with_expired_mail("held@x.example", headers, () => {
+    held = ["held@x.example", "a@x.example", "b@x.example", "r@x.example"]
+    expect_listing(held, deleted: ["other@x.example"])
+  })
+}
+
+test "a message whose own ID is encoded goes by the decoded one" with scenarios {
+  headers = [
+    "Message-ID: =?us-ascii?Q?=3Cheld=40x?=\n =?us-ascii?Q?=2Eexample=3E?=",
+    "Message-ID: <r@x.example>\nIn-Reply-To: <held@x.example>",
+    "Message-ID: =?utf-8?q?=3Cother=40x=2Eexample=3E?=",
+  ]
+  with_expired_mail("held@x.example", headers, () => {
+    expect_listing(["held@x.example", "r@x.example"], deleted: ["other@x.example"])
+    expect run_command(real_run).exit_code == 0
+    expect audit_log().contains(`"id":"other@x.example","links":[],`)
+  })
+}
+
+test "an odd or broken encoded word hides no link" with scenarios {
+  headers = [
+    "Message-ID: <held@x.example>",
+    "Message-ID: <a@x.example>\nIn-Reply-To: =?utf-8?q?J=C3=BCrgen_=28sales?= <held@x.example>",
+    "Message-ID: <b@x.example>\nReferences: =?utf-8?B?!!!?= <held@x.example> =?utf-8?q?=3",
+    "Message-ID: <c@x.example>\nReferences: =?unknown-8bit?Q?<absent@x.example>_<he?=\n =?unknown-8bit?Q?ld@x.example>?=",
+  ]
+  with_expired_mail("held@x.example", headers, () => {
+    expect_listing(["held@x.example", "a@x.example", "b@x.example", "c@x.example"])
+  })
+}
+
+test "a deleted message still joins its thread by its encoded links" with scenarios {
+  link = "In-Reply-To: =?utf-8?q?=3Cfirst=40x?=\n =?utf-8?q?=2Eexample=3E?=\n"
+  scenarios.run(main, autostart: false, () => {
+    write_file("policy", "category c: 7 years\ncategory k: forever\nfolder .: c\nfolder Kept: k\n")
+    write_file("mail/Kept/cur/1", mail("first@x.example", long_ago))
+    write_file("mail/cur/2", link + mail("middle@x.example", long_ago))
+    write_file("mail/Kept/cur/3", mail("last@x.example", long_ago, "<middle@x.example>"))
+    expect run_command(real_run) == CommandResult {
+      stdout: "deleted 1; kept 0 on hold, 2 not expired, 0 with a bad date, 0 with no category\n",
+    }
+
+    expect audit_log().contains(`"id":"middle@x.example","links":["first@x.example"],`)
+
+    write_file("policy", "category c: 7 years\nfolder Kept: c\nhold <first@x.example>\n")
+    stdout = """
+      keep Kept/cur/1 <first@x.example>: expired, but the hold on <first@x.example> covers its thread
+      keep Kept/cur/3 <last@x.example>: expired, but the hold on <first@x.example> covers its thread
+      would delete 0; kept 2 on hold, 0 not expired, 0 with a bad date, 0 with no category
+
+      """
+    expect run_command(dry_run) == CommandResult { stdout }
+  })
+}
+
 // Checks that both kinds of run stop with this exit code and message, and change nothing.
 fn expect_refusal(exit_code: Int, message: Str) {
   before = files()
