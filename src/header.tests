@@ -1,4 +1,5 @@
 import time
+import ./helpers { Styles, spell }
 
 fn parsed(message: Str) -> Header { parse(message, "file") }
 
@@ -54,4 +55,53 @@ test "no junk between two fields hides the second" (junk: List<u8>) {
   lines = junk.split('\n').filter(line => not ends_header(line)).map(line => concat([line, "\n"]))
   header = parse(concat(["Message-ID: <b@x>\n", lines.join(""), "References: <a@x>\n\n"]), "file")
   expect header.id == "b@x" and header.links.has("a@x")
+}
+
+table SampleId | text: Str {
+  short        | "a@x"
+  other        | "b@x.example"
+  punctuated   | "CAB=3Dc_d+e/f?g$%@mail.example"
+  long         | "AM0PR07MB4099C1D2E3F4A5B6C7D8E9F0A1B2C3D4E@AM0PR07MB4099.eurprd07.prod.outlook.com"
+}
+
+// What may come before an ID, and names no message.
+table Clutter     | text: Str {
+  nothing         | ""
+  comment         | "(a comment)"
+  name            | "=?utf-8?q?J=C3=BCrgen?="
+  encoded_comment | "=?utf-8?b?KHNhbGVzKQ==?="
+  open_comment    | "=?utf-8?q?=28sales?="
+  open_bracket    | "=?utf-8?q?=3C?="
+  open_quote      | "=?utf-8?q?=22?="
+  bad_base64      | "=?utf-8?b?!!!?="
+  bad_escape      | "=?utf-8?q?=3?="
+  bad_form        | "=?utf-8?x?a?="
+  unfinished      | "=?utf-8?q?=3"
+  just_a_start    | "=?"
+}
+
+data Stretch { clutter: Clutter, ids: [SampleId?; 2], styles: Styles? }
+
+// An encoded word can have angle brackets of its own, and what's between them also counts as
+// written.
+fn is_written_in(message: Str, id: Str) -> Bool { message.contains("<{id}>") }
+
+test "a field names just its IDs, however they are spelled" (stretches: [Stretch; 3]) {
+  var message = "Message-ID: <own@x>\n{each("References", "In-Reply-To")}:", named = Set<Text>()
+  for stretch in stretches {
+    ids = stretch.ids.filter_map(id => id).map(id => copy id.text)
+    written = spell(ids.map(id => "<{id}>").join(" "), stretch.styles)
+    message.add(" {stretch.clutter.text} {written}")
+    named.extend(ids)
+  }
+
+  if named.is_empty() { return }  // Then a lone word may be an ID that lacks its brackets.
+  header = parsed(message)
+  expect header.id == "own@x"
+  expect Set.of(header.links).has_all(named)
+  expect header.links.all(id => named.has(id) or is_written_in(message, id))
+}
+
+test "a message goes by its own ID, however it is spelled" (id: SampleId, styles: Styles?) {
+  expect parsed("Message-ID: {spell("<{id.text}>", styles)}\n\n").id == id.text
 }

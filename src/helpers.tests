@@ -1,4 +1,5 @@
-// What the tests of the whole program share. Their clock starts on 1 March 2027.
+// What the tests share. Their clock starts on 1 March 2027.
+import codec
 
 pub const long_ago = "1 Jan 2015 10:00 GMT"
 pub const last_year = "1 Jan 2026 10:00 GMT"
@@ -15,4 +16,64 @@ pub const categories = """
 // `references` is the value of that field, such as "<a@x> <b@x>".
 pub fn mail(id: Str, date: Str, references: Str = "") -> Text {
   "Message-ID: <{id}>\nDate: {date}\nReferences: {references}\n\nHello.\n"
+}
+
+// The ways in which a mail library may write one encoded word (RFC 2047).
+pub data WordStyle { form: Form, is_upper_case: Bool, label: Label, size: WordSize, gap: Gap }
+
+pub type Form = b | q | q_with_few_escapes
+pub type WordSize = Int where 1 <= it <= 20
+
+pub table Label | text: Str {
+  utf8          | "utf-8"
+  latin1        | "iso-8859-1"
+  unknown       | "unknown-8bit"
+  with_language | "us-ascii*en"
+  rare          | "euc-tw"
+  private       | "x-made-up"
+}
+
+pub table Gap | text: Str {
+  space       | " "
+  fold        | "\n "
+  crlf_fold   | "\r\n\t"
+  nothing     | ""
+}
+
+// The words of a text take these styles in turn.
+pub type Styles = [WordStyle; 3]
+
+// Writes `text` in encoded words, or plainly if there are no styles.
+pub fn spell(text: Str, styles: Styles?) -> Text {
+  some(cycle) = styles else return text
+  var words = "", at = 0, count = 0
+  while at < text.size {
+    style = cycle[count % cycle.size]
+    words.add(style.gap.text + encoded_word(text.bytes[at..].first_items(style.size), style))
+    at += style.size
+    count += 1
+  }
+
+  words
+}
+
+fn encoded_word(bytes: [u8], style: WordStyle) -> Text {
+  (start, payload) = if style.form is :b {
+    ("=?{style.label.text}?b?", codec.base64(bytes))
+  } else {
+    ("=?{style.label.text}?q?", bytes.map(byte => q_byte(byte, style)).join(""))
+  }
+
+  "{if style.is_upper_case { start.upper_ascii() } else { start }}{payload}?="
+}
+
+fn q_byte(byte: u8, style: WordStyle) -> Text {
+  if byte == ' ' { return "_" }
+  needs_no_escape = byte is '!'..='~' and byte is not '=' | '?' | '_'
+  if byte.is_letter() or (needs_no_escape and style.form is :q_with_few_escapes) {
+    return "{Char(byte)}"
+  }
+
+  digits = codec.hex([byte])
+  "=" + if style.is_upper_case { digits.upper_ascii() } else { digits }
 }

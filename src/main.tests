@@ -3,7 +3,7 @@ import file_details
 import io
 import sim
 import server/scenarios { CommandResult, main_host, read_file, run_command, write_file }
-import ./helpers { categories, last_year, long_ago, mail, yesterday }
+import ./helpers { Styles, categories, last_year, long_ago, mail, spell, yesterday }
 
 const real_run = "mail --policy policy --audit audit"
 const dry_run = "{real_run} --dry-run"
@@ -379,6 +379,9 @@ data Letter {
   age: Age,
   folder: Folder,
   is_held: Bool,
+  // How its own ID and its links are spelled, which the model doesn't look at.
+  id_styles: Styles?,
+  link_styles: Styles?,
 }
 
 fn Letter.ids(self) -> List<Int> { [some(@id), @in_reply_to, @reference].filter_map(id => id) }
@@ -400,8 +403,10 @@ fn Letter.contents(self) -> Text {
     :decade => long_ago
   }
 
-  in_reply_to = if @in_reply_to is some(id) { "In-Reply-To: <{id}@x>\n" } else { "" }
-  in_reply_to + mail("{@id}@x", date, if @reference is some(id) { "<{id}@x>" } else { "" })
+  in_reply_to = @in_reply_to.map(id => "In-Reply-To: {spell("<{id}@x>", @link_styles)}\n") else ""
+  references = @reference.map(id => spell("<{id}@x>", @link_styles)) else ""
+  own_id = spell("<{@id}@x>", @id_styles)
+  "{in_reply_to}Message-ID: {own_id}\nDate: {date}\nReferences: {references}\n\nHello.\n"
 }
 
 // The spec's rules, in the slowest and plainest way.
