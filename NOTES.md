@@ -7,10 +7,10 @@ None.
 1. No message in a thread that contains a held message is ever deleted, whenever that message arrived.
 2. A message is deleted only when its age exceeds its category's retention period.
 3. Two messages share a thread whenever one names the other in In-Reply-To or References, directly or
-   through a chain of such links.
+   through a chain of such links, and whether the ID is written plainly or in encoded words.
 4. The audit line for every deleted message is written before its file is removed.
 5. A dry run changes nothing, and lists just what a real run would delete.
-6. Mail that has expired and isn't protected by a hold does get deleted.
+6. Mail that has expired and isn't protected by a hold does get deleted, encoded or not.
 
 ## Other rules
 - A message's age begins at the latest date in its Date and Received fields. So a sender whose clock
@@ -25,6 +25,13 @@ None.
 - Months and years are the calendar's, in UTC. A month from 31 January ends on February's last day.
 - A date with no known zone is taken in UTC-12, the latest that it could be.
 - IDs are compared exactly, including their case. Two replies to an absent message share a thread.
+- An ID counts when it's in encoded words (RFC 2047), in Message-ID, In-Reply-To or References: in the Q
+  or B form, in either case, under any label that spells ASCII as ASCII, and split over words and lines.
+  Holds, the dry run and the audit log use the decoded ID.
+- A field with encoded words names all that it would if it were plain, so an ID in a comment doesn't
+  count, unless the comment is left open. A broken word is read as far as it can be, and stops nothing.
+- A plain ID counts whatever is encoded beside it. If an ID in angle brackets can be read both as it's
+  written and decoded, it links under both readings.
 - A message with no Message-ID is held by its file's name up to the colon, as the dry run shows it.
 - Compressed or encrypted files aren't opened up. They're kept as having no date, and their links
   aren't seen.

@@ -51,6 +51,7 @@ These hold for the headers and the policy as they were read.
 
 ## What's only tested
 - Finding the messages, reading their IDs and dates, and reading the policy, the clock and the audit log.
+- That an ID in MIME encoded words counts as the plain one does. Tests draw the ways of spelling it.
 - That expired mail does go, and that a dry run lists just that. Whole runs are compared with a plain
   model of the spec.
 - That the audit line is on the disk before the removal, through kills, power cuts and disk errors.

@@ -1,6 +1,7 @@
 // Reads what the purger needs from a message's header: its IDs and its date.
 import zone
 import extra/mime
+import ./encoded_words
 
 pub data Header {
   id: Text,
@@ -47,10 +48,55 @@ fn starts_field(line: [u8]) -> Bool {
 }
 
 fn ids_in(fields: mime.Headers, name: Str) -> List<Text> {
-  fields.get_all(name).flat_map(value => {
-    ids = mime.parse_message_ids(value).filter(id => not id.is_empty())
-    if ids.is_empty() { malformed_ids(value.utf8_lossy()) } else { ids }
-  })
+  fields.get_all(name).flat_map(value => ids_in_value(value))
+}
+
+// A value with encoded words is read both as it's written and decoded, so that nothing that they
+// decode to can hide or alter a plain ID. The first ID is the one that a message goes by.
+fn ids_in_value(value: [u8]) -> List<Text> {
+  decoded = encoded_words.decode(value) else return plain_ids(value)
+  written = ids_beside_words(value)
+  revealed = non_ascii_ids(value) + decoded_ids(decoded)
+  if value.starts_with("<") { written + revealed } else { revealed + written }
+}
+
+fn plain_ids(value: [u8]) -> List<Text> {
+  ids = bracketed_ids(value)
+  if ids.is_empty() { malformed_ids(value.utf8_lossy()) } else { ids }
+}
+
+fn bracketed_ids(value: [u8]) -> List<Text> {
+  mime.parse_message_ids(value).filter(id => not id.is_empty())
+}
+
+// The plain IDs, less the pieces of encoded words, which unrelated threads may have in common.
+fn ids_beside_words(value: [u8]) -> List<Text> {
+  ids = bracketed_ids(value)
+  if not ids.is_empty() { return ids.filter(id => not begins_inside_word(id)) }
+  malformed_ids(value.utf8_lossy()).filter(id => not has_word_delimiter(id))
+}
+
+fn has_word_delimiter(id: Str) -> Bool { id.contains("=?") or id.contains("?=") }
+
+// As in =?utf-8?q?<he?= =?utf-8?q?ld@x>?=, where a word ends before any has begun.
+fn begins_inside_word(id: Str) -> Bool { id.cut_text("=?").0.contains("?=") }
+
+// Beyond ASCII, other mail may have the same characters in other bytes, so the label matters. A
+// word whose label mime doesn't know is left in its answer, and mustn't become part of an ID.
+fn non_ascii_ids(value: [u8]) -> List<Text> {
+  ids = bracketed_ids(mime.decode_header_text(value))
+  ids.filter(id => not id.is_ascii() and not has_word_delimiter(id))
+}
+
+fn decoded_ids(decoded: [u8]) -> List<Text> {
+  line = decoded.replace("\r", " ").replace("\n", " ")
+  ids = plain_ids(line)
+  if leaves_comment_open(line) { ids + bracketed_ids(line.replace("(", " ")) } else { ids }
+}
+
+// Encoded text, such as a name, needn't pair its parentheses. An open one hides every ID after it.
+fn leaves_comment_open(value: [u8]) -> Bool {
+  bracketed_ids(concat([value, " <one-more>"])).size == bracketed_ids(value).size
 }
 
 const id_separators = ascii_set(" \t<>,")

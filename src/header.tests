@@ -40,6 +40,35 @@ test "a message with no ID of its own goes by the fallback" {
   expect parsed("In-Reply-To: <a@x>\n\n") == Header { id: "file", links: ["a@x"] }
 }
 
+fn links_in(references: Str) -> List<Text> { parsed("References: {references}\n").links.sorted() }
+
+test links_in {
+  // An encoded field reads as the same field would if it were plain.
+  "=?utf-8?q?a=40x?="                               => ["a@x"]
+  "=?utf-8?q?=3Ca=40x=3E_=28from_=3Cno=40x=3E=29?=" => ["a@x"]
+  "<a@x> (from =?utf-8?q?=3Cno=40x=3E?=)"           => ["a@x"]
+  "=?utf-8?q?ann=40x?= <a@x>"                       => ["a@x"]
+  "=?utf-8?q?J=C3=BCrgen?= wrote"                   => []
+  "=?utf-8?q?your_message?="                        => []
+  "=?utf-8?q?=3Ca=0D=0A_=40x=3E?="                  => ["a@x"]
+  "=?utf-8?q?=3Ca?= =?utf-8?q?@x=3E?="              => ["a@x"]
+  "=?utf-8?b?PGFAeD4?="                             => ["a@x"]
+  // What counts as written still does.
+  "=?utf-8?q?=3Ca=40x=3E?= b@x"                     => ["a@x", "b@x"]
+  "=?utf-8?q?=28?= <a@x> =?utf-8?q?=29?= <b@x>"     => ["a@x", "b@x"]
+  "=?utf-8?q?oops <a_b@x> ?="                       => ["a_b@x", "ab@x"]
+  "=?utf-8?q?<a_b@x>?="                             => ["a_b@x", "ab@x"]
+  // Beyond ASCII, both the characters and the bytes count.
+  "=?utf-8?q?=3C=C3?= =?utf-8?q?=BC=40x=3E?="       => ["ü@x"]
+  "=?iso-8859-1?q?=3C=FC=40x=3E?="                  => ["ü@x", "\u{fffd}@x"]
+  "=?utf-8?q?=3Ca?= =?euc-tw?q?=40x=3E?= ü =?euc-tw?q?=3Cb?= =?utf-8?q?=40x=3E?=" => ["a@x", "b@x"]
+}
+
+test "a plain ID that looks like an encoded word is still the message's own" {
+  expect parsed("Message-ID: <=?utf-8?q?a?=@x>\n")
+    == Header { id: "=?utf-8?q?a?=@x", links: ["a@x"] }
+}
+
 test date_in {
   "Date: Tue, 7 Jan 2020 10:00:00 +0100\n"                             => "2020-01-07T09:00:00.000Z"
   "Date: Tue, 7 Jan 2020 10:00:00\n"                                   => "2020-01-07T22:00:00.000Z"
@@ -104,4 +133,9 @@ test "a field names just its IDs, however they are spelled" (stretches: [Stretch
 
 test "a message goes by its own ID, however it is spelled" (id: SampleId, styles: Styles?) {
   expect parsed("Message-ID: {spell("<{id.text}>", styles)}\n\n").id == id.text
+}
+
+test "no encoded text hides a plain ID" (junk: Text, styles: Styles) {
+  links = links_in("<a@x> {spell(junk, styles)} <b@x>")
+  expect links.has("a@x") and links.has("b@x")
 }

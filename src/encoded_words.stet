@@ -1,0 +1,47 @@
+// Decodes the encoded words of RFC 2047, such as =?utf-8?q?=3Ca=40x=3E?=, to the bytes they carry.
+//
+// mime.decode_header_text skips a word whose character set it doesn't know. Here the label is
+// ignored, which is right for ASCII under every label that spells it as ASCII.
+import extra/mime
+
+// Returns a field's value with its words decoded, or none if it has none. A word that's too broken
+// to read stays as it is.
+pub fn decode(value: [u8]) -> List<u8>? {
+  var decoded = List<u8>(), copied = 0, at = 0
+  while value[at..].find_bytes("=?") is some(offset) {
+    start = at + offset
+    at = start + 2
+    (bytes, rest) = read_word(value[at..]) else continue
+
+    // Space between two words isn't part of the text.
+    between = value[copied..start]
+    if copied == 0 or not between.trim().is_empty() { decoded.extend(between) }
+    decoded.extend(bytes)
+    at = value.size - rest.size
+    copied = at
+  }
+
+  if copied == 0 { return none }
+  decoded.extend(value[copied..])
+  decoded
+}
+
+// Reads LABEL?FORM?PAYLOAD?= and returns the payload's bytes, and what follows the word.
+fn read_word(text: [u8]) -> (List<u8>, [u8])? {
+  (_, some(after_label)) = text.cut('?') else return none
+  ([form], some(after_form)) = after_label.cut('?') else return none
+  (payload, some(after_payload)) = after_form.cut('?') else return none
+  rest = try after_payload.strip_prefix("=")
+  match form {
+    'b' | 'B' => (decode_payload(:base64, payload), rest)
+    'q' | 'Q' => (decode_payload(:quoted_printable, payload.replace("_", "=20")), rest)
+    else => none
+  }
+}
+
+fn decode_payload(encoding: mime.Encoding, payload: [u8]) -> List<u8> {
+  var decoder = mime.Decoder.new(encoding), bytes = List<u8>()
+  decoder.push(payload, edit bytes)
+  decoder.end_lossy(edit bytes)
+  bytes
+}
