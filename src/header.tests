@@ -27,6 +27,7 @@ test "a malformed header doesn't hide a link" {
     "\u{feff}Message-ID: <b@x>\nReferences: <a@x>",
     "stray\nMessage-ID: <b@x>\nReferences: <a@x>\n\n",
     "Subject: a long\nsubject\nMessage-ID: <b@x>\nReferences:\n<a@x>\n\n",
+    "Subject: x\nstray\u{c}:\nMessage-ID: <b@x>\nReferences: <a@x>",
     "Subject: x\n \nMessage-ID : <b@x>\nReferences: <a@x>\n\n",
     "Message-ID: b@x\nIn-Reply-To: a@x\n\n",
     "Message-ID: <b@x\nIn-Reply-To: (from Ann <a@x>\n\n",
