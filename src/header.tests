@@ -140,3 +140,12 @@ test "no encoded text hides a plain ID" (junk: Text, styles: Styles) {
   links = links_in("<a@x> {spell(junk, styles)} <b@x>")
   expect links.has("a@x") and links.has("b@x")
 }
+
+test "no byte in or beside a field's name hides the fields after it" {
+  (before, after) = each(("", "a:"), ("a", "b:"), ("a", ":"), ("a", " :"), ("a ", ":"), ("a:", ""))
+  for byte in 0..256 {
+    if byte == 10 { continue }  // A line feed could end the header.
+    message = concat(["Subject: x\n", before, [u8(byte)], after, "\nReferences: <a@x>\n\n"])
+    expect (byte, parse(message, "file").links) == (byte, ["a@x"])
+  }
+}
