@@ -41,9 +41,12 @@ fn mend_stray_lines(message: [u8]) -> List<u8> {
 // `line` doesn't include its line feed.
 pub fn ends_header(line: [u8]) -> Bool { line.is_empty() or line == "\r".bytes }
 
+// mime allows no other white space before a field's colon.
+const blanks = ascii_set(" \t")
+
 fn starts_field(line: [u8]) -> Bool {
   (before_colon, some(_)) = line.cut(':') else return false
-  name = before_colon.trim_end()
+  name = before_colon.trim_end_chars(blanks)
   not name.is_empty() and name.all(byte => byte is '!'..='~')
 }
 
