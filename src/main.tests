@@ -249,6 +249,30 @@ test "a deleted message still joins its thread by its encoded links" with scenar
   })
 }
 
+test "an audit line whose IDs were logged undecoded still joins its thread" with scenarios {
+  (id, link) = each(
+    ("middle@x", "=?utf-8?q?=3Cfirst=40x=3E?="),
+    ("middle@x", "=?utf-8?b?PGZpcnN0QHg+?="),
+    ("middle@x", "fi?==?utf-8?q?rst@x"),  // The field was =?utf-8?q?<fi?= =?utf-8?q?rst@x>?=
+    ("=?utf-8?q?=3Cmiddle=40x=3E?=", "first@x"),
+  )
+  headers = [
+    "Message-ID: <first@x>",
+    "Message-ID: <last@x>\nIn-Reply-To: <middle@x>",
+    "Message-ID: <other@x>",
+  ]
+  with_expired_mail("first@x", headers, () => {
+    write_file(
+      "audit",
+      `{"event":"delete","time":"2027-01-01T03:00:00.000Z","path":"cur/0",`
+        + "\"id\":\"{id}\",\"links\":[\"{link}\"],"
+        + `"date":"2015-01-01T10:00:00.000Z","category":"c","retention":"7 years"}`
+        + "\n",
+    )
+    expect_listing(["first@x", "last@x"], deleted: ["other@x"])
+  })
+}
+
 // Checks that both kinds of run stop with this exit code and message, and change nothing.
 fn expect_refusal(exit_code: Int, message: Str) {
   before = files()
