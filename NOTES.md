@@ -18,7 +18,8 @@ None.
 - Mail with no readable date, or in a folder with no category, is kept and reported.
 - A hold on an ID that no message has or names may be mistyped, so nothing at all is deleted until the
   hold is corrected, or the message or a reply to it arrives.
-- A message that has been deleted still links its thread.
+- A message that has been deleted still links its thread. If its audit line has encoded words in place
+  of IDs, they're decoded as the log is read. A link that the line lacks, or has only part of, is lost.
 - A message is a regular file in a folder named cur or new, unless its name begins with a dot.
 - A `folder` line covers just that maildir, and not those below it. It comes after its category's line.
 - Each copy of a message follows its own folder's category, and a hold covers every copy.

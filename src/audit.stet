@@ -60,7 +60,7 @@ pub fn each_deleted(log: Path, visit: fn(Header)) {
   file.each_line(line => {
     line_number += 1
     match json.try_decode<Entry>(line.utf8_lossy()) {
-      some(:delete(deletion)) => visit(Header { id: deletion.id, links: deletion.links })
+      some(:delete(deletion)) => visit(header.from_audit_line(deletion.id, deletion.links))
       some(:cancel(_)) => {}
       // A crash can tear a line, but then its message wasn't removed.
       none => Log.line("purger: skipped line {line_number} of the audit log, which is damaged")

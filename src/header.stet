@@ -20,6 +20,17 @@ pub fn parse(message: [u8], fallback_id: Str) -> Header {
   Header { id, links: links.keys(), date: latest_date(fields) }
 }
 
+// The header of a deleted message, from its audit line. A line from an older purger may have
+// encoded words in place of IDs, and then what they decode to is linked too.
+pub fn from_audit_line(id: Str, links: [Text]) -> Header {
+  Header { id, links: links + ids_behind(id) + links.flat_map(link => ids_behind(link)) }
+}
+
+fn ids_behind(logged: Str) -> List<Text> {
+  words = if begins_inside_word(logged) { "=?us-ascii?q?<{logged}>?=" } else { logged }
+  decoded_ids(encoded_words.decode(words) else return [])
+}
+
 // mime may take a line that isn't a field for the start of the body, which would hide the links
 // after it. So such a line is made to continue the field before it.
 fn mend_stray_lines(message: [u8]) -> List<u8> {
