@@ -1,6 +1,6 @@
 #!/bin/sh
 # Purges a large archive: two threads that are each one long chain, of which one is held at its far
-# end, a message with a huge header, and one with a huge body.
+# end, two messages with huge headers, one plain and one encoded, and one with a huge body.
 #
 # This takes seconds, but over a minute with a development build, which rechecks all of an IdMap at
 # each addition.
@@ -23,11 +23,17 @@ awk -v count="$count" 'BEGIN {
   printf ' <0@x>\n\n'
 } > mail/News/new/long-header
 
+{
+  printf 'Date: 1 Jan 2015 10:00 GMT\nReferences:\n'
+  seq -f ' =?utf-8?q?<absent-%.0f?= =?utf-8?b?QHg+?= =?utf-8?q?=28?= =?utf-8?q?broken =?' 100000
+  printf ' =?utf-8?q?=3C0=40x=3E?=\n\n'
+} > mail/News/new/long-encoded-header
+
 printf 'Date: 1 Jan 2015 10:00 GMT\n\n' > mail/News/new/long-body
 truncate -s 20G mail/News/new/long-body
 
 printf 'category news: 1 month\nfolder News: news\nhold <%d@x>\n' $((count - 2)) > policy
-outcome="$((count / 20 + 1)); kept $((count / 20 + 1)) on hold,"
+outcome="$((count / 20 + 1)); kept $((count / 20 + 2)) on hold,"
 
 "$PROGRAM" mail --policy policy --audit audit --dry-run > out
 grep -q "^would delete $outcome" out
@@ -37,5 +43,6 @@ grep -q "^deleted $outcome" out
 test "$(wc -l < audit)" -eq $((count / 20 + 1))
 test -e mail/News/cur/0
 test -e mail/News/new/long-header
+test -e mail/News/new/long-encoded-header
 test ! -e mail/News/cur/1
 test ! -e mail/News/new/long-body
