@@ -1,7 +1,9 @@
 # Notes
 
 ## Open questions
-None.
+- **Should a malformed plain ID count when a well-formed one is in the same field?** It doesn't: in
+  `<a@x> b@x`, `<a@x> <b@x` and `<a@x> (oops <b@x>`, only a@x is a link, so a hold on b@x misses that
+  reply. Counting it would keep more mail, but could join threads by an address that a field mentions.
 
 ## Rules that must always hold
 1. No message in a thread that contains a held message is ever deleted, whenever that message arrived.
@@ -28,7 +30,7 @@ None.
 - IDs are compared exactly, including their case. Two replies to an absent message share a thread.
 - An ID counts when it's in encoded words (RFC 2047), in Message-ID, In-Reply-To or References: in the Q
   or B form, in either case, under any label that spells ASCII as ASCII, and split over words and lines.
-  Holds, the dry run and the audit log use the decoded ID.
+  Holds, the dry run and the audit log use the decoded ID, so a hold has to name that one.
 - A field with encoded words names all that it would if it were plain, so an ID in a comment doesn't
   count, unless the comment is left open. A broken word is read as far as it can be, and stops nothing.
 - A plain ID counts whatever is encoded beside it. If an ID in angle brackets can be read both as it's
