@@ -2,6 +2,7 @@
 import file_details
 import io
 import sim
+import tasks
 import server/scenarios { CommandResult, main_host, read_file, run_command, write_file }
 import ./helpers { Styles, categories, last_year, long_ago, mail, spell, yesterday }
 
@@ -393,8 +394,14 @@ test "whatever fails, held mail stays and deleted mail is in the audit log" with
 
 // There are few IDs, so that they are often shared, repeated or absent.
 type Number = Int where 0 <= it < 10
-type Age = day | year | decade
 type Folder = news | invoices | inbox
+
+// A letter's age on the first night.
+table Age | date: Str | days: Int {
+  day     | yesterday | 1
+  year    | last_year | 424
+  decade  | long_ago  | 4442
+}
 
 data Letter {
   id: Number,
@@ -421,20 +428,14 @@ fn Letter.path(self, number: Int) -> Text {
 }
 
 fn Letter.contents(self) -> Text {
-  date = match @age {
-    :day => yesterday
-    :year => last_year
-    :decade => long_ago
-  }
-
   in_reply_to = @in_reply_to.map(id => "In-Reply-To: {spell("<{id}@x>", @link_styles)}\n") else ""
   references = @reference.map(id => spell("<{id}@x>", @link_styles)) else ""
   own_id = spell("<{@id}@x>", @id_styles)
-  "{in_reply_to}Message-ID: {own_id}\nDate: {date}\nReferences: {references}\n\nHello.\n"
+  "{in_reply_to}Message-ID: {own_id}\nDate: {@age.date}\nReferences: {references}\n\nHello.\n"
 }
 
-// The spec's rules, in the slowest and plainest way.
-fn should_go(letter: Letter, letters: [Letter]) -> Bool {
+// The spec's rules, in the slowest and plainest way. `letters` is all that has ever been archived.
+fn thread_of(letter: Letter, letters: [Letter]) -> Set<Int> {
   var thread = Set.of(letter.ids())
   for _ in letters {
     for other in letters {
@@ -442,25 +443,153 @@ fn should_go(letter: Letter, letters: [Letter]) -> Bool {
     }
   }
 
-  has_expired = (letter.folder, letter.age) is (:news, :year | :decade) | (:invoices, :decade)
-  has_expired and not letters.any(other => other.is_held and thread.has(other.id))
+  thread
+}
+
+// No age that's drawn is within days of a period's end, so the calendar doesn't matter.
+fn has_expired(letter: Letter, days_passed: Int) -> Bool {
+  match letter.folder {
+    :news => letter.age.days + days_passed > 31
+    :invoices => letter.age.days + days_passed > 7 * 366
+    :inbox => false
+  }
+}
+
+fn should_go(letter: Letter, letters: [Letter], holds: [Int], days_passed: Int = 0) -> Bool {
+  has_expired(letter, days_passed) and not thread_of(letter, letters).has_any(Set.of(holds))
+}
+
+fn write_policy(holds: [Int]) {
+  write_file("policy", categories + holds.map(id => "hold <{id}@x>\n").join(""))
 }
 
 test "both kinds of run match a plain model of the spec" (drawn: [Letter?; 10]) with scenarios {
   letters = drawn.filter_map(letter => letter)
-  holds = letters.filter(letter => letter.is_held).map(letter => "hold <{letter.id}@x>\n")
+  holds: List<Int> = letters.filter(letter => letter.is_held).map(letter => letter.id)
   scenarios.run(main, autostart: false, files: [("mail/index", "")], () => {
-    write_file("policy", categories + holds.join(""))
+    write_policy(holds)
     for number, letter in letters { write_file("mail/{letter.path(number)}", letter.contents()) }
 
     listing = run_command(dry_run).stdout
     expect run_command(real_run).exit_code == 0
     for number, letter in letters {
       path = letter.path(number)
-      goes = should_go(letter, letters)
+      goes = should_go(letter, letters, holds)
       expect listing.lines().any(line => line.starts_with("delete {path} ")) == goes
       expect (read_file("mail/{path}") is none) == goes
       expect (read_file("audit") else "").contains("\"path\":\"{path}\"") == goes
     }
+  })
+}
+
+// What the model knows of an archive that lasts for many nights.
+type Firm {
+  letters: List<Letter> = [],
+  deleted: List<Int> = [],  // positions in `letters`
+  holds: List<Int> = [],
+  days_passed: Int = 0,
+}
+
+fn Firm.deliver(edit self, letter: Letter) {
+  write_file("mail/{letter.path(@letters.size)}", letter.contents())
+  @letters.push(letter)
+  if letter.is_held { @holds.push(letter.id) }
+}
+
+fn Firm.wait(edit self, days: Int) {
+  _ = tasks.sleep(24h * days)
+  @days_passed += days
+}
+
+// Does a dry run and a real one, and compares them, the archive and the audit log with the model.
+fn Firm.check_night(edit self) {
+  write_policy(@holds)
+  is_refused = @holds.any(id => not @letters.any(letter => letter.ids().has(id)))
+  var going = List<Int>()
+  for number, letter in @letters {
+    if is_refused or @deleted.has(number) { continue }
+    if should_go(letter, @letters, @holds, @days_passed) { going.push(number) }
+  }
+
+  listing = run_command(dry_run)
+  result = run_command(real_run)
+  expect listing.exit_code == result.exit_code
+    and result.exit_code == if is_refused { 2 } else { 0 }
+  if not is_refused { expect result.stderr == "" }
+
+  @deleted.extend(going)
+  log = read_file("audit") else ""
+  expect log.lines().size == @deleted.size
+  for number, letter in @letters {
+    path = letter.path(number)
+    expect listing.stdout.contains("delete {path} ") == going.has(number)
+    expect (read_file("mail/{path}") is none) == @deleted.has(number)
+    expect log.contains("\"path\":\"{path}\"") == @deleted.has(number)
+  }
+}
+
+table Pause | days: Int {
+  day       | 1
+  weeks     | 40
+  years     | 2600
+}
+
+// What happens before a night's run. The hold may be on an ID that is deleted, absent or unknown.
+data Day { pause: Pause, lifts_holds: Bool, mail: [Letter?; 3], hold: Number? }
+
+test "night after night, runs match the model" (first: [Letter; 4], days: [Day; 3]) with scenarios {
+  scenarios.run(main, autostart: false, () => {
+    // Nothing is held on the first night, so that it leaves gaps in the threads.
+    var firm = Firm {}
+    for letter in first { firm.deliver(Letter { ..letter, is_held: false }) }
+    firm.check_night()
+
+    for day in days {
+      firm.wait(day.pause.days)
+      if day.lifts_holds { firm.holds.clear() }
+      for letter in day.mail.filter_map(letter => letter) { firm.deliver(letter) }
+      if day.hold is some(id) { firm.holds.push(id) }
+      firm.check_night()
+    }
+  })
+}
+
+// An expired letter that answers `parent`.
+fn old_letter(id: Number, folder: Folder, parent: Number?) -> Letter {
+  Letter {
+    id,
+    in_reply_to: parent,
+    reference: none,
+    age: :year,
+    folder,
+    is_held: false,
+    id_styles: none,
+    link_styles: none,
+  }
+}
+
+test "a late hold and a late reply meet across any gaps in a thread" with scenarios {
+  run_as_written()  // The shorter tests above run the same code on damaged input.
+  (gaps, held, answered) = (each(0..16), each(0..4), each(0..4))
+  scenarios.run(main, autostart: false, () => {
+    // Each of four letters answers the one before. Those in `gaps` go on the first night.
+    var firm = Firm {}
+    for id in 0..4 {
+      folder: Folder = if ((gaps >> id) & 1) == 1 { :news } else { :invoices }
+      firm.deliver(old_letter(id, folder, Number.of(id - 1)))
+    }
+
+    firm.deliver(old_letter(9, :invoices, none))
+    firm.check_night()
+
+    firm.holds.push(held)
+    firm.wait(Pause.years.days)
+    firm.deliver(old_letter(4, :news, answered))
+    firm.check_night()
+    expect firm.deleted.size == u8(gaps).count_ones() + 1  // Only the unrelated letter has gone.
+
+    firm.holds.clear()
+    firm.check_night()
+    expect firm.deleted.size == 6
   })
 }
