@@ -25,15 +25,23 @@ pub data Deletion {
 // Follows a deletion that was announced and then didn't go through.
 pub data Cancellation { time: Moment, path: Text, reason: Text }
 
+// The bytes are one whole line, which gives the message's path, its ID and all its links, and why
+// it's being deleted.
+pub spec fn announces(line: [u8], expired: Expired) -> Bool {
+  line.last() == '\n' and any deletion: Deletion {
+    json.spells(line[..line.size - 1], Entry.delete(deletion))
+      and deletion.path == expired.message.path
+      and deletion.id == expired.message.header.id
+      and deletion.links == expired.message.header.links
+      and deletion.date == expired.date
+      and deletion.category == expired.category.name
+  }
+}
+
 // The line is on the disk when this returns.
 pub fn announce(log: Path, expired: Expired) {
   claim if succeeds {
-    any append(file, entry) returned _ {
-      file == log
-        and entry is :delete(deletion)
-        and deletion.path == expired.message.path
-        and deletion.id == expired.message.header.id
-    }
+    last io.append_lines(file, line) returned _ and file == log and announces(line, expired)
   }
 
   append(log, :delete(Deletion {
@@ -59,13 +67,25 @@ pub fn each_deleted(log: Path, visit: fn(Header)) {
   var line_number = 0
   file.each_line(line => {
     line_number += 1
-    match json.try_decode<Entry>(line.utf8_lossy()) {
+    match parse_line(line) {
       some(:delete(deletion)) => visit(header.from_audit_line(deletion.id, deletion.links))
       some(:cancel(_)) => {}
       // A crash can tear a line, but then its message wasn't removed.
       none => Log.line("purger: skipped line {line_number} of the audit log, which is damaged")
     }
   })
+}
+
+// `line` doesn't include its line feed.
+fn parse_line(line: [u8]) -> Entry? { json.try_decode<Entry>(line.utf8_lossy()) }
+
+// Whatever a message's ID and links are, a later run gets them back from its line.
+pub proof fn an_announcement_reads_back(line: [u8], expired: Expired) {
+  require announces(line + ['\n'], expired)
+  claim not line.has('\n')
+  claim parse_line(line) is some(:delete(deletion))
+    and deletion.id == expired.message.header.id
+    and deletion.links == expired.message.header.links
 }
 
 fn append(log: Path, entry: Entry) {

@@ -8,13 +8,18 @@ import ./policy
 import ./purge
 import ./scan
 
-// A file is removed only on the latest verdict, and only once its audit line has been written.
+// A file is removed only on the latest verdict.
 claim before io.Folder.remove(_, path, _) {
   last archive.Archive.verdict returned :delete(expired) and expired.message.path == path
 }
 
-claim before io.Folder.remove(_, path, _) {
-  last audit.announce(_, expired) returned _ and expired.message.path == path
+// By then, the last line that was added to the log that --audit names is that message's.
+claim before io.Folder.remove(_, _, _) {
+  last cli.read<Options> returned options
+    and last archive.Archive.verdict returned :delete(expired)
+    and last io.append_lines(log, line) returned _
+    and log == options.audit.path()
+    and audit.announces(line, expired)
 }
 
 // There's no other way to lose a file.
