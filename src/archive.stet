@@ -49,6 +49,7 @@ pub fn Archive.new(take policy: Policy) -> Archive {
 // Adds a message, in place of any that had its path. That one's links stay.
 pub fn Archive.add(edit self, message: Message) -> Id<Message> {
   claim @messages.get(result) == message
+  claim identical(@policy, old @policy)
   claim every id: Id<Message> {
     if (old self).messages.has(id) { @messages.has(id) }
   }
@@ -63,7 +64,7 @@ pub fn Archive.add(edit self, message: Message) -> Id<Message> {
 pub fn Archive.add_links(edit self, header: Header) {
   claim has_links(@threads, header)
   claim every link in old @threads.links { @threads.links.has(link) }
-  claim identical(@messages, old @messages)
+  claim identical(@messages, old @messages) and identical(@policy, old @policy)
 
   _ = @unmatched_holds.swap_remove(header.id)
   for named in header.links {

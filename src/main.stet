@@ -13,6 +13,21 @@ claim before io.Folder.remove(_, path, _) {
   last archive.Archive.verdict returned :delete(expired) and expired.message.path == path
 }
 
+// That verdict is for a time that the clock gave.
+claim before io.Folder.remove(_, _, _) {
+  last archive.Archive.verdict(_, _, now) returned _ and any Clock.now returned time { time == now }
+}
+
+// It has the holds and the categories that were last read from the file that --policy names.
+claim before io.Folder.remove(_, _, _) {
+  last cli.read<Options> returned options
+    and last archive.Archive.verdict(judge, _, _) returned _
+    and last io.read_text(file, _) returned text
+    and file == options.policy.path()
+    and policy.parse(text) returns rules
+    and identical(judge.policy, rules)
+}
+
 // By then, the last line that was added to the log that --audit names is that message's.
 claim before io.Folder.remove(_, _, _) {
   last cli.read<Options> returned options

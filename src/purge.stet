@@ -30,6 +30,8 @@ pub fn purge(paths: Paths, now: Moment) -> Tally {
   _lock = top.lock()
   var mail = Scan.start(top, paths), tally = Tally {}
   for id in mail.archive.messages.by_id.ids() {
+    invariant mail.paths == paths
+
     match delete_if_due(edit mail, id, now) {
       :carried_out(verdict) => tally.count(verdict)
       :changed => {}

@@ -28,9 +28,12 @@ pub unique type Scan {
   watch: TreeWatch,
   policy_text: Text,
 }
+  claim policy.parse(@policy_text) returns rules and identical(@archive.policy, rules)
 
 // Fails if anything can't be read, since any message may be the link between a hold and a thread.
 pub fn Scan.start(take top: io.Folder, paths: Paths) -> Scan {
+  claim if succeeds { result.paths == paths }
+
   policy_text = io.read_text(paths.policy)
   var archive = Archive.new(policy.parse(policy_text))
   audit.each_deleted(paths.audit, header => archive.add_links(header))
@@ -50,6 +53,11 @@ pub fn Scan.start(take top: io.Folder, paths: Paths) -> Scan {
 // Returns the verdict on a message. One to delete it rests on how things stand at this moment, and
 // is none if its file has been moved or removed.
 pub fn Scan.verdict(edit self, id: Id<Message>, now: Moment) -> Verdict? {
+  claim @paths == old @paths
+  claim if succeeds and result is some(:delete(_)) {
+    last io.read_text(file, _) returned text and file == @paths.policy and text == @policy_text
+  }
+
   verdict = @archive.verdict(id, now)
   if verdict is not :delete(_) { return verdict }
 
