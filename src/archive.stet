@@ -23,14 +23,17 @@ pub type Archive {
   pub readonly policy: Policy,
   // By path. None is ever removed, so an id always finds its message.
   pub readonly messages: NamedIdMap<Text, Message> = NamedIdMap.new(),
+  // Every header that has been added, including those of deleted and replaced messages.
+  pub readonly headers: ProofOnly<List<Header>> = proof_only([]),
   threads: Threads,
   // The holds on IDs that no message has or names.
   pub readonly unmatched_holds: Set<Text>,
 }
   // Every hold is in force, and every message is linked with all that it names.
   claim @threads.holds == @policy.holds
+  claim every header in @headers { has_links(@threads, header) }
   claim every id: Id<Message> {
-    if @messages.get(id) is some(message) { has_links(@threads, message.header) }
+    if @messages.get(id) is some(message) { @headers.has(message.header) }
   }
 
 spec fn has_links(threads: Threads, header: Header) -> Bool {
@@ -38,7 +41,8 @@ spec fn has_links(threads: Threads, header: Header) -> Bool {
 }
 
 pub fn Archive.new(take policy: Policy) -> Archive {
-  claim identical(result.policy, old policy)
+  claim identical(result.policy, old policy) and result.headers.is_empty()
+  claim every id: Id<Message> { not result.messages.has(id) }
 
   var threads = Threads.new()
   for id in policy.holds { threads.hold(id) }
@@ -49,9 +53,9 @@ pub fn Archive.new(take policy: Policy) -> Archive {
 // Adds a message, in place of any that had its path. That one's links stay.
 pub fn Archive.add(edit self, message: Message) -> Id<Message> {
   claim @messages.get(result) == message
-  claim identical(@policy, old @policy)
+  claim @headers == old @headers + [message.header] and identical(@policy, old @policy)
   claim every id: Id<Message> {
-    if (old self).messages.has(id) { @messages.has(id) }
+    if id != result { @messages.get(id) == (old self).messages.get(id) }
   }
 
   @add_links(message.header)
@@ -62,15 +66,20 @@ pub fn Archive.add(edit self, message: Message) -> Id<Message> {
 
 // Adds just a message's links. A message that has been deleted still joins the rest of its thread.
 pub fn Archive.add_links(edit self, header: Header) {
-  claim has_links(@threads, header)
+  claim @headers == old @headers + [header]
   claim every link in old @threads.links { @threads.links.has(link) }
   claim identical(@messages, old @messages) and identical(@policy, old @policy)
 
   _ = @unmatched_holds.swap_remove(header.id)
-  for named in header.links {
+  for at, named in header.links {
+    invariant every earlier in @headers { has_links(@threads, earlier) }
+    invariant every done in header.links[..at] { @threads.has_link(header.id, done) }
+
     _ = @unmatched_holds.swap_remove(named)
     @threads.link(header.id, named)
   }
+
+  @headers = proof_only(@headers + [header])
 }
 
 pub fn Archive.verdict(self, id: Id<Message>, now: Moment) -> Verdict {
@@ -92,13 +101,9 @@ pub fn Archive.verdict(self, id: Id<Message>, now: Moment) -> Verdict {
   :delete(Expired { message, category, date })
 }
 
-// Some message in the archive has the ID `from`, and names `to`.
-spec fn Archive.names(self, from: Str, to: Str) -> Bool {
-  any id: Id<Message> {
-    @messages.get(id) is some(message)
-      and message.header.id == from
-      and message.header.links.has(to)
-  }
+// Some message that was added, even if it has since gone, has the ID `from` and names `to`.
+pub spec fn Archive.names(self, from: Str, to: Str) -> Bool {
+  any header in @headers { header.id == from and header.links.has(to) }
 }
 
 // If any chain of IDs leads from a hold to a message, that message isn't deleted. This is true of

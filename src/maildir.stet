@@ -21,6 +21,12 @@ pub fn list(top: io.Folder) -> List<Text> { top.walk(enter: _ => true).map(entry
 // Returns the message at `path`, or none if there isn't one. It fails for a symbolic link, which
 // may lead to mail that belongs in a held thread.
 pub fn read(top: io.Folder, path: Str) -> Message? {
+  claim if succeeds and result is some(message) {
+    message.path == path
+      and folder_of(path) == message.folder
+      and any io.Folder.open(_, opened) returned _ { opened == path }
+  }
+
   stat = try top.stat(path)
   if stat.kind is :link { fail top.error(path, :link) }
   if stat.kind is not :file { return none }

@@ -3,7 +3,6 @@ import cli
 import io
 import system
 import ./archive
-import ./audit
 import ./policy
 import ./purge
 import ./scan
@@ -13,28 +12,18 @@ claim before io.Folder.remove(_, path, _) {
   last archive.Archive.verdict returned :delete(expired) and expired.message.path == path
 }
 
-// That verdict is for a time that the clock gave.
-claim before io.Folder.remove(_, _, _) {
-  last archive.Archive.verdict(_, _, now) returned _ and any Clock.now returned time { time == now }
-}
+// Only `purge` removes files, and its claims say what that verdict rests on. It's given the paths
+// on the command line and the clock's time.
+claim never uses io.Folder.remove except [purge.purge]
 
-// It has the holds and the categories that were last read from the file that --policy names.
-claim before io.Folder.remove(_, _, _) {
+claim before purge.purge(paths, now) {
   last cli.read<Options> returned options
-    and last archive.Archive.verdict(judge, _, _) returned _
-    and last io.read_text(file, _) returned text
-    and file == options.policy.path()
-    and policy.parse(text) returns rules
-    and identical(judge.policy, rules)
-}
-
-// By then, the last line that was added to the log that --audit names is that message's.
-claim before io.Folder.remove(_, _, _) {
-  last cli.read<Options> returned options
-    and last archive.Archive.verdict returned :delete(expired)
-    and last io.append_lines(log, line) returned _
-    and log == options.audit.path()
-    and audit.announces(line, expired)
+    and not options.dry_run
+    and paths.archive == options.archive.path()
+    and paths.policy == options.policy.path()
+    and paths.audit == options.audit.path()
+    and last Clock.now returned time
+    and time == now
 }
 
 // There's no other way to lose a file.

@@ -1,8 +1,9 @@
 // One run over an archive. If another run has the archive, this one waits for it.
 import idmap { Id }
 import io
-import ./archive { Message, Verdict }
+import ./archive { Archive, Message, Verdict }
 import ./audit
+import ./policy
 import ./report { Tally }
 import ./scan { Paths, Scan }
 
@@ -26,11 +27,41 @@ pub fn dry_run(paths: Paths, now: Moment) -> List<Text> {
 
 // Deletes what has expired and isn't held. Mail that arrives meanwhile is left for the next run.
 pub fn purge(paths: Paths, now: Moment) -> Tally {
+  // The verdict behind a removal is for the time `now`, and has every message that has been read.
+  claim before io.Folder.remove(_, _, _) {
+    last Archive.verdict(judge, _, time) returned _ and time == now and scan.has_all_mail(judge)
+  }
+
+  // It's about a message that was read from the file that is removed.
+  claim before io.Folder.remove(_, path, _) {
+    last Archive.verdict returned :delete(expired)
+      and scan.was_read(expired.message)
+      and expired.message.path == path
+  }
+
+  // It has the holds and the categories that were last read from the policy file.
+  claim before io.Folder.remove(_, _, _) {
+    last Archive.verdict(judge, _, _) returned _
+      and last io.read_text(file, _) returned text
+      and file == paths.policy
+      and policy.parse(text) returns rules
+      and identical(judge.policy, rules)
+  }
+
+  // By then, the last line that was added to the audit log is that message's.
+  claim before io.Folder.remove(_, _, _) {
+    last Archive.verdict returned :delete(expired)
+      and last io.append_lines(log, line) returned _
+      and log == paths.audit
+      and audit.announces(line, expired)
+  }
+
   top = io.Folder.open_to_edit(paths.archive)
   _lock = top.lock()
   var mail = Scan.start(top, paths), tally = Tally {}
   for id in mail.archive.messages.by_id.ids() {
     invariant mail.paths == paths
+    invariant scan.has_all_mail(mail.archive) and scan.has_only_read_mail(mail.archive)
 
     match delete_if_due(edit mail, id, now) {
       :carried_out(verdict) => tally.count(verdict)

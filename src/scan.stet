@@ -33,6 +33,9 @@ pub unique type Scan {
 // Fails if anything can't be read, since any message may be the link between a hold and a thread.
 pub fn Scan.start(take top: io.Folder, paths: Paths) -> Scan {
   claim if succeeds { result.paths == paths }
+  claim if succeeds {
+    has_all_mail(result.archive) and has_only_read_mail(result.archive)
+  }
 
   policy_text = io.read_text(paths.policy)
   var archive = Archive.new(policy.parse(policy_text))
@@ -54,8 +57,19 @@ pub fn Scan.start(take top: io.Folder, paths: Paths) -> Scan {
 // is none if its file has been moved or removed.
 pub fn Scan.verdict(edit self, id: Id<Message>, now: Moment) -> Verdict? {
   claim @paths == old @paths
-  claim if succeeds and result is some(:delete(_)) {
-    last io.read_text(file, _) returned text and file == @paths.policy and text == @policy_text
+  claim adds_what_was_read(old @archive, @archive)
+  claim if succeeds and result is some(:delete(expired)) {
+    @archive.messages.get(id) == expired.message
+      and last io.read_text(file, _) returned text
+      and file == @paths.policy
+      and text == @policy_text
+  }
+
+  claim if succeeds and result is some(verdict) {
+    last Archive.verdict(judge, _, time) returned answer
+      and identical(judge, @archive)
+      and time == now
+      and answer == verdict
   }
 
   verdict = @archive.verdict(id, now)
@@ -68,17 +82,31 @@ pub fn Scan.verdict(edit self, id: Id<Message>, now: Moment) -> Verdict? {
 }
 
 fn Scan.read_all(edit self) {
-  for path in maildir.list(@top) { @read(path) }
+  claim adds_what_was_read(old @archive, @archive)
+
+  for path in maildir.list(@top) {
+    invariant adds_what_was_read(old @archive, @archive)
+
+    @read(path)
+  }
 }
 
 fn Scan.read(edit self, path: Str) {
+  claim adds_what_was_read(old @archive, @archive)
+
   if maildir.read(@top, path) is some(message) { _ = @archive.add(message) }
 }
 
 // Reads all that has changed, including what changes while it does so.
 fn Scan.catch_up(edit self) {
+  claim adds_what_was_read(old @archive, @archive)
+
   while pending_changes(edit @watch) is some(changes) {
+    invariant adds_what_was_read(old @archive, @archive)
+
     for change in changes {
+      invariant adds_what_was_read(old @archive, @archive)
+
       path = system.decode_file_name(change.name)
       match change.kind {
         :created | :moved_here | :written | :closed_after_write => @read(path)
@@ -105,4 +133,33 @@ fn pending_changes(edit watch: TreeWatch) -> List<unix.Change>? {
 
   if failure is some(error) { fail error }
   changes
+}
+
+pub spec fn was_read(message: Message) -> Bool {
+  any maildir.read returned some(found) { found == message }
+}
+
+// The archive has the header of every message that has been read so far.
+pub spec fn has_all_mail(archive: Archive) -> Bool {
+  every maildir.read returned found {
+    if found is some(message) { archive.headers.has(message.header) }
+  }
+}
+
+// Its messages all came from the disk.
+pub spec fn has_only_read_mail(archive: Archive) -> Bool {
+  every id: Id<Message> {
+    if archive.messages.get(id) is some(message) { was_read(message) }
+  }
+}
+
+// `after` is `before` with just what has been read meanwhile.
+spec fn adds_what_was_read(before: Archive, after: Archive) -> Bool {
+  has_all_mail(after)
+    and (every header in before.headers { after.headers.has(header) })
+    and every id: Id<Message> {
+      if after.messages.get(id) is some(message) {
+        before.messages.get(id) == message or was_read(message)
+      }
+    }
 }
