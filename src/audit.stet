@@ -2,8 +2,8 @@
 // so that later runs still know how the rest of its thread is connected.
 import io
 import json { Json }
-import ./archive { Expired }
-import ./header { Header }
+import ./archive { Archive, Expired }
+import ./header
 
 pub type Entry = delete(Deletion) | cancel(Cancellation)
 
@@ -59,21 +59,49 @@ pub fn cancel(log: Path, path: Str, reason: Str) {
   append(log, :cancel(Cancellation { time: Clock.now(), path, reason }))
 }
 
-// Calls `visit` with the header of each message in the log, which needn't exist yet.
-pub fn each_deleted(log: Path, visit: fn(Header)) {
+// The archive has the links of every deletion that has been read from the log so far.
+pub spec fn has_all_deleted(archive: Archive) -> Bool {
+  every parse_line returned entry {
+    if entry is some(:delete(deletion)) {
+      every link in deletion.links { archive.names(deletion.id, link) }
+    }
+  }
+}
+
+spec fn has_parsed_each_line() -> Bool {
+  after io.Reader.read_line returned some(line) { parse_line(line) returned _ }
+}
+
+// Adds the links of each message in the log, which needn't exist yet.
+pub fn link_deleted(log: Path, edit archive: Archive) {
+  // If there is a log, it's read to its end, and no line is passed over.
+  claim if succeeds {
+    io.stat(log) returned none
+      or (io.open(log) returned _ and last io.Reader.read_line returned none)
+  }
+
+  claim if succeeds { has_parsed_each_line() and has_all_deleted(archive) }
+  claim identical(archive.policy, old archive.policy)
+  claim identical(archive.messages, old archive.messages)
+
   stat = io.stat(log) else return
   if stat.kind is not :file { fail io.error(log, :not_file) }  // /dev/null would lose every line.
   file = io.open(log)
-  var line_number = 0
-  file.each_line(line => {
+  var reader = file.reader(), line_number = 0
+  while reader.read_line() is some(line) {
+    invariant has_parsed_each_line() and has_all_deleted(archive)
+    invariant identical(archive.policy, old archive.policy)
+    invariant identical(archive.messages, old archive.messages)
+
     line_number += 1
     match parse_line(line) {
-      some(:delete(deletion)) => visit(header.from_audit_line(deletion.id, deletion.links))
+      some(:delete(deletion)) =>
+        archive.add_links(header.from_audit_line(deletion.id, deletion.links))
       some(:cancel(_)) => {}
       // A crash can tear a line, but then its message wasn't removed.
       none => Log.line("purger: skipped line {line_number} of the audit log, which is damaged")
     }
-  })
+  }
 }
 
 // `line` doesn't include its line feed.

@@ -23,6 +23,8 @@ pub fn parse(message: [u8], fallback_id: Str) -> Header {
 // The header of a deleted message, from its audit line. A line from an older purger may have
 // encoded words in place of IDs, and then what they decode to is linked too.
 pub fn from_audit_line(id: Str, links: [Text]) -> Header {
+  claim result.id == id and every link in links { result.links.has(link) }
+
   Header { id, links: links + ids_behind(id) + links.flat_map(link => ids_behind(link)) }
 }
 

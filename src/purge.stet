@@ -32,6 +32,13 @@ pub fn purge(paths: Paths, now: Moment) -> Tally {
     last Archive.verdict(judge, _, time) returned _ and time == now and scan.has_all_mail(judge)
   }
 
+  // It has the links of the messages that the audit log says earlier runs deleted.
+  claim before io.Folder.remove(_, _, _) {
+    last Archive.verdict(judge, _, _) returned _
+      and audit.has_all_deleted(judge)
+      and any audit.link_deleted(log, _) returned _ { log == paths.audit }
+  }
+
   // It's about a message that was read from the file that is removed.
   claim before io.Folder.remove(_, path, _) {
     last Archive.verdict returned :delete(expired)
@@ -62,6 +69,7 @@ pub fn purge(paths: Paths, now: Moment) -> Tally {
   for id in mail.archive.messages.by_id.ids() {
     invariant mail.paths == paths
     invariant scan.has_all_mail(mail.archive) and scan.has_only_read_mail(mail.archive)
+    invariant audit.has_all_deleted(mail.archive)
 
     match delete_if_due(edit mail, id, now) {
       :carried_out(verdict) => tally.count(verdict)

@@ -39,7 +39,7 @@ pub fn Scan.start(take top: io.Folder, paths: Paths) -> Scan {
 
   policy_text = io.read_text(paths.policy)
   var archive = Archive.new(policy.parse(policy_text))
-  audit.each_deleted(paths.audit, header => archive.add_links(header))
+  audit.link_deleted(paths.audit, edit archive)
 
   // The watch has to begin before the listing, so that no change falls between them.
   watch = file_watch.watch_tree(paths.archive, [])
