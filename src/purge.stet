@@ -87,6 +87,11 @@ type Outcome =
   | failed   // The file couldn't be removed, which needn't hold up the others.
 
 fn delete_if_due(edit mail: Scan, id: Id<Message>, now: Moment) -> Outcome {
+  // The wait for the audit line is followed by one more look for new mail and new holds.
+  claim before io.Folder.remove(_, _, _) {
+    after audit.announce returned _ { Scan.verdict returned some(:delete(_)) }
+  }
+
   verdict = mail.verdict(id, now) else return :changed
   :delete(expired) = verdict else return :carried_out(verdict)
   path = expired.message.path

@@ -37,6 +37,10 @@ pub fn Scan.start(take top: io.Folder, paths: Paths) -> Scan {
     has_all_mail(result.archive) and has_only_read_mail(result.archive)
   }
 
+  // The whole tree is read once the watch has begun, and no failure to read it is passed over.
+  claim before Scan.read_all(_) { file_watch.watch_tree(paths.archive) returned _ }
+  claim if succeeds { Scan.read_all returned _ and has_missed_nothing() }
+
   policy_text = io.read_text(paths.policy)
   var archive = Archive.new(policy.parse(policy_text))
   audit.link_deleted(paths.audit, edit archive)
@@ -58,8 +62,10 @@ pub fn Scan.start(take top: io.Folder, paths: Paths) -> Scan {
 pub fn Scan.verdict(edit self, id: Id<Message>, now: Moment) -> Verdict? {
   claim @paths == old @paths
   claim adds_what_was_read(old @archive, @archive)
+  claim if succeeds { has_missed_nothing() }
   claim if succeeds and result is some(:delete(expired)) {
     @archive.messages.get(id) == expired.message
+      and last pending_changes returned none
       and last io.read_text(file, _) returned text
       and file == @paths.policy
       and text == @policy_text
@@ -83,9 +89,13 @@ pub fn Scan.verdict(edit self, id: Id<Message>, now: Moment) -> Verdict? {
 
 fn Scan.read_all(edit self) {
   claim adds_what_was_read(old @archive, @archive)
+  claim if succeeds { last maildir.list returned paths and has_looked_at(paths) }
+  claim if succeeds { has_missed_nothing() }
 
-  for path in maildir.list(@top) {
-    invariant adds_what_was_read(old @archive, @archive)
+  paths = maildir.list(@top)
+  for at, path in paths {
+    invariant has_looked_at(paths[..at])
+    invariant adds_what_was_read(old @archive, @archive) and has_missed_nothing()
 
     @read(path)
   }
@@ -93,6 +103,7 @@ fn Scan.read_all(edit self) {
 
 fn Scan.read(edit self, path: Str) {
   claim adds_what_was_read(old @archive, @archive)
+  claim if succeeds { maildir.read(_, path) returned _ and has_missed_nothing() }
 
   if maildir.read(@top, path) is some(message) { _ = @archive.add(message) }
 }
@@ -100,12 +111,13 @@ fn Scan.read(edit self, path: Str) {
 // Reads all that has changed, including what changes while it does so.
 fn Scan.catch_up(edit self) {
   claim adds_what_was_read(old @archive, @archive)
+  claim if succeeds { last pending_changes returned none and has_missed_nothing() }
 
   while pending_changes(edit @watch) is some(changes) {
-    invariant adds_what_was_read(old @archive, @archive)
+    invariant adds_what_was_read(old @archive, @archive) and has_missed_nothing()
 
     for change in changes {
-      invariant adds_what_was_read(old @archive, @archive)
+      invariant adds_what_was_read(old @archive, @archive) and has_missed_nothing()
 
       path = system.decode_file_name(change.name)
       match change.kind {
@@ -133,6 +145,14 @@ fn pending_changes(edit watch: TreeWatch) -> List<unix.Change>? {
 
   if failure is some(error) { fail error }
   changes
+}
+
+spec fn has_missed_nothing() -> Bool {
+  maildir.list never failed and maildir.read never failed and pending_changes never failed
+}
+
+spec fn has_looked_at(paths: [Text]) -> Bool {
+  every path in paths { maildir.read(_, path) returned _ }
 }
 
 pub spec fn was_read(message: Message) -> Bool {
