@@ -11,42 +11,41 @@ type Member {}
 pub data Link { from: Text, to: Text }
 
 pub type Threads {
-  threads: IdMap<Thread> = IdMap.new(),
-  members: NamedIdMap<Text, Member> = NamedIdMap.new(),
-  groups: Groups<Thread, Member> = Groups.new(),
+  sets: Sets = Sets {},
   // All that `link` and `hold` have been given.
   pub readonly links: ProofOnly<List<Link>> = proof_only([]),
   pub readonly holds: List<Text> = [],
 }
-  claim @groups.joins(@threads, @members.by_id)
   claim every link in @links { @share_thread(link.from, link.to) }
   claim every id in @holds { @hold_on(id) is not none }
 
+  // Nothing but a link joins two IDs, and nothing but a hold on one of its IDs holds a thread.
+  claim every ids: Set<Text> {
+    if @is_closed(ids) { @sets.splits_no_thread(ids) }
+  }
+  claim every id: Text {
+    if @hold_on(id) is some(held) { @holds.has(held) and @share_thread(id, held) }
+  }
+
 pub fn Threads.new() -> Threads { Threads {} }
 
-fn Threads.thread_of(self, id: Str) -> Id<Thread>? { @groups.owner_of(try @members.find(id)) }
-
-pub fn Threads.has(self, id: Str) -> Bool { @thread_of(id) is not none }
-
-pub fn Threads.share_thread(self, a: Str, b: Str) -> Bool {
-  @has(a) and @thread_of(a) == @thread_of(b)
-}
+pub fn Threads.share_thread(self, a: Str, b: Str) -> Bool { @sets.share_thread(a, b) }
 
 // Returns the ID of a held message in this ID's thread, if there is one.
-pub fn Threads.hold_on(self, id: Str) -> Text? { @threads.at(try @thread_of(id)).hold }
+pub fn Threads.hold_on(self, id: Str) -> Text? { @sets.hold_on(id) }
 
 // Puts the two IDs, and all that already shares a thread with either, in one thread.
 pub fn Threads.link(edit self, from: Str, to: Str) {
   claim @links == old @links + [Link { from, to }] and @holds == old @holds
 
-  first = @find_or_start(from)
-  second = @find_or_start(to)
+  first = @sets.find_or_start(from)
+  second = @sets.find_or_start(to)
   if first != second {
     // Moving the smaller thread means that no ID moves more than log n times.
-    if @groups.members_of(first).size < @groups.members_of(second).size {
-      @merge(first, second)
+    if @sets.groups.members_of(first).size < @sets.groups.members_of(second).size {
+      @sets.merge(first, second)
     } else {
-      @merge(second, first)
+      @sets.merge(second, first)
     }
   }
 
@@ -57,18 +56,40 @@ pub fn Threads.link(edit self, from: Str, to: Str) {
 pub fn Threads.hold(edit self, id: Str) {
   claim @holds == old @holds + [id] and @links == old @links
 
-  thread = @find_or_start(id)
-  @threads.at(thread).hold = id
+  thread = @sets.find_or_start(id)
+  @sets.threads.at(thread).hold = id
   @holds.push(id)
 }
 
-fn Threads.find_or_start(edit self, id: Str) -> Id<Thread> {
+// Which thread each ID is in. It's apart from Threads, whose claims don't hold partway through a
+// link.
+type Sets {
+  threads: IdMap<Thread> = IdMap.new(),
+  members: NamedIdMap<Text, Member> = NamedIdMap.new(),
+  groups: Groups<Thread, Member> = Groups.new(),
+}
+  claim @groups.joins(@threads, @members.by_id)
+
+fn Sets.thread_of(self, id: Str) -> Id<Thread>? { @groups.owner_of(try @members.find(id)) }
+
+fn Sets.has(self, id: Str) -> Bool { @thread_of(id) is not none }
+
+fn Sets.share_thread(self, a: Str, b: Str) -> Bool { @has(a) and @thread_of(a) == @thread_of(b) }
+
+fn Sets.hold_on(self, id: Str) -> Text? { @threads.at(try @thread_of(id)).hold }
+
+fn Sets.find_or_start(edit self, id: Str) -> Id<Thread> {
   claim @thread_of(id) == result
   claim every other: Text {
-    if (old self).has(other) { @thread_of(other) == (old self).thread_of(other) }
+    if other != id or (old self).has(id) { @thread_of(other) == (old self).thread_of(other) }
   }
 
-  claim @links == old @links and @holds == old @holds
+  // A new ID is alone in its thread.
+  claim every other: Text {
+    if other != id and not (old self).has(id) { @thread_of(other) != result }
+  }
+
+  claim every other: Text { @hold_on(other) == (old self).hold_on(other) }
 
   if @thread_of(id) is some(thread) { return thread }
   member = @members.find_or_add_by(id, _ => Member {})
@@ -77,14 +98,21 @@ fn Threads.find_or_start(edit self, id: Str) -> Id<Thread> {
   thread
 }
 
-fn Threads.merge(edit self, from: Id<Thread>, into: Id<Thread>) {
+fn Sets.merge(edit self, from: Id<Thread>, into: Id<Thread>) {
   proved require @threads.has(from) and @threads.has(into) and from != into
   claim every id: Text {
     before = (old self).thread_of(id)
     @thread_of(id) == if before == from { some(into) } else { before }
   }
 
-  claim @links == old @links and @holds == old @holds
+  claim every id: Text {
+    @hold_on(id)
+      == if @thread_of(id) == into {
+        (old self).threads.at(from).hold else (old self).threads.at(into).hold
+      } else {
+        (old self).hold_on(id)
+      }
+  }
 
   while @groups.members_of(from).last() is some(member) {
     invariant @groups.joins(@threads, @members.by_id)
@@ -97,6 +125,20 @@ fn Threads.merge(edit self, from: Id<Thread>, into: Id<Thread>) {
   }
 
   if @threads.remove(from)?.hold is some(id) { @threads.at(into).hold = id }
+}
+
+// Each thread is wholly inside `ids` or wholly outside.
+spec fn Sets.splits_no_thread(self, ids: Set<Text>) -> Bool {
+  every a: Text {
+    every b: Text {
+      if @share_thread(a, b) { ids.has(a) == ids.has(b) }
+    }
+  }
+}
+
+// No link leads into `ids` or out of them.
+pub spec fn Threads.is_closed(self, ids: Set<Text>) -> Bool {
+  every link in @links { ids.has(link.from) == ids.has(link.to) }
 }
 
 pub spec fn Threads.has_link(self, from: Str, to: Str) -> Bool {
@@ -117,4 +159,14 @@ pub proof fn a_chain_is_one_thread(threads: Threads, chain: [Text]) {
   claim if threads.holds.has(chain[0]) { threads.hold_on(chain[chain.size - 1]) is not none }
 
   if chain.size >= 2 { a_chain_is_one_thread(threads, chain[..chain.size - 1]) }
+}
+
+// A group of IDs that no link leaves shares no thread with another ID, and has only its own holds.
+pub proof fn unlinked_ids_stay_apart(threads: Threads, ids: Set<Text>, id: Str) {
+  require threads.is_closed(ids) and ids.has(id)
+  claim every other: Text {
+    if threads.share_thread(id, other) { ids.has(other) }
+  }
+
+  claim if threads.hold_on(id) is some(held) { ids.has(held) and threads.holds.has(held) }
 }
