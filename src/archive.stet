@@ -29,9 +29,10 @@ pub type Archive {
   // The holds on IDs that no message has or names.
   pub readonly unmatched_holds: Set<Text>,
 }
-  // Every hold is in force, and every message is linked with all that it names.
+  // Every hold is in force, and every message is linked with just what it names.
   claim @threads.holds == @policy.holds
   claim every header in @headers { has_links(@threads, header) }
+  claim every link in @threads.links { @names(link.from, link.to) }
   claim every id: Id<Message> {
     if @messages.get(id) is some(message) { @headers.has(message.header) }
   }
@@ -73,6 +74,10 @@ pub fn Archive.add_links(edit self, header: Header) {
   _ = @unmatched_holds.swap_remove(header.id)
   for at, named in header.links {
     invariant every earlier in @headers { has_links(@threads, earlier) }
+    invariant every link in @threads.links {
+      @names(link.from, link.to) or (link.from == header.id and header.links.has(link.to))
+    }
+
     invariant every done in header.links[..at] { @threads.has_link(header.id, done) }
 
     _ = @unmatched_holds.swap_remove(named)
@@ -119,4 +124,36 @@ pub proof fn a_held_thread_survives(archive: Archive, chain: [Text], id: Id<Mess
   claim archive.verdict(id, now) is not :delete(_)
 
   threads.a_chain_is_one_thread(archive.threads, chain)
+}
+
+// No message names an ID in `ids` without being in it, or the other way round. So it's made of
+// whole threads.
+pub spec fn Archive.is_closed(self, ids: Set<Text>) -> Bool {
+  every header in @headers {
+    every named in header.links { ids.has(header.id) == ids.has(named) }
+  }
+}
+
+// An expired message is deleted unless its own thread has a hold, whatever else the archive has.
+pub proof fn expired_mail_with_no_hold_goes(
+  archive: Archive,
+  thread: Set<Text>,
+  id: Id<Message>,
+  now: Moment,
+) {
+  require archive.messages.has(id) and thread.has(archive.messages.at(id).header.id)
+  require archive.is_closed(thread)
+  require every held in archive.policy.holds { not thread.has(held) }
+  require has_expired(archive.messages.at(id), archive.policy, now)
+  claim archive.verdict(id, now) is :delete(_)
+
+  threads.unlinked_ids_stay_apart(archive.threads, thread, archive.messages.at(id).header.id)
+}
+
+pub spec fn has_expired(message: Message, policy: Policy, now: Moment) -> Bool {
+  policy.category_by_folder.get(message.folder) is some(category)
+    and message.header.date is some(date)
+    and retention.is_in_calendar(date)
+    and retention.is_in_calendar(now)
+    and retention.is_older_than(category.period, date, now)
 }

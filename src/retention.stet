@@ -46,6 +46,9 @@ pub fn Period.end(self, start: Moment) -> Moment? {
 
 pub fn Period.is_exceeded(self, start: Moment, now: Moment) -> Bool {
   claim if result { is_older_than(self, start, now) }
+  claim if is_in_calendar(start) and is_in_calendar(now) and is_older_than(self, start, now) {
+    result
+  }
 
   // Whatever the calendar does, nothing goes before it has reached the shortest such period.
   claim if result {
@@ -65,6 +68,11 @@ pub fn Period.is_exceeded(self, start: Moment, now: Moment) -> Bool {
 }
 
 const micros_per_day = 86_400_000_000
+
+// The years 0 to 9999.
+pub spec fn is_in_calendar(moment: Moment) -> Bool {
+  -719_528 * micros_per_day <= moment.micros() < 2_932_897 * micros_per_day
+}
 
 spec fn fewest_days(period: Period) -> Int {
   match period {
