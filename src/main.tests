@@ -374,6 +374,49 @@ test "a link that is moved during a run isn't missed" with scenarios {
   })
 }
 
+test "a message that is replaced during a run is judged as it now is" with scenarios {
+  replacement = each(mail("young@x", yesterday), mail("victim@x", long_ago, "<held@x>"))
+  operation = each(1..=most_file_operations)
+  scenarios.run(main, autostart: false, () => {
+    (result, was_in_time) = run_interrupted(operation, () => write_file(victim, replacement))
+    expect result.exit_code == 0
+    if was_in_time {
+      expect read_file(victim) == replacement and is_audit_log_true()
+    }
+  })
+}
+
+test "a message that is refiled during a run is kept, and isn't counted as deleted" with scenarios {
+  operation = each(1..=most_file_operations)
+  scenarios.run(main, autostart: false, () => {
+    write_file("mail/Inbox/cur/other", mail("other@x", long_ago))
+    (result, was_in_time) = run_interrupted(operation, () => {
+      if read_file(victim) is none { return }
+      main_host().run_function(() => io.rename(victim, "mail/Inbox/cur/victim"))
+    })
+
+    expect result.exit_code == 0
+    if was_in_time {
+      expect files().has("mail/Inbox/cur/victim") and result.stdout.starts_with("deleted 0;")
+      expect not ((read_file("audit") else "").lines().last() else "").contains(`"event":"delete"`)
+    }
+  })
+}
+
+test "a folder that can't be read stops the run, even if it arrives midway" with scenarios {
+  operation = each(1..=most_file_operations)
+  scenarios.run(main, autostart: false, () => {
+    write_file("imported/cur/late", mail("late@x", yesterday, "<held@x> <victim@x>"))
+    set_mode("imported/cur", 0)
+    (result, was_in_time) = run_interrupted(operation, () => {
+      main_host().run_function(() => io.rename("imported", "mail/Imported"))
+    })
+
+    expect is_audit_log_true()
+    if was_in_time { expect result.exit_code == 1 and files().has(victim) }
+  })
+}
+
 test "whatever fails, held mail stays and deleted mail is in the audit log" with scenarios {
   with_archive(() => {
     before = files()

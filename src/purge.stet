@@ -92,6 +92,18 @@ fn delete_if_due(edit mail: Scan, id: Id<Message>, now: Moment) -> Outcome {
     after audit.announce returned _ { Scan.verdict returned some(:delete(_)) }
   }
 
+  // An announced deletion is carried out or canceled, and is only counted if it was carried out.
+  claim if succeeds {
+    after audit.announce(_, expired) returned _ {
+      io.Folder.remove(_, expired.message.path) returned _
+        or audit.cancel(_, expired.message.path) returned _
+    }
+  }
+
+  claim if succeeds {
+    (result is :carried_out(:delete(_))) == io.Folder.remove returned _
+  }
+
   verdict = mail.verdict(id, now) else return :changed
   :delete(expired) = verdict else return :carried_out(verdict)
   path = expired.message.path
