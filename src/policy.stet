@@ -30,15 +30,33 @@ pub data InvalidLine { number: Int, problem: Problem }
 type Parser { policy: Policy = Policy {}, periods: Map<Text, Period> = Map() }
 
 pub fn parse(text: Str) -> Policy {
+  // No hold is dropped, whatever lines are around it.
+  claim if succeeds {
+    every line in text.trim_prefix("\u{feff}").lines() { has_hold_of(result, line.trim()) }
+  }
+
   var parser = Parser {}
-  for index, line in text.trim_prefix("\u{feff}").lines() {
+  lines = text.trim_prefix("\u{feff}").lines()
+  for index, line in lines {
+    invariant every done in lines[..index] { has_hold_of(parser.policy, done.trim()) }
+
     parser.read_line(line.trim()) catch problem { fail InvalidLine { number: index + 1, problem } }
   }
 
   parser.policy
 }
 
+// If the line's first word is `hold`, the policy holds the ID that it ends with, in angle brackets.
+spec fn has_hold_of(policy: Policy, line: Str) -> Bool {
+  if line.words().first() == "hold" {
+    any id in policy.holds { line.trim_prefix("hold").trim() == "<{id}>" }
+  }
+}
+
 fn Parser.read_line(edit self, line: Str) {
+  claim if succeeds { has_hold_of(@policy, line) }
+  claim every id in old @policy.holds { @policy.holds.has(id) }
+
   keyword = line.words().first() else return
   if keyword.starts_with("#") { return }
   rest = line.trim_prefix(keyword).trim()
