@@ -12,8 +12,8 @@ claim before io.Folder.remove(_, path, _) {
   last archive.Archive.verdict returned :delete(expired) and expired.message.path == path
 }
 
-// Only `purge` removes files, and its claims say what that verdict rests on. It's given the paths
-// on the command line and the clock's time.
+// Only `purge` removes files, and the claims in its module say what that verdict rests on. It's
+// given the paths on the command line and the clock's time.
 claim never uses io.Folder.remove except [purge.purge]
 
 claim before purge.purge(paths, now) {

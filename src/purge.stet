@@ -27,40 +27,20 @@ pub fn dry_run(paths: Paths, now: Moment) -> List<Text> {
 
 // Deletes what has expired and isn't held. Mail that arrives meanwhile is left for the next run.
 pub fn purge(paths: Paths, now: Moment) -> Tally {
-  // The verdict behind a removal is for the time `now`, and has every message that has been read.
-  claim before io.Folder.remove(_, _, _) {
-    last Archive.verdict(judge, _, time) returned _ and time == now and scan.has_all_mail(judge)
-  }
+  // No other folder is opened to be changed, and this one is locked before anything is read.
+  claim before io.Folder.open_to_edit(path) { path == paths.archive }
+  claim before Scan.start(_, _) { io.Folder.lock(shared: false) returned _ }
 
-  // It has the links of the messages that the audit log says earlier runs deleted.
-  claim before io.Folder.remove(_, _, _) {
-    last Archive.verdict(judge, _, _) returned _
-      and audit.has_all_deleted(judge)
+  // Only `delete_if_due` removes files. It's given these paths, this time, and an archive of just
+  // the mail that has been read, with the links of what the audit log says earlier runs deleted.
+  claim never uses io.Folder.remove except [delete_if_due]
+  claim before delete_if_due(mail, _, time) {
+    mail.paths == paths
+      and time == now
+      and scan.has_all_mail(mail.archive)
+      and scan.has_only_read_mail(mail.archive)
+      and audit.has_all_deleted(mail.archive)
       and any audit.link_deleted(log, _) returned _ { log == paths.audit }
-  }
-
-  // It's about a message that was read from the file that is removed.
-  claim before io.Folder.remove(_, path, _) {
-    last Archive.verdict returned :delete(expired)
-      and scan.was_read(expired.message)
-      and expired.message.path == path
-  }
-
-  // It has the holds and the categories that were last read from the policy file.
-  claim before io.Folder.remove(_, _, _) {
-    last Archive.verdict(judge, _, _) returned _
-      and last io.read_text(file, _) returned text
-      and file == paths.policy
-      and policy.parse(text) returns rules
-      and identical(judge.policy, rules)
-  }
-
-  // By then, the last line that was added to the audit log is that message's.
-  claim before io.Folder.remove(_, _, _) {
-    last Archive.verdict returned :delete(expired)
-      and last io.append_lines(log, line) returned _
-      and log == paths.audit
-      and audit.announces(line, expired)
   }
 
   top = io.Folder.open_to_edit(paths.archive)
@@ -87,6 +67,35 @@ type Outcome =
   | failed   // The file couldn't be removed, which needn't hold up the others.
 
 fn delete_if_due(edit mail: Scan, id: Id<Message>, now: Moment) -> Outcome {
+  claim mail.paths == old mail.paths and scan.adds_what_was_read(old mail.archive, mail.archive)
+
+  // The verdict behind a removal is for that file and for `now`. It's from the archive that was
+  // passed in, with all that has been read since.
+  claim before io.Folder.remove(_, path, _) {
+    last Archive.verdict(judge, _, time) returned :delete(expired)
+      and time == now
+      and scan.adds_what_was_read(old mail.archive, judge)
+      and judge.messages.get(id) == expired.message
+      and expired.message.path == path
+  }
+
+  // It has the holds and the categories that were last read from the policy file.
+  claim before io.Folder.remove(_, _, _) {
+    last Archive.verdict(judge, _, _) returned _
+      and last io.read_text(file, _) returned text
+      and file == old mail.paths.policy
+      and policy.parse(text) returns rules
+      and identical(judge.policy, rules)
+  }
+
+  // By then, the last line that was added to the audit log is that message's.
+  claim before io.Folder.remove(_, _, _) {
+    last Archive.verdict returned :delete(expired)
+      and last io.append_lines(log, line) returned _
+      and log == old mail.paths.audit
+      and audit.announces(line, expired)
+  }
+
   // The wait for the audit line is followed by one more look for new mail and new holds.
   claim before io.Folder.remove(_, _, _) {
     after audit.announce returned _ { Scan.verdict returned some(:delete(_)) }

@@ -37,6 +37,11 @@ pub fn Scan.start(take top: io.Folder, paths: Paths) -> Scan {
     has_all_mail(result.archive) and has_only_read_mail(result.archive)
   }
 
+  claim if succeeds { audit.has_all_deleted(result.archive) }
+  claim if succeeds {
+    any audit.link_deleted(log, _) returned _ { log == paths.audit }
+  }
+
   // The whole tree is read once the watch has begun, and no failure to read it is passed over.
   claim before Scan.read_all(_) { file_watch.watch_tree(paths.archive) returned _ }
   claim if succeeds { Scan.read_all returned _ and has_missed_nothing() }
@@ -174,7 +179,7 @@ pub spec fn has_only_read_mail(archive: Archive) -> Bool {
 }
 
 // `after` is `before` with just what has been read meanwhile.
-spec fn adds_what_was_read(before: Archive, after: Archive) -> Bool {
+pub spec fn adds_what_was_read(before: Archive, after: Archive) -> Bool {
   has_all_mail(after)
     and (every header in before.headers { after.headers.has(header) })
     and every id: Id<Message> {
