@@ -147,6 +147,7 @@ pub proof fn expired_mail_with_no_hold_goes(
   require has_expired(archive.messages.at(id), archive.policy, now)
   claim archive.verdict(id, now) is :delete(_)
 
+  // A hold on the message's thread would have to be one of these IDs.
   threads.unlinked_ids_stay_apart(archive.threads, thread, archive.messages.at(id).header.id)
 }
 

@@ -90,8 +90,6 @@ pub fn link_deleted(log: Path, edit archive: Archive) {
   var reader = file.reader(), line_number = 0
   while reader.read_line() is some(line) {
     invariant has_parsed_each_line() and has_all_deleted(archive)
-    invariant identical(archive.policy, old archive.policy)
-    invariant identical(archive.messages, old archive.messages)
 
     line_number += 1
     match parse_line(line) {

@@ -113,6 +113,7 @@ proof fn years_have_365_days(first: time.Date, last: time.Date, count: Size) {
 
   same_month_is_years_apart(first.year, last.year, first.month)
   if last.day < first.day {
+    // Only a leap day is missing from the same month of another year.
     prove first.month == 2 and first.day == 29 and last.day == 28 and count > 0
     same_month_is_years_apart(first.year + 1, last.year, 2)
     leap_february(first)
