@@ -27,6 +27,15 @@ pub fn read(top: io.Folder, path: Str) -> Message? {
       and any io.Folder.open(_, opened) returned _ { opened == path }
   }
 
+  // A regular file in a maildir is left out only if it has gone.
+  claim if succeeds and result is none and folder_of(path) is not none {
+    last io.Folder.stat(_, asked) returned stat
+      and asked == path
+      and (stat?.kind != :file or io.Folder.open(_, path) failed io.Error { reason: :missing, .. })
+  }
+
+  claim if succeeds { io.Reader.read_until never failed }
+
   stat = try top.stat(path)
   if stat.kind is :link { fail top.error(path, :link) }
   if stat.kind is not :file { return none }
