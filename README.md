@@ -40,22 +40,43 @@ mistake in the command line or the policy. A million messages take about 15 s an
 each deletion waits for the disk.
 
 ## What's proved
-These hold for the headers and the policy as they were read.
-- Messages that are joined by a chain of links, of any length and added in any order, share a thread.
-- The decision is never to delete a message if such a chain joins it to a held one.
-- The decision is to delete a message only if its age exceeds the period of its folder's category. A
-  month is never under 28 days, or a year under 365.
-- A file is removed only if the latest decision was to delete it, and only after its audit line has
-  been appended. The program has no other way to remove or overwrite a file.
-- A dry run removes nothing and writes no audit line.
+**The verdict on a message,** for any headers and policy, in whatever order the mail was added:
+- It's never to delete if a chain of links, of any length, joins the message to a held ID. The chain
+  may pass through messages that are absent or were deleted.
+- It's to delete only if the message's age exceeds the period of its folder's category. A month is
+  never under 28 days, or a year under 365.
+- It is to delete if the message has expired and no hold reaches it, for dates in the years 0 to 9999.
+- IDs share a thread if a chain of links joins them, and unrelated threads stay apart.
+
+**When a file is removed:**
+- The latest verdict was to delete the message that was read from that path, as of the time that the
+  clock gave when the run began.
+- That verdict had the policy as it was last read from the `--policy` file. Each line there that
+  begins with the word `hold` gave a hold.
+- It had every message that had been read. Each path in the archive's listing had been looked at, and
+  a message's file was passed over only if it had gone.
+- It had the links from each undamaged line of the `--audit` file, which had been read to its end.
+- The last line added to the `--audit` file has the message's path, ID, links, date and category. That
+  ID and those links read back from the line unchanged.
+- After that line was added, the run looked again for changes to the archive and the policy.
+
+The program has no other way to remove or overwrite a file. A dry run removes nothing and writes no
+audit line. A deletion is counted only if its removal succeeded.
+
+The proofs take Stet's libraries and the system's answers on trust: the clock's time, what a listing
+or a file holds, and that an append or a removal did what it reported.
 
 ## What's only tested
-- Finding the messages, reading their IDs and dates, and reading the policy, the clock and the audit log.
-- That an ID in MIME encoded words counts as the plain one does. Tests draw the ways of spelling it.
-- That expired mail does go, and that a dry run lists just that. Whole runs are compared with a plain
-  model of the spec.
+- Which paths count as messages, and of which folder.
+- Reading a message's IDs and date from its header, and the policy's categories and periods from its text.
+- That an ID in MIME encoded words counts as the plain one does, in a header or an old audit line.
+  Tests draw the ways of spelling it.
+- That a run judges every message and acts on each verdict, that a dry run lists just what would go,
+  and that a hold on an unknown ID stops both. Whole runs are compared with a plain model of the spec,
+  over several nights, with holds and replies that come after part of a thread has gone.
 - That the audit line is on the disk before the removal, through kills, power cuts and disk errors.
-- That a reply, a move or a hold in the middle of a run is noticed, and that two runs take turns.
+- That a reply, a move or a replaced file in the middle of a run is noticed, that a symbolic link stops
+  it, and that two runs take turns.
 
 The last look at the archive and the policy comes just before each removal. A change in the instant
 between the two is too late for that message. Mail is followed by inotify, so run the purger on the
