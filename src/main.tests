@@ -226,6 +226,12 @@ test "an odd or broken encoded word hides no link" with scenarios {
   })
 }
 
+test "a hold covers a reply that names its message badly, beside a well-formed ID" with scenarios {
+  references = each("<a@x> <held@x", "<held@x <a@x>", "<a@x> (oops <held@x>", "<a@x> held@x")
+  headers = ["Message-ID: <held@x>", "Message-ID: <reply@x>\nReferences: {references}"]
+  with_expired_mail("held@x", headers, () => expect_listing(["held@x", "reply@x"]))
+}
+
 test "a deleted message still joins its thread by its encoded links" with scenarios {
   link = "In-Reply-To: =?utf-8?q?=3Cfirst=40x?=\n =?utf-8?q?=2Eexample=3E?=\n"
   scenarios.run(main, autostart: false, () => {
