@@ -132,6 +132,33 @@ test "a field names just its IDs, however they are spelled" (stretches: [Stretch
   expect header.links.all(id => named.has(id) or is_written_in(message, id))
 }
 
+// How an ID may be written, by a mailer that cuts fields short or leaves out brackets.
+table Wrapping | open: Str | close: Str {
+  whole        | "<"       | ">"
+  unclosed     | "<"       | ""
+  unopened     | ""        | ">"
+  bare         | ""        | ""
+  after_paren  | "(<"      | ">"
+}
+
+table Separator | text: Str {
+  space         | " "
+  fold          | "\n\t"
+  comma         | ","
+  semicolon     | "; "
+  comment       | " (from Ann <ann@x> or (else) bob@x) "
+}
+
+data Mention { id: SampleId, wrapping: Wrapping, separator: Separator }
+
+test "a list names all its IDs, however each is damaged" (mentions: [Mention; 4], styles: Styles?) {
+  list = mentions.map(it => it.wrapping.open + it.id.text + it.wrapping.close + it.separator.text)
+  field = each("References", "In-Reply-To", "Message-ID")
+  header = parsed("Message-ID: <own@x>\n{field}: {spell(list.join(""), styles)}\n\n")
+  expect header.id == "own@x"
+  for mention in mentions { expect header.links.has(mention.id.text) }
+}
+
 test "a message goes by its own ID, however it is spelled" (id: SampleId, styles: Styles?) {
   expect parsed("Message-ID: {spell("<{id.text}>", styles)}\n\n").id == id.text
 }
