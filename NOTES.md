@@ -1,9 +1,9 @@
 # Notes
 
 ## Open questions
-- **Should a malformed plain ID count when a well-formed one is in the same field?** It doesn't: in
-  `<a@x> b@x`, `<a@x> <b@x` and `<a@x> (oops <b@x>`, only a@x is a link, so a hold on b@x misses that
-  reply. Counting it would keep more mail, but could join threads by an address that a field mentions.
+- **Should a word such as ann@x count as an ID when it's in a phrase, beside an ID in brackets?** It
+  doesn't: `<a@x>; from ann@x on Monday` names only a@x. Counting it would keep more mail, but one hold
+  could then cover every thread that has a reply to Ann.
 
 ## Rules that must always hold
 1. No message in a thread that contains a held message is ever deleted, whenever that message arrived.
@@ -28,11 +28,14 @@
 - Months and years are the calendar's, in UTC. A month from 31 January ends on February's last day.
 - A date with no known zone is taken in UTC-12, the latest that it could be.
 - IDs are compared exactly, including their case. Two replies to an absent message share a thread.
+- An ID with an @ counts if it has lost one angle bracket. With neither, it counts if its field is just
+  a list of IDs, or has no brackets at all. An ID in a comment counts only if a comment is left open, or
+  the field has no well-formed ID.
 - An ID counts when it's in encoded words (RFC 2047), in Message-ID, In-Reply-To or References: in the Q
   or B form, in either case, under any label that spells ASCII as ASCII, and split over words and lines.
   Holds, the dry run and the audit log use the decoded ID, so a hold has to name that one.
-- A field with encoded words names all that it would if it were plain, so an ID in a comment doesn't
-  count, unless the comment is left open. A broken word is read as far as it can be, and stops nothing.
+- A field with encoded words names all that it would if it were plain. A broken word is read as far as
+  it can be, and stops nothing.
 - A plain ID counts whatever is encoded beside it. If an ID in angle brackets can be read both as it's
   written and decoded, it links under both readings.
 - A message with no Message-ID is held by its file's name up to the colon, as the dry run shows it.

@@ -1,6 +1,7 @@
 // Reads what the purger needs from a message's header: its IDs and its date.
 import zone
 import extra/mime
+import ./damaged_ids
 import ./encoded_words
 
 pub data Header {
@@ -78,18 +79,27 @@ fn ids_in_value(value: [u8]) -> List<Text> {
 
 fn plain_ids(value: [u8]) -> List<Text> {
   ids = bracketed_ids(value)
-  if ids.is_empty() { malformed_ids(value.utf8_lossy()) } else { ids }
+  (if ids.is_empty() { malformed_ids(value.utf8_lossy()) } else { ids }) + overlooked_ids(value)
 }
 
 fn bracketed_ids(value: [u8]) -> List<Text> {
   mime.parse_message_ids(value).filter(id => not id.is_empty())
 }
 
+// The IDs that mime doesn't find, because they lack a bracket or follow an open parenthesis.
+fn overlooked_ids(value: [u8]) -> List<Text> {
+  ids = damaged_ids.find(value)
+  if leaves_comment_open(value) { ids + bracketed_ids(value.replace("(", " ")) } else { ids }
+}
+
+fn leaves_comment_open(value: [u8]) -> Bool {
+  value.has('(') and bracketed_ids(concat([value, " <one-more>"])).size == bracketed_ids(value).size
+}
+
 // The plain IDs, less the pieces of encoded words, which unrelated threads may have in common.
 fn ids_beside_words(value: [u8]) -> List<Text> {
-  ids = bracketed_ids(value)
-  if not ids.is_empty() { return ids.filter(id => not begins_inside_word(id)) }
-  malformed_ids(value.utf8_lossy()).filter(id => not has_word_delimiter(id))
+  bracketed_ids(value).filter(id => not begins_inside_word(id))
+    + plain_ids(value).filter(id => not has_word_delimiter(id))
 }
 
 fn has_word_delimiter(id: Str) -> Bool { id.contains("=?") or id.contains("?=") }
@@ -105,19 +115,12 @@ fn non_ascii_ids(value: [u8]) -> List<Text> {
 }
 
 fn decoded_ids(decoded: [u8]) -> List<Text> {
-  line = decoded.replace("\r", " ").replace("\n", " ")
-  ids = plain_ids(line)
-  if leaves_comment_open(line) { ids + bracketed_ids(line.replace("(", " ")) } else { ids }
-}
-
-// Encoded text, such as a name, needn't pair its parentheses. An open one hides every ID after it.
-fn leaves_comment_open(value: [u8]) -> Bool {
-  bracketed_ids(concat([value, " <one-more>"])).size == bracketed_ids(value).size
+  plain_ids(decoded.replace("\r", " ").replace("\n", " "))
 }
 
 const id_separators = ascii_set(" \t<>,")
 
-// Some mailers leave out the angle brackets, or don't close a bracket or a comment.
+// A field with no well-formed ID is taken to name whatever could be one, even in a comment.
 fn malformed_ids(value: Str) -> List<Text> {
   words: List<Text> =
     value.split_in(id_separators).filter(word => not word.is_empty()).map(word => copy word)

@@ -44,11 +44,21 @@ test "a message with no ID of its own goes by the fallback" {
 fn links_in(references: Str) -> List<Text> { parsed("References: {references}\n").links.sorted() }
 
 test links_in {
+  // A damaged ID counts, but an address or a piece that unrelated threads may share doesn't.
+  "<a@x> <b@x"                                      => ["a@x", "b@x"]
+  "<a@x> b@x <cut-sho"                              => ["a@x", "b@x"]
+  "<a@x> and <b@x from ann@x"                       => ["a@x", "b@x"]
+  "<a@x>; from ann@x on Monday"                     => ["a@x"]
+  "<a@x> (ann@x)"                                   => ["a@x"]
+  `"ann@x" <a@x>`                                   => ["a@x"]
+  "<a@x> @x> <b@"                                   => ["a@x"]
+  "<a\n b@x>"                                       => ["ab@x"]
   // An encoded field reads as the same field would if it were plain.
   "=?utf-8?q?a=40x?="                               => ["a@x"]
   "=?utf-8?q?=3Ca=40x=3E_=28from_=3Cno=40x=3E=29?=" => ["a@x"]
   "<a@x> (from =?utf-8?q?=3Cno=40x=3E?=)"           => ["a@x"]
-  "=?utf-8?q?ann=40x?= <a@x>"                       => ["a@x"]
+  "=?utf-8?q?b=40x?= <a@x>"                         => ["a@x", "b@x"]
+  "=?utf-8?q?from_ann=40x?= <a@x>"                  => ["a@x"]
   "=?utf-8?q?J=C3=BCrgen?= wrote"                   => []
   "=?utf-8?q?your_message?="                        => []
   "=?utf-8?q?=3Ca=0D=0A_=40x=3E?="                  => ["a@x"]
