@@ -232,6 +232,12 @@ test "a hold covers a reply that names its message badly, beside a well-formed I
   with_expired_mail("held@x", headers, () => expect_listing(["held@x", "reply@x"]))
 }
 
+test "a hold covers a reply whose header's lines are broken oddly" with scenarios {
+  fields = each("Subject: Re\rIn-Reply-To: <held@x>", "References: <a@x>\n<urn:b@x> <held@x>")
+  headers = ["Message-ID: <held@x>", "Message-ID: <reply@x>\n{fields}"]
+  with_expired_mail("held@x", headers, () => expect_listing(["held@x", "reply@x"]))
+}
+
 test "a deleted message still joins its thread by its encoded links" with scenarios {
   link = "In-Reply-To: =?utf-8?q?=3Cfirst=40x?=\n =?utf-8?q?=2Eexample=3E?=\n"
   scenarios.run(main, autostart: false, () => {
