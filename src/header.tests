@@ -101,6 +101,7 @@ table SampleId | text: Str {
   short        | "a@x"
   other        | "b@x.example"
   punctuated   | "CAB=3Dc_d+e/f?g$%@mail.example"
+  with_colons  | "urn:1@[IPv6:::1]"
   long         | "AM0PR07MB4099C1D2E3F4A5B6C7D8E9F0A1B2C3D4E@AM0PR07MB4099.eurprd07.prod.outlook.com"
 }
 
@@ -167,6 +168,32 @@ test "a list names all its IDs, however each is damaged" (mentions: [Mention; 4]
   header = parsed("Message-ID: <own@x>\n{field}: {spell(list.join(""), styles)}\n\n")
   expect header.id == "own@x"
   for mention in mentions { expect header.links.has(mention.id.text) }
+}
+
+table LineEnd | text: Str {
+  lf          | "\n"
+  crlf        | "\r\n"
+  cr          | "\r"
+}
+
+test "a header says the same however its lines end and wrap" (
+  ends: [LineEnd; 6],
+  ids: [SampleId; 3],
+) {
+  lines = [
+    "Subject: Re",
+    "Message-ID: <own@x>",
+    "References: <{ids[0].text}>",
+    "{each("", " ")}<{ids[1].text}>",
+    "In-Reply-To: <{ids[2].text}>",
+    "Date: 7 Jan 2020 10:00 GMT",
+  ]
+  var message = ""
+  for at, line in lines { message.add(line + ends[at].text) }
+
+  header = parsed(message)
+  expect header.id == "own@x" and header.date == time.parse("2020-01-07T10:00:00Z")
+  expect Set.of(header.links).has_all(Set.of(ids.map(id => copy id.text)))
 }
 
 test "a message goes by its own ID, however it is spelled" (id: SampleId, styles: Styles?) {
