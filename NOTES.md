@@ -38,6 +38,7 @@
   it can be, and stops nothing.
 - A plain ID counts whatever is encoded beside it. If an ID in angle brackets can be read both as it's
   written and decoded, it links under both readings.
+- A header with a bare carriage return is read both with that as a line end and without.
 - A message with no Message-ID is held by its file's name up to the colon, as the dry run shows it.
 - Compressed or encrypted files aren't opened up. They're kept as having no date, and their links
   aren't seen.

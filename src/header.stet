@@ -13,7 +13,7 @@ pub data Header {
 
 // A message with no Message-ID goes by `fallback_id`, so that it can still be held.
 pub fn parse(message: [u8], fallback_id: Str) -> Header {
-  fields = mime.Headers.parse(mend_stray_lines(message))
+  fields = read_fields(message)
   own_ids = ids_in(fields, "message-id")
   id = own_ids.first() else fallback_id
   var links = Set.of(own_ids + ids_in(fields, "references") + ids_in(fields, "in-reply-to"))
@@ -32,6 +32,15 @@ pub fn from_audit_line(id: Str, links: [Text]) -> Header {
 fn ids_behind(logged: Str) -> List<Text> {
   words = if begins_inside_word(logged) { "=?us-ascii?q?<{logged}>?=" } else { logged }
   decoded_ids(encoded_words.decode(words) else return [])
+}
+
+// Mail programs differ on whether a bare carriage return ends a line. A header that has one is read
+// both ways, so that neither way can hide a field.
+fn read_fields(message: [u8]) -> mime.Headers {
+  var header = mend_stray_lines(message)
+  lines = message.replace("\r\n", "\n")
+  if lines.has('\r') { header.append(mend_stray_lines(lines.replace("\r", "\n"))) }
+  mime.Headers.parse(header)
 }
 
 // mime may take a line that isn't a field for the start of the body, which would hide the links
@@ -59,6 +68,7 @@ pub fn ends_header(line: [u8]) -> Bool { line.is_empty() or line == "\r".bytes }
 const blanks = ascii_set(" \t")
 
 fn starts_field(line: [u8]) -> Bool {
+  if line.starts_with("<") { return false }  // It's a wrapped ID, which may have a colon.
   (before_colon, some(_)) = line.cut(':') else return false
   name = before_colon.trim_end_chars(blanks)
   not name.is_empty() and name.all(byte => byte is '!'..='~')

@@ -36,6 +36,15 @@ test "a malformed header doesn't hide a link" {
   expect parsed(message) == Header { id: "b@x", links: ["a@x"] }
 }
 
+test "a bare carriage return hides no field, and adds none from the body" {
+  message = each(
+    "Subject: x\rMessage-ID: <b@x>\rReferences: <a@x>\r\rReferences: <quoted@x>\r",
+    "Subject: x\r\ry\nMessage-ID: <b@x>\nReferences: <a@x>\n\n",
+    "Subject: x\r\r\nMessage-ID: <b@x>\r\r\nReferences: <a@x>\r\r\n",
+  )
+  expect parsed(message) == Header { id: "b@x", links: ["a@x"] }
+}
+
 test "a message with no ID of its own goes by the fallback" {
   expect parsed(each("", "Subject: x\n\n", "Message-ID: <>\n\n")) == Header { id: "file" }
   expect parsed("In-Reply-To: <a@x>\n\n") == Header { id: "file", links: ["a@x"] }
