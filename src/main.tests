@@ -129,6 +129,14 @@ test "two runs at once act as if one ran after the other" with scenarios {
   with_archive(() => scenarios.check_concurrent(first, second, reads: [dry_run]))
 }
 
+test "mail that came yesterday stays, whatever comment follows its Received date" with scenarios {
+  received = "Received: by a; {yesterday} (queued; no delay)\n"
+  with_archive(() => {
+    write_file("mail/News/cur/slow-clock", received + mail("slow-clock@x", long_ago))
+    expect run_command(real_run).exit_code == 0 and files().has("mail/News/cur/slow-clock")
+  })
+}
+
 test "a message with no Message-ID is held by its file's name" with scenarios {
   with_archive(() => {
     write_file("policy", categories + "hold <8>\n")
