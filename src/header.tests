@@ -1,3 +1,4 @@
+import arrays
 import time
 import ./helpers { Styles, spell }
 
@@ -98,6 +99,23 @@ test date_in {
   "Received: by a; 7 Jan 2020 10:00 GMT\nDate: soon\n"                 => "2020-01-07T10:00:00.000Z"
   "Date: 31 Feb 2020 10:00 GMT\n"                                      => "none"
   "Subject: x\n\nDate: 7 Jan 2020 10:00 GMT\n"                         => "none"
+}
+
+table Comment | text: Str {
+  nothing     | ""
+  plain       | "(UTC)"
+  semicolon   | "(queued; no delay)"
+  nested      | "(a (b; c); d)"
+  escaped     | `(a\); b)`
+  dated       | "(first tried; 1 Jan 2015 10:00 GMT)"
+  folded      | "(a;\n b)"
+}
+
+test "no comment changes a message's date" (drawn: [Comment; 5]) {
+  [a, b, c, d, e] = arrays.map(drawn, comment => comment.text)
+  date = "{c} Tue, 7 Jan 2020 {d} 10:00:00 +0100 {e}"
+  field = each("Date: {date}", "Received: from a {a} by b {b}; {date}")
+  expect date_in("Date: 1 Jan 1970 00:00 GMT\n{field}\n") == "2020-01-07T09:00:00.000Z"
 }
 
 test "no junk between two fields hides the second" (junk: List<u8>) {
