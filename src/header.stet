@@ -1,6 +1,7 @@
 // Reads what the purger needs from a message's header: its IDs and its date.
 import zone
 import extra/mime
+import ./comments
 import ./damaged_ids
 import ./encoded_words
 
@@ -141,9 +142,16 @@ fn malformed_ids(value: Str) -> List<Text> {
 // message put its own date at the end of a Received field.
 fn latest_date(fields: mime.Headers) -> Moment? {
   sent = fields.get_all("date").filter_map(value => parse_date(value))
-  received = fields.get_all("received").filter_map(value => parse_date(try value.cut_last(';').1))
+  received = fields.get_all("received").filter_map(value => received_date(value))
   (sent + received).max()
 }
+
+// The date follows the last semicolon outside a comment, unless stray parentheses enclose it.
+fn received_date(value: [u8]) -> Moment? {
+  date_at_end(comments.remove(value)) else date_at_end(value)
+}
+
+fn date_at_end(value: [u8]) -> Moment? { parse_date(try value.cut_last(';').1) }
 
 // A date whose zone is missing or unknown is taken in UTC-12, the latest that it could be.
 fn parse_date(value: [u8]) -> Moment? {

@@ -97,6 +97,7 @@ test date_in {
   "Received: by a; b;\n 7 Jan 2020 10:00 GMT\nDate: 1 Jan 1970 00:00 GMT\n" => "2020-01-07T10:00:00.000Z"
   "Received: by a; 7 Jan 2020 10:00 GMT\nDate: 1 Jan 2099 00:00 GMT\n" => "2099-01-01T00:00:00.000Z"
   "Received: by a; 7 Jan 2020 10:00 GMT\nDate: soon\n"                 => "2020-01-07T10:00:00.000Z"
+  "Received: from (a by b; 7 Jan 2020 10:00 +0000 )\n"                 => "2020-01-07T10:00:00.000Z"
   "Date: 31 Feb 2020 10:00 GMT\n"                                      => "none"
   "Subject: x\n\nDate: 7 Jan 2020 10:00 GMT\n"                         => "none"
 }
