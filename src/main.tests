@@ -317,6 +317,13 @@ test "a mistake in the policy stops the run" with scenarios {
   })
 }
 
+test "a hold isn't lost in a comment that ends in a bare carriage return" with scenarios {
+  with_archive(() => {
+    write_file("policy", categories + "# Smith v. Jones\rhold <held@x>\n")
+    expect_refusal(2, "policy line 5: this line has a line break other than LF or CR LF in it")
+  })
+}
+
 test "mail that can't be read stops the run, since it may be in a held thread" with scenarios {
   path = each("mail/Inbox/cur/1", "mail/Inbox/cur")
   with_archive(() => {
