@@ -50,3 +50,19 @@ test "a hold is never dropped, whatever lines are around it" (before: Text, afte
   policy = parse("{before}\nhold <a@x>\n{after}") catch _ { return }
   expect policy.holds.has("a@x")
 }
+
+// Unicode's line breaks, each of which some editor shows as one.
+const line_breaks = ["\n", "\r\n", "\r", "\u{b}", "\u{c}", "\u{85}", "\u{2028}", "\u{2029}"]
+
+test "a hold that looks like a line of its own is in force, or the policy is refused" {
+  (before, after) = each(
+    ("# a comment", "# another"),
+    ("category a", "category b: 1 day"),
+    ("category c: 1 day\nfolder A", "# see: c"),
+    ("hold <b@x>", ""),
+    ("", ""),
+  )
+  text = "{before}{each(line_breaks)}hold <a@x>{each(line_breaks)}{after}"
+  policy = parse(text) catch _ { return }
+  expect policy.holds.has("a@x")
+}
