@@ -45,6 +45,7 @@
 - A message or folder that can't be read, or a symbolic link anywhere in the archive, stops the run,
   since it may hide part of a held thread.
 - A policy line that isn't understood stops the run, and so does an edit to the policy during it.
+- Policy lines end in LF or CR LF. Any other line break inside one, even a comment, stops the run.
 - Mail that arrives or is renamed during a run counts toward threads at once, but may have to wait
   for the next run to be deleted.
 - If a deletion is announced and then doesn't happen, a `cancel` line follows it in the audit log. After

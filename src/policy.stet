@@ -16,6 +16,7 @@ pub data Policy {
 
 pub table Problem   | message: Str {
   unknown_keyword   | "expected a line that begins with category, folder, hold or #"
+  odd_line_break    | "this line has a line break other than LF or CR LF in it"
   bad_category      | "expected `category NAME: PERIOD`"
   bad_period        | "expected a period such as 30 days, 1 month, 7 years or forever"
   repeated_category | "this category already has a period"
@@ -57,6 +58,7 @@ fn Parser.read_line(edit self, line: Str) {
   claim if succeeds { has_hold_of(@policy, line) }
   claim every id in old @policy.holds { @policy.holds.has(id) }
 
+  if line.chars.any(char => looks_like_line_break(char)) { fail Problem.odd_line_break }
   keyword = line.words().first() else return
   if keyword.starts_with("#") { return }
   rest = line.trim_prefix(keyword).trim()
@@ -66,6 +68,11 @@ fn Parser.read_line(edit self, line: Str) {
     "hold" => @add_hold(rest)
     else => fail Problem.unknown_keyword
   }
+}
+
+// An editor may show what follows one of these as a line of its own, such as a hold.
+fn looks_like_line_break(char: Char) -> Bool {
+  char is '\r' | '\u{b}' | '\u{c}' | '\u{85}' | '\u{2028}' | '\u{2029}'
 }
 
 fn Parser.add_category(edit self, text: Str) {
