@@ -1,4 +1,5 @@
 // These tests run the real main on a simulated machine.
+import codec
 import file_details
 import io
 import sim
@@ -329,6 +330,19 @@ test "mail that can't be read stops the run, since it may be in a held thread" w
   with_archive(() => {
     set_mode(path, 0)
     expect_refusal(1, "stopped: \"{path}\": access is denied")
+  })
+}
+
+// "References: <held@x> <victim@x>", as gzip stores it.
+const gzipped_link = "H4sIAAAAAAACAwtKTUstSs1LTi22UrDJSM1JcaiwU7Apy0wuycwFMrm4AA6vTa8hAAAA"
+
+test "a hold isn't cut off by a compressed message" with scenarios {
+  with_expired_mail("held@x", ["Message-ID: <held@x>", "Message-ID: <victim@x>"], () => {
+    write_file("mail/cur/link", codec.from_base64(gzipped_link) else panic("not base64"))
+    expect_refusal(
+      1,
+      `stopped: "cur/link" is compressed, encrypted or in UTF-16, and may be part of a held thread`,
+    )
   })
 }
 
