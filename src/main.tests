@@ -1,11 +1,10 @@
 // These tests run the real main on a simulated machine.
-import codec
 import file_details
 import io
 import sim
 import tasks
 import server/scenarios { CommandResult, main_host, read_file, run_command, write_file }
-import ./helpers { Styles, categories, last_year, long_ago, mail, spell, yesterday }
+import ./helpers { StoredLink, Styles, categories, last_year, long_ago, mail, spell, yesterday }
 
 const real_run = "mail --policy policy --audit audit"
 const dry_run = "{real_run} --dry-run"
@@ -333,16 +332,27 @@ test "mail that can't be read stops the run, since it may be in a held thread" w
   })
 }
 
-// "References: <held@x> <victim@x>", as gzip stores it.
-const gzipped_link = "H4sIAAAAAAACAwtKTUstSs1LTi22UrDJSM1JcaiwU7Apy0wuycwFMrm4AA6vTa8hAAAA"
-
 test "a hold isn't cut off by a compressed message" with scenarios {
   with_expired_mail("held@x", ["Message-ID: <held@x>", "Message-ID: <victim@x>"], () => {
-    write_file("mail/cur/link", codec.from_base64(gzipped_link) else panic("not base64"))
+    write_file("mail/cur/link", StoredLink.gzip.bytes())
     expect_refusal(
       1,
       `stopped: "cur/link" is compressed, encrypted or in UTF-16, and may be part of a held thread`,
     )
+  })
+}
+
+test "however a link is stored, a hold reaches past it, and unheld mail goes" with scenarios {
+  link = each(StoredLink.all)
+  with_expired_mail("held@x", ["Message-ID: <held@x>", "Message-ID: <victim@x>"], () => {
+    write_file("mail/cur/link", link.bytes())
+    _ = run_command(real_run)
+    expect files().has("mail/cur/1") and files().has("mail/cur/2")
+
+    write_file("policy", "category c: 7 years\nfolder .: c\n")
+    expect run_command(real_run) == CommandResult {
+      stdout: "deleted 2; kept 0 on hold, 0 not expired, 1 with a bad date, 0 with no category\n",
+    }
   })
 }
 
@@ -390,6 +400,16 @@ test "a reply that arrives during a run protects its thread" with scenarios {
     if was_in_time {
       expect files().has(victim) and result.stdout.contains("kept 1 on hold")
     }
+  })
+}
+
+test "a compressed reply that arrives during a run stops it" with scenarios {
+  operation = each(1..=most_file_operations)
+  scenarios.run(main, autostart: false, () => {
+    (result, was_in_time) =
+      run_interrupted(operation, () => write_file("mail/News/new/late", StoredLink.gzip.bytes()))
+    expect is_audit_log_true()
+    if was_in_time { expect result.exit_code == 1 and files().has(victim) }
   })
 }
 
