@@ -40,8 +40,9 @@
   written and decoded, it links under both readings.
 - A header with a bare carriage return is read both with that as a line end and without.
 - A message with no Message-ID is held by its file's name up to the colon, as the dry run shows it.
-- Compressed or encrypted files aren't opened up. They're kept as having no date, and their links
-  aren't seen.
+- A file that's compressed (gzip, bzip2, xz, zstd or lz4), encrypted (by Dovecot or PGP) or in UTF-16
+  isn't opened up. While anything is held it stops the run, and otherwise it's kept as having no date.
+  So is a file in a form that isn't known, but that stops nothing, and its links aren't seen.
 - A message or folder that can't be read, or a symbolic link anywhere in the archive, stops the run,
   since it may hide part of a held thread.
 - A policy line that isn't understood stops the run, and so does an edit to the policy during it.

@@ -4,16 +4,21 @@ import extra/mime
 import ./comments
 import ./damaged_ids
 import ./encoded_words
+import ./opaque
 
 pub data Header {
   id: Text,
   // The IDs in In-Reply-To and References, and any further Message-IDs.
   links: List<Text> = [],
   date: Moment? = none,
+  // The file is compressed or the like, so what it links is unknown.
+  is_opaque: Bool = false,
 }
 
 // A message with no Message-ID goes by `fallback_id`, so that it can still be held.
 pub fn parse(message: [u8], fallback_id: Str) -> Header {
+  if opaque.is_opaque(message) { return Header { id: fallback_id, is_opaque: true } }
+
   fields = read_fields(message)
   own_ids = ids_in(fields, "message-id")
   id = own_ids.first() else fallback_id

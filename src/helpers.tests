@@ -81,16 +81,16 @@ fn q_byte(byte: u8, style: WordStyle) -> Text {
 // "References: <held@x> <victim@x>", as a mail server may store it. The last three are just how
 // such a file begins.
 pub table StoredLink | base64: Str {
-  gzip | "H4sIAAAAAAACAwtKTUstSs1LTi22UrDJSM1JcaiwU7Apy0wuycwFMrm4AA6vTa8hAAAA"
-  bzip2 | "QlpoOTFBWSZTWWntMzgAAAXfgAAQQAAAFUAAEAAPZx1AIAAiIaaADaTQoGmhkZMScTkJk5LmoUbDMGDueIwRHL4u5IpwoSDT2mZw"
-  xz | "/Td6WFoAAATm1rRGAgAhARYAAAB0L+WjAQAgUmVmZXJlbmNlczogPGhlbGRAeD4gPHZpY3RpbUB4PgoKAAAAAJQ5Hu7R78SEAAE5Ic8oa2IftvN9AQAAAAAEWVo="
-  zstd | "KLUv/QRYCQEAUmVmZXJlbmNlczogPGhlbGRAeD4gPHZpY3RpbUB4PgoKdkBWdg=="
-  lz4 | "BCJNGGRApyEAAIBSZWZlcmVuY2VzOiA8aGVsZEB4PiA8dmljdGltQHg+CgoAAAAA/k0uhA=="
-  utf16_le | "//5SAGUAZgBlAHIAZQBuAGMAZQBzADoAIAA8AGgAZQBsAGQAQAB4AD4AIAA8AHYAaQBjAHQAaQBtAEAAeAA+AAoACgA="
-  utf16_be | "/v8AUgBlAGYAZQByAGUAbgBjAGUAcwA6ACAAPABoAGUAbABkAEAAeAA+ACAAPAB2AGkAYwB0AGkAbQBAAHgAPgAKAAo="
-  dovecot_lz4 | "RG92ZWNvdC1MWjQNKpvF"
-  dovecot_crypt | "Q1JZUFRFRAMH"
-  pgp | "LS0tLS1CRUdJTiBQR1AgTUVTU0FHRS0tLS0tCgo="
+  gzip               | "H4sIAAAAAAACAwtKTUstSs1LTi22UrDJSM1JcaiwU7Apy0wuycwFMrm4AA6vTa8hAAAA"
+  bzip2              | "QlpoOTFBWSZTWWntMzgAAAXfgAAQQAAAFUAAEAAPZx1AIAAiIaaADaTQoGmhkZMScTkJk5LmoUbDMGDueIwRHL4u5IpwoSDT2mZw"
+  xz                 | "/Td6WFoAAATm1rRGAgAhARYAAAB0L+WjAQAgUmVmZXJlbmNlczogPGhlbGRAeD4gPHZpY3RpbUB4PgoKAAAAAJQ5Hu7R78SEAAE5Ic8oa2IftvN9AQAAAAAEWVo="
+  zstd               | "KLUv/QRYCQEAUmVmZXJlbmNlczogPGhlbGRAeD4gPHZpY3RpbUB4PgoKdkBWdg=="
+  lz4                | "BCJNGGRApyEAAIBSZWZlcmVuY2VzOiA8aGVsZEB4PiA8dmljdGltQHg+CgoAAAAA/k0uhA=="
+  utf16_le           | "//5SAGUAZgBlAHIAZQBuAGMAZQBzADoAIAA8AGgAZQBsAGQAQAB4AD4AIAA8AHYAaQBjAHQAaQBtAEAAeAA+AAoACgA="
+  utf16_be           | "/v8AUgBlAGYAZQByAGUAbgBjAGUAcwA6ACAAPABoAGUAbABkAEAAeAA+ACAAPAB2AGkAYwB0AGkAbQBAAHgAPgAKAAo="
+  dovecot_lz4        | "RG92ZWNvdC1MWjQNKpvF"
+  dovecot_crypt      | "Q1JZUFRFRAMH"
+  pgp                | "LS0tLS1CRUdJTiBQR1AgTUVTU0FHRS0tLS0tCgo="
 }
 
 pub fn StoredLink.bytes(self) -> List<u8> { codec.from_base64(@base64) else panic("not base64") }

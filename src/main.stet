@@ -87,6 +87,10 @@ fn main() -> u8 {
       policy.InvalidLine(line) => stop(2, "policy line {line.number}: {line.problem.message}")
       scan.PolicyChanged(_) =>
         stop(1, "stopped: the policy changed during the run, so run it again")
+      scan.OpaqueMessage(message) => stop(
+        1,
+        "stopped: \"{message.path}\" is compressed, encrypted or in UTF-16, and may be part of a held thread",
+      )
       scan.UnmatchedHolds(holds) => {
         ids = holds.ids.map(id => "<{id}>").join(", ")
         stop(2, "no message has or names these held IDs, so nothing can be deleted: {ids}")

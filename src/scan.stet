@@ -18,6 +18,9 @@ pub data Paths { archive: Path, policy: Path, audit: Path }
 // A mistyped hold would leave the thread that it was meant for unprotected.
 pub data UnmatchedHolds { ids: List<Text> }
 
+// This message's links can't be read, and may be what joins other mail to a hold.
+pub data OpaqueMessage { path: Text }
+
 // The policy may have a new hold, or be half saved.
 pub data PolicyChanged {}
 
@@ -110,7 +113,11 @@ fn Scan.read(edit self, path: Str) {
   claim adds_what_was_read(old @archive, @archive)
   claim if succeeds { maildir.read(_, path) returned _ and has_missed_nothing() }
 
-  if maildir.read(@top, path) is some(message) { _ = @archive.add(message) }
+  message = maildir.read(@top, path) else return
+  _ = @archive.add(message)
+  if message.header.is_opaque and not @archive.policy.holds.is_empty() {
+    fail OpaqueMessage { path }
+  }
 }
 
 // Reads all that has changed, including what changes while it does so.
