@@ -60,8 +60,9 @@ each deletion waits for the disk.
   ID and those links read back from the line unchanged.
 - After that line was added, the run looked again for changes to the archive and the policy.
 
-The program has no other way to remove or overwrite a file. A dry run removes nothing and writes no
-audit line. A deletion is counted only if its removal succeeded.
+The program has no other way to remove or overwrite a file, and announcing or canceling a deletion
+adds to no file but the `--audit` one. A dry run removes nothing and writes no audit line. A message's
+outcome is "deleted" only if its removal succeeded. Adding up the outcomes is only tested.
 
 The proofs take Stet's libraries and the system's answers on trust: the clock's time, what a listing
 or a file holds, and that an append or a removal did what it reported.

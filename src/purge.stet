@@ -96,6 +96,9 @@ fn delete_if_due(edit mail: Scan, id: Id<Message>, now: Moment) -> Outcome {
       and audit.announces(line, expired)
   }
 
+  // Nothing is added to any other file, and that goes for a cancellation too.
+  claim before io.append_lines(log, _) { log == old mail.paths.audit }
+
   // The wait for the audit line is followed by one more look for new mail and new holds.
   claim before io.Folder.remove(_, _, _) {
     after audit.announce returned _ { Scan.verdict returned some(:delete(_)) }
