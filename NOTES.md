@@ -4,6 +4,18 @@
 - **Should a word such as ann@x count as an ID when it's in a phrase, beside an ID in brackets?** It
   doesn't: `<a@x>; from ann@x on Monday` names only a@x. Counting it would keep more mail, but one hold
   could then cover every thread that has a reply to Ann.
+- **Should a missing audit log, or a damaged line in it, stop the run while anything is held?** It
+  doesn't. A missing log is taken for a first run, and a damaged line for one that a crash tore. But if
+  the log was rotated, edited or misnamed, a hold no longer reaches across the mail that it recorded, and
+  the far side is deleted. Stopping would mean creating the log by hand, and mending it after a crash.
+- **Should compressed mail be opened up?** It isn't, so one such file stops every run while anything is
+  held. Reading it would let an archive that the mail server compresses be purged.
+- **Should mail be kept if a date in it is only partly readable?** It isn't. A Received date that can't
+  be read, such as `10:00:00.123 +0000`, is passed over, so a wrong Date may be all that counts. A date
+  with no time is taken at midnight, up to a day early. Keeping all such mail would keep it forever.
+- **Should a link outlast a message that someone else deletes?** It doesn't: only the purger's own
+  deletions are logged. If a user deletes the one reply that joins two parts of a held thread, the
+  part with no hold is deleted when it expires. Preventing that takes a saved list of every link.
 
 ## Rules that must always hold
 1. No message in a thread that contains a held message is ever deleted, whenever that message arrived.
@@ -39,7 +51,8 @@
 - A plain ID counts whatever is encoded beside it. If an ID in angle brackets can be read both as it's
   written and decoded, it links under both readings.
 - A header with a bare carriage return is read both with that as a line end and without.
-- A message with no Message-ID is held by its file's name up to the colon, as the dry run shows it.
+- A message with no Message-ID is held by its file's name up to the colon, as the dry run shows it. A
+  copy under another name needs its own hold.
 - A file that's compressed (gzip, bzip2, xz, zstd or lz4), encrypted (by Dovecot or PGP) or in UTF-16
   isn't opened up. While anything is held it stops the run, and otherwise it's kept as having no date.
   So is a file in a form that isn't known, but that stops nothing, and its links aren't seen.

@@ -52,7 +52,7 @@ each deletion waits for the disk.
 - The latest verdict was to delete the message that was read from that path, as of the time that the
   clock gave when the run began.
 - That verdict had the policy as it was last read from the `--policy` file. Each line there that
-  begins with the word `hold` gave a hold.
+  begins with the word `hold` gave a hold, where lines end in LF or CR LF.
 - It had every message that had been read. Each path in the archive's listing had been looked at, and
   a message's file was passed over only if it had gone.
 - It had the links from each undamaged line of the `--audit` file, which had been read to its end.
@@ -70,6 +70,9 @@ or a file holds, and that an append or a removal did what it reported.
 ## What's only tested
 - Which paths count as messages, and of which folder.
 - Reading a message's IDs and date from its header, and the policy's categories and periods from its text.
+  Tests draw damaged brackets, comments and line ends.
+- That any other line break inside a policy line stops the run, and that a compressed or encrypted
+  message does while anything is held.
 - That an ID in MIME encoded words counts as the plain one does, in a header or an old audit line.
   Tests draw the ways of spelling it.
 - That a run judges every message and acts on each verdict, that a dry run lists just what would go,
