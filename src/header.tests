@@ -1,4 +1,3 @@
-import arrays
 import time
 import ./helpers { Styles, spell }
 
@@ -113,7 +112,7 @@ table Comment | text: Str {
 }
 
 test "no comment changes a message's date" (drawn: [Comment; 5]) {
-  [a, b, c, d, e] = arrays.map(drawn, comment => comment.text)
+  (a, b, c, d, e) = (drawn[0].text, drawn[1].text, drawn[2].text, drawn[3].text, drawn[4].text)
   date = "{c} Tue, 7 Jan 2020 {d} 10:00:00 +0100 {e}"
   field = each("Date: {date}", "Received: from a {a} by b {b}; {date}")
   expect date_in("Date: 1 Jan 1970 00:00 GMT\n{field}\n") == "2020-01-07T09:00:00.000Z"
