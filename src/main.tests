@@ -137,6 +137,44 @@ test "mail that came yesterday stays, whatever comment follows its Received date
   })
 }
 
+test "mail that came yesterday stays, though its Received date has a fraction" with scenarios {
+  received = "Received: by mx; Sun, 28 Feb 2027 10:00:00.123 +0000\n"
+  with_archive(() => {
+    write_file("mail/News/cur/slow-clock", received + mail("slow-clock@x", long_ago))
+    expect run_command(real_run).exit_code == 0 and files().has("mail/News/cur/slow-clock")
+  })
+}
+
+test "mail with no time of day stays while it may be under a month old" with scenarios {
+  with_archive(() => {
+    write_file("mail/News/cur/young", mail("young@x", "Sun, 31 Jan 2027"))
+    write_file("mail/News/cur/old", mail("old@x", "Sat, 30 Jan 2027"))
+    expect run_command(real_run).exit_code == 0
+    expect files().has("mail/News/cur/young") and not files().has("mail/News/cur/old")
+  })
+}
+
+test "a dry run shows the day in UTC that a date counts as" with scenarios {
+  sent = "Thu, 1 Jan 2015 10:00:00 +0000"
+  (date, day) = each(
+    ("{sent}\nReceived: by mx; Mon, 1 Jan 2018 10:00:00.123 +0000 (UTC)", "2018-01-01"),
+    ("Thu, 1 Jan 2015 23:59:59.5 +0000", "2015-01-02"),
+    ("Thu, 1 Jan 2015", "2015-01-02"),
+    ("Thu, 1 Jan 2015 00:00:00", "2015-01-01"),
+    ("{sent}\nReceived: by mx; some time ago", "2015-01-01"),
+  )
+  scenarios.run(main, autostart: false, () => {
+    write_file("policy", "category c: 7 years\nfolder .: c\n")
+    write_file("mail/cur/1", mail("a@x.example", date))
+    stdout = """
+      delete cur/1 <a@x.example>: dated {day}, and category c is kept for 7 years
+      would delete 1; kept 0 on hold, 0 not expired, 0 with a bad date, 0 with no category
+
+      """
+    expect run_command(dry_run) == CommandResult { stdout }
+  })
+}
+
 test "a message with no Message-ID is held by its file's name" with scenarios {
   with_archive(() => {
     write_file("policy", categories + "hold <8>\n")
