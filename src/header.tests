@@ -90,15 +90,22 @@ test "a plain ID that looks like an encoded word is still the message's own" {
 }
 
 test date_in {
-  "Date: Tue, 7 Jan 2020 10:00:00 +0100\n"                             => "2020-01-07T09:00:00.000Z"
-  "Date: Tue, 7 Jan 2020 10:00:00\n"                                   => "2020-01-07T22:00:00.000Z"
-  "Date: Tue, 7 Jan 2020 10:00:00 IST\n"                               => "2020-01-07T22:00:00.000Z"
+  "Date: Tue, 7 Jan 2020 10:00:00 +0100\n"             => "2020-01-07T09:00:00.000Z"
+  "Date: Tue, 7 Jan 2020 10:00:00\n"                   => "2020-01-07T22:00:00.000Z"
+  "Date: Tue, 7 Jan 2020 10:00:00 IST\n"               => "2020-01-07T22:00:00.000Z"
   "Received: by a; b;\n 7 Jan 2020 10:00 GMT\nDate: 1 Jan 1970 00:00 GMT\n" => "2020-01-07T10:00:00.000Z"
   "Received: by a; 7 Jan 2020 10:00 GMT\nDate: 1 Jan 2099 00:00 GMT\n" => "2099-01-01T00:00:00.000Z"
-  "Received: by a; 7 Jan 2020 10:00 GMT\nDate: soon\n"                 => "2020-01-07T10:00:00.000Z"
-  "Received: from (a by b; 7 Jan 2020 10:00 +0000 )\n"                 => "2020-01-07T10:00:00.000Z"
-  "Date: 31 Feb 2020 10:00 GMT\n"                                      => "none"
-  "Subject: x\n\nDate: 7 Jan 2020 10:00 GMT\n"                         => "none"
+  "Received: by a; 7 Jan 2020 10:00 GMT\nDate: soon\n" => "2020-01-07T10:00:00.000Z"
+  "Received: from (a by b; 7 Jan 2020 10:00 +0000 )\n" => "2020-01-07T10:00:00.000Z"
+  "Date: 7 Jan 2020 (at 10:00)\n"                      => "2020-01-08T11:59:59.000Z"
+  "Date: 7 Jan 2020 10:00:00.000 (EST)\n"              => "2020-01-07T15:00:01.000Z"
+  "Date: 7 Jan 2020 (09:00:00.1) 10:00:00.2 +05:30\n"  => "2020-01-07T04:30:01.000Z"
+  "Date: 7 Jan 2020 10:00:00 GMT (09:00:00.1)\n"       => "2020-01-07T10:00:00.000Z"
+  "Date: Tue Jan 7 10:00:00,2020\n"                    => "2020-01-07T22:00:00.000Z"
+  "Date: 7 Jan 2020 10:00.5 GMT\n"                     => "none"
+  "Date: 7 Jan 2020 +0100\n"                           => "none"
+  "Date: 31 Feb 2020 10:00 GMT\n"                      => "none"
+  "Subject: x\n\nDate: 7 Jan 2020 10:00 GMT\n"         => "none"
 }
 
 table Comment | text: Str {
@@ -116,6 +123,68 @@ test "no comment changes a message's date" (drawn: [Comment; 5]) {
   date = "{c} Tue, 7 Jan 2020 {d} 10:00:00 +0100 {e}"
   field = each("Date: {date}", "Received: from a {a} by b {b}; {date}")
   expect date_in("Date: 1 Jan 1970 00:00 GMT\n{field}\n") == "2020-01-07T09:00:00.000Z"
+}
+
+// When a message was really sent, by its sender's clock on 7 January 2020.
+type SecondOfDay = Int where 0 <= it < 86_400
+type Microsecond = Int where 0 <= it < 1_000_000
+type ZoneHours = Int where -12 <= it <= 14
+data Sending { second: SecondOfDay, microsecond: Microsecond, zone: ZoneHours }
+
+fn Sending.moment(self) -> Moment { seventh_at(1s * @second + 1us * @microsecond - 1h * @zone) }
+
+fn seventh_at(utc: Duration) -> Moment {
+  time.Date { year: 2020, month: 1, day: 7 }.start_of_day() + utc
+}
+
+// How much of that a mail program writes down.
+type Digits = Int where 1 <= it <= 12
+type Precision = day | second | fraction(Digits, Mark)
+
+table Mark | text: Str {
+  point    | "."
+  comma    | ","
+}
+
+table Layout | before_time: Str  | after_time: Str {
+  standard   | "Tue, 7 Jan 2020" | ""
+  dashes     | "07-Jan-2020"     | ""
+  english    | "Jan. 7th, 2020"  | ""
+  asctime    | "Tue Jan 7"       | "2020"
+}
+
+fn Sending.time(self, precision: Precision) -> Text {
+  whole = [@second / 3600, @second / 60 % 60, @second % 60].map(part => part.zero_pad(2)).join(":")
+  match precision {
+    :day => ""
+    :second => whole
+    :fraction(digits, mark) => whole + mark.text + "{@microsecond.zero_pad(6)}000000"[..digits]
+  }
+}
+
+test "however a date is cut short, it's never read as before the second of sending" (
+  sending: Sending,
+  precision: Precision,
+  layout: Layout,
+  names_zone: Bool,
+  comment: Comment,
+) {
+  has_zone = names_zone and precision is not :day
+  zone = "{if sending.zone < 0 { "-" } else { "+" }}{sending.zone.abs().zero_pad(2)}00"
+  date = "{layout.before_time} {sending.time(precision)} {layout.after_time} "
+    + (if has_zone { "{zone} {comment.text}" } else { "" })
+  field = each("Date: {date}", "Received: by mx ([::1]:25.1); {date}")
+  counted = parsed("Date: 1 Jan 1970 00:00 GMT\n{field}\n").date else panic("no date was read")
+  expect counted > sending.moment() - 1s
+
+  // Nor is it kept for longer than it has to be.
+  second = match precision {
+    :day => 86_399
+    :second => sending.second
+    :fraction(_, _) => sending.second + 1
+  }
+
+  expect counted == seventh_at(1s * second - 1h * if has_zone { sending.zone } else { -12 })
 }
 
 test "no junk between two fields hides the second" (junk: List<u8>) {
