@@ -10,9 +10,6 @@
   the far side is deleted. Stopping would mean creating the log by hand, and mending it after a crash.
 - **Should compressed mail be opened up?** It isn't, so one such file stops every run while anything is
   held. Reading it would let an archive that the mail server compresses be purged.
-- **Should mail be kept if a date in it is only partly readable?** It isn't. A Received date that can't
-  be read, such as `10:00:00.123 +0000`, is passed over, so a wrong Date may be all that counts. A date
-  with no time is taken at midnight, up to a day early. Keeping all such mail would keep it forever.
 - **Should a link outlast a message that someone else deletes?** It doesn't: only the purger's own
   deletions are logged. If a user deletes the one reply that joins two parts of a held thread, the
   part with no hold is deleted when it expires. Preventing that takes a saved list of every link.
@@ -38,7 +35,10 @@
 - A `folder` line covers just that maildir, and not those below it. It comes after its category's line.
 - Each copy of a message follows its own folder's category, and a hold covers every copy.
 - Months and years are the calendar's, in UTC. A month from 31 January ends on February's last day.
-- A date with no known zone is taken in UTC-12, the latest that it could be.
+- A date with no known zone is taken in UTC-12, the latest that it could be. One with no time either
+  counts as 23:59:59 of its day there, so the dry run, which uses UTC, shows the next day.
+- A date with a fraction of a second, after a point or a comma, counts as the next whole second, even if
+  the fraction is .000.
 - IDs are compared exactly, including their case. Two replies to an absent message share a thread.
 - An ID with an @ counts if it has lost one angle bracket. With neither, it counts if its field is just
   a list of IDs, or has no brackets at all. An ID in a comment counts only if a comment is left open, or

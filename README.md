@@ -35,6 +35,10 @@ Each deletion first adds a line to the audit log:
 **Keep the whole audit log, and don't rotate it.** Later runs read it to learn how deleted messages
 joined their threads.
 
+A message's age begins at the latest date in its Date and Received fields. A date that can't be read,
+such as one in ISO 8601 or with a zone but no time, is passed over. So a message can go early if its
+latest Received date is unreadable and its other dates are too old.
+
 It exits with 0 if all went well, with 1 if it had to stop or couldn't remove a file, and with 2 for a
 mistake in the command line or the policy. A million messages take about 15 s and 550 MB to scan, and
 each deletion waits for the disk.
@@ -70,7 +74,7 @@ or a file holds, and that an append or a removal did what it reported.
 ## What's only tested
 - Which paths count as messages, and of which folder.
 - Reading a message's IDs and date from its header, and the policy's categories and periods from its text.
-  Tests draw damaged brackets, comments and line ends.
+  Tests draw damaged brackets, comments, line ends, and dates with a fraction of a second or no time.
 - That any other line break inside a policy line stops the run, and that a compressed or encrypted
   message does while anything is held.
 - That an ID in MIME encoded words counts as the plain one does, in a header or an old audit line.

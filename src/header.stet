@@ -158,9 +158,33 @@ fn received_date(value: [u8]) -> Moment? {
 
 fn date_at_end(value: [u8]) -> Moment? { parse_date(try value.cut_last(';').1) }
 
-// A date whose zone is missing or unknown is taken in UTC-12, the latest that it could be.
+// A date with a fraction of a second counts as the next whole second.
 fn parse_date(value: [u8]) -> Moment? {
+  parse_whole_date(value) else ((try parse_whole_date(without_fractions(value))) + 1s)
+}
+
+// A date counts as the latest that it could be. So one whose zone is missing or unknown is taken in
+// UTC-12, and one with no time at the end of its day.
+fn parse_whole_date(value: [u8]) -> Moment? {
   parsed = try zone.parse_email_date(value.utf8_lossy().trim())
+  if parsed.moment() is some(moment) { return moment }
   local = parsed.local_time()
-  parsed.moment() else local.date.at(local.time) + 12h
+  has_time = comments.remove(value).has(':')
+  local.date.at(local.time) + 12h + if has_time { 0s } else { 24h - 1s }
+}
+
+const decimal = ascii_set("0123456789")
+
+// Turns each time such as 10:00:00.123 or 10:00:00,123 into 10:00:00.
+fn without_fractions(value: [u8]) -> List<u8> {
+  var pieces = List<List<u8>>(), follows_minutes = false
+  for piece in value.split(':') {
+    number_end = piece.skip(0, decimal)
+    has_fraction = follows_minutes and piece[number_end..] is ['.' | ',', '0'..='9', ..]
+    rest = if has_fraction { piece.skip(number_end + 1, decimal) } else { number_end }
+    follows_minutes = not pieces.is_empty() and number_end == piece.size
+    pieces.push(concat([piece[..number_end], piece[rest..]]))
+  }
+
+  pieces.join(":")
 }
