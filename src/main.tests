@@ -332,6 +332,79 @@ test "an audit line whose IDs were logged undecoded still joins its thread" with
   })
 }
 
+const two_periods = "category c: 7 years\ncategory k: forever\nfolder .: c\nfolder Kept: k\n"
+const one_period = "category c: 7 years\nfolder .: c\nfolder Kept: c\n"
+
+// Writes an old message from x.example, which may answer another by In-Reply-To alone.
+fn write_old(path: Str, name: Str, answers: Str? = none) {
+  link = answers.map(parent => "In-Reply-To: <{parent}@x.example>\n") else ""
+  write_file("mail/{path}", "Message-ID: <{name}@x.example>\nDate: {long_ago}\n{link}\nHello.\n")
+}
+
+fn summary(verb: Str, deleted: Int, held: Int, not_expired: Int) -> Text {
+  "{verb} {deleted}; kept {held} on hold, {not_expired} not expired, "
+    + "0 with a bad date, 0 with no category\n"
+}
+
+test "a hold reaches across deleted mail after the audit log is rotated" with scenarios {
+  scenarios.run(main, autostart: false, () => {
+    write_file("policy", two_periods)
+    write_file(
+      "audit",
+      `{"event":"delete","time":"2022-01-07T03:00:00.120Z","path":"cur/0","id":"b@x.example",`
+        + `"links":["a@x.example"],"date":"2015-01-01T10:00:00.000Z","category":"c",`
+        + `"retention":"7 years"}`
+        + "\n",
+    )
+    write_old("Kept/cur/1", "first")
+    write_old("cur/2", "middle", answers: "first")
+    write_old("Kept/cur/3", "last", answers: "middle")
+    write_old("Kept/cur/4", "a")
+    write_old("Kept/cur/5", "c", answers: "b")
+    write_old("Kept/cur/6", "other")
+    expect run_command(real_run) == CommandResult { stdout: summary("deleted", 1, 0, 5) }
+
+    write_file("audit", "")
+    write_file("policy", one_period + "hold <first@x.example>\nhold <a@x.example>\n")
+    stdout = """
+      keep Kept/cur/1 <first@x.example>: expired, but the hold on <first@x.example> covers its thread
+      keep Kept/cur/3 <last@x.example>: expired, but the hold on <first@x.example> covers its thread
+      keep Kept/cur/4 <a@x.example>: expired, but the hold on <a@x.example> covers its thread
+      keep Kept/cur/5 <c@x.example>: expired, but the hold on <a@x.example> covers its thread
+      delete Kept/cur/6 <other@x.example>: dated 2015-01-01, and category c is kept for 7 years
+      {summary("would delete", 1, 4, 0)}
+      """
+    expect run_command(dry_run) == CommandResult { stdout }
+  })
+}
+
+test "a hold reaches across mail that someone else has replaced" with scenarios {
+  scenarios.run(main, autostart: false, () => {
+    write_file("policy", two_periods + "hold <first@x.example>\n")
+    write_old("cur/1", "first")
+    write_old("cur/2", "middle", answers: "first")
+    write_old("cur/3", "last", answers: "middle")
+    write_old("Kept/cur/4", "p")
+    write_old("Kept/cur/5", "q", answers: "p")
+    expect run_command(real_run) == CommandResult { stdout: summary("deleted", 0, 3, 2) }
+
+    write_old("cur/2", "other")
+    write_old("Kept/cur/5", "another")
+    expect run_command(real_run) == CommandResult { stdout: summary("deleted", 1, 2, 2) }
+
+    write_file("policy", one_period + "hold <first@x.example>\nhold <q@x.example>\n")
+    stdout = """
+      keep Kept/cur/4 <p@x.example>: expired, but the hold on <q@x.example> covers its thread
+      delete Kept/cur/5 <another@x.example>: dated 2015-01-01, and category c is kept for 7 years
+      keep cur/1 <first@x.example>: expired, but the hold on <first@x.example> covers its thread
+      keep cur/3 <last@x.example>: expired, but the hold on <first@x.example> covers its thread
+      {summary("would delete", 1, 3, 0)}
+      """
+    expect run_command("mail --policy policy --audit new-audit --dry-run")
+      == CommandResult { stdout }
+  })
+}
+
 // Checks that both kinds of run stop with this exit code and message, and change nothing.
 fn expect_refusal(exit_code: Int, message: Str) {
   before = files()
