@@ -649,7 +649,7 @@ fn Letter.contents(self) -> Text {
   "{in_reply_to}Message-ID: {own_id}\nDate: {@age.date}\nReferences: {references}\n\nHello.\n"
 }
 
-// The spec's rules, in the slowest and plainest way. `letters` is all that has ever been archived.
+// The spec's rules, in the slowest and plainest way. `letters` is all whose links count.
 fn thread_of(letter: Letter, letters: [Letter]) -> Set<Int> {
   var thread = Set.of(letter.ids())
   for _ in letters {
@@ -700,7 +700,12 @@ test "both kinds of run match a plain model of the spec" (drawn: [Letter?; 10]) 
 // What the model knows of an archive that lasts for many nights.
 type Firm {
   letters: List<Letter> = [],
-  deleted: List<Int> = [],  // positions in `letters`
+  // These are positions in `letters`.
+  deleted: List<Int> = [],
+  logged: List<Int> = [],    // deleted since the audit log was last lost
+  taken: List<Int> = [],     // removed or replaced by someone else
+  was_read: List<Int> = [],  // by a real run that finished
+  torn_lines: Int = 0,
   holds: List<Int> = [],
   days_passed: Int = 0,
 }
@@ -716,30 +721,67 @@ fn Firm.wait(edit self, days: Int) {
   @days_passed += days
 }
 
+fn Firm.has(self, number: Int) -> Bool { not @deleted.has(number) and not @taken.has(number) }
+
+// What someone other than the purger may do away with.
+type Loss = removed(Number) | replaced(Number) | log_rotated | log_damaged
+
+fn Firm.suffer(edit self, loss: Loss) {
+  match loss {
+    :removed(drawn) | :replaced(drawn) => {
+      number = drawn % @letters.size
+      if not @has(number) { return }
+      path = "mail/{@letters[number].path(number)}"
+      if loss is :removed(_) { scenarios.remove_file(path) } else { write_file(path, "\nGone.\n") }
+      @taken.push(number)
+    }
+    :log_rotated | :log_damaged => {
+      @torn_lines = if loss is :log_damaged { @torn_lines + @logged.size } else { 0 }
+      @logged.clear()
+      write_file("audit", "\{\"event\":\"del\n".repeat(@torn_lines))
+    }
+  }
+}
+
+// The letters whose IDs and links count. One that has left no other trace counts if it had a link.
+fn Firm.known(self) -> List<Letter> {
+  var known = List<Letter>()
+  for number, letter in @letters {
+    is_remembered = @was_read.has(number) and letter.ids().any(id => id != letter.id)
+    if @has(number) or @logged.has(number) or is_remembered { known.push(letter) }
+  }
+
+  known
+}
+
 // Does a dry run and a real one, and compares them, the archive and the audit log with the model.
 fn Firm.check_night(edit self) {
   write_policy(@holds)
-  is_refused = @holds.any(id => not @letters.any(letter => letter.ids().has(id)))
+  known = @known()
+  is_refused = @holds.any(id => not known.any(letter => letter.ids().has(id)))
   var going = List<Int>()
   for number, letter in @letters {
-    if is_refused or @deleted.has(number) { continue }
-    if should_go(letter, @letters, @holds, @days_passed) { going.push(number) }
+    if is_refused or not @has(number) { continue }
+    @was_read.push(number)
+    if should_go(letter, known, @holds, @days_passed) { going.push(number) }
   }
 
   listing = run_command(dry_run)
   result = run_command(real_run)
   expect listing.exit_code == result.exit_code
     and result.exit_code == if is_refused { 2 } else { 0 }
-  if not is_refused { expect result.stderr == "" }
+  if not is_refused { expect result.stderr.lines().size == @torn_lines }
 
   @deleted.extend(going)
+  @logged.extend(going)
   log = read_file("audit") else ""
-  expect log.lines().size == @deleted.size
+  expect log.lines().size == @torn_lines + @logged.size
   for number, letter in @letters {
     path = letter.path(number)
     expect listing.stdout.contains("delete {path} ") == going.has(number)
-    expect (read_file("mail/{path}") is none) == @deleted.has(number)
-    expect log.contains("\"path\":\"{path}\"") == @deleted.has(number)
+    expect log.contains("\"path\":\"{path}\"") == @logged.has(number)
+    if @taken.has(number) { continue }
+    expect read_file("mail/{path}") == if @has(number) { some(letter.contents()) } else { none }
   }
 }
 
@@ -750,7 +792,7 @@ table Pause | days: Int {
 }
 
 // What happens before a night's run. The hold may be on an ID that is deleted, absent or unknown.
-data Day { pause: Pause, lifts_holds: Bool, mail: [Letter?; 3], hold: Number? }
+data Day { pause: Pause, lifts_holds: Bool, mail: [Letter?; 3], losses: [Loss?; 3], hold: Number? }
 
 test "night after night, runs match the model" (first: [Letter; 4], days: [Day; 3]) with scenarios {
   scenarios.run(main, autostart: false, () => {
@@ -763,6 +805,7 @@ test "night after night, runs match the model" (first: [Letter; 4], days: [Day; 
       firm.wait(day.pause.days)
       if day.lifts_holds { firm.holds.clear() }
       for letter in day.mail.filter_map(letter => letter) { firm.deliver(letter) }
+      for loss in day.losses.filter_map(loss => loss) { firm.suffer(loss) }
       if day.hold is some(id) { firm.holds.push(id) }
       firm.check_night()
     }
@@ -806,5 +849,33 @@ test "a late hold and a late reply meet across any gaps in a thread" with scenar
     firm.holds.clear()
     firm.check_night()
     expect firm.deleted.size == 6
+  })
+}
+
+test "a late hold reaches across a thread's gaps, whoever made them" with scenarios {
+  run_as_written()
+  (cause, gaps, held) = (each("purged", "removed", "replaced"), each(1..16), each(0, 3))
+  scenarios.run(main, autostart: false, () => {
+    var firm = Firm {}
+    missing = [0, 1, 2, 3].filter(id => ((gaps >> id) & 1) == 1)
+    for id in 0..4 {
+      folder: Folder = if cause == "purged" and missing.has(id) { :news } else { :invoices }
+      firm.deliver(old_letter(id, folder, Number.of(id - 1)))
+    }
+
+    firm.deliver(old_letter(9, :invoices, none))
+    firm.check_night()
+
+    for id in missing {
+      firm.suffer(if cause == "removed" { :removed(id) } else { :replaced(id) })
+    }
+
+    firm.suffer(:log_rotated)
+    firm.check_night()  // This run has only what the last one remembered, and has to pass it on.
+
+    firm.holds.push(held)
+    firm.wait(Pause.years.days)
+    firm.check_night()
+    expect firm.logged == [4]  // Only the unrelated letter has gone.
   })
 }
