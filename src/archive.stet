@@ -87,6 +87,9 @@ pub fn Archive.add_links(edit self, header: Header) {
   @headers = proof_only(@headers + [header])
 }
 
+// Returns the IDs in each thread that has a link.
+pub fn Archive.linked_ids(self) -> List<List<Text>> { @threads.linked_ids() }
+
 pub fn Archive.verdict(self, id: Id<Message>, now: Moment) -> Verdict {
   require @messages.has(id)
   claim if result is :delete(expired) {

@@ -34,6 +34,17 @@ pub fn Threads.share_thread(self, a: Str, b: Str) -> Bool { @sets.share_thread(a
 // Returns the ID of a held message in this ID's thread, if there is one.
 pub fn Threads.hold_on(self, id: Str) -> Text? { @sets.hold_on(id) }
 
+// Returns the IDs in each thread, apart from any that's alone in its own.
+pub fn Threads.linked_ids(self) -> List<List<Text>> {
+  var linked = List<List<Text>>()
+  for thread in @sets.threads.ids() {
+    members = @sets.groups.members_of(thread)
+    if members.size > 1 { linked.push(members.map(member => copy @sets.members.name_of(member))) }
+  }
+
+  linked
+}
+
 // Puts the two IDs, and all that already shares a thread with either, in one thread.
 pub fn Threads.link(edit self, from: Str, to: Str) {
   claim @links == old @links + [Link { from, to }] and @holds == old @holds

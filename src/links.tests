@@ -1,0 +1,92 @@
+import system { Disks, FakeDisk }
+import unix { FileControl }
+import ./archive { Message }
+import ./policy { Category, Policy }
+
+with Fs, Disk, FileInfo, FileControl, Disks = FakeDisk.new()
+
+const path = "mail/purger-links"
+
+fn open_top() -> io.Folder { io.Folder.open_or_create("mail") }
+
+fn archive_with(holds: [Text], headers: [Header]) -> Archive {
+  category_by_folder: Map<Text, Category> =
+    Map.of_pairs([(".", Category { name: "all", period: :days(1) })])
+  var archive = Archive.new(Policy { category_by_folder, holds })
+  for header in headers { archive.add_links(header) }
+  archive
+}
+
+fn recalled(holds: [Text] = []) -> Archive {
+  var archive = archive_with(holds, [])
+  recall(open_top(), edit archive)
+  archive
+}
+
+// Returns true if the archive's holds cover an expired message with this ID.
+fn covers(take archive: Archive, id: Str) -> Bool {
+  added =
+    archive.add(Message { path: "cur/1", folder: ".", header: Header { id, date: Moment.epoch() } })
+  archive.verdict(added, Clock.now()) is :held(_)
+}
+
+type Pick = Int where 0 <= it < 6
+
+test "the file joins just the IDs that were joined" (ids: [Text; 6], pairs: [(Pick, Pick); 4]) {
+  headers = pairs.map(((from, to)) => Header { id: ids[from], links: [ids[to]] })
+  save(open_top(), archive_with([], headers))
+  for held in ids {
+    for id in ids {
+      expect covers(recalled([held]), id) == covers(archive_with([held], headers), id)
+    }
+  }
+}
+
+test "either end of a link is a known ID, but a hold alone isn't remembered" {
+  save(open_top(), archive_with(["typo@x"], [Header { id: "b@x", links: ["a@x"] }]))
+  expect recalled(["a@x", "b@x", "typo@x"]).unmatched_holds.keys() == ["typo@x"]
+}
+
+test "a missing file has no links" { expect recalled().linked_ids().is_empty() }
+
+const two_threads: List<Header> = [
+  Header { id: "b@x", links: ["a@x"] },
+  Header { id: "d@x", links: ["c@x"] },
+]
+
+test "a file that's cut short, added to or changed at any byte is damaged" {
+  save(open_top(), archive_with([], two_threads))
+  whole = io.read(path)
+  var damaged: List<List<u8>> = [whole + whole, whole + ['\n'], whole + [0]]
+  for at in 0..whole.size {
+    damaged.push(copy whole[..at])
+    for bit in 0..8 {
+      damaged.push(whole[..at] + [whole[at] ^ u8(1 << bit)] + whole[at + 1..])
+    }
+  }
+
+  for contents in damaged {
+    Fs.files[path] = contents
+    expect recalled() fails Damaged { path: "mail/purger-links" }
+  }
+}
+
+test "a power cut or a full disk leaves the old links or the new" {
+  save(open_top(), archive_with([], two_threads[..1]))
+  if each(true, false) {
+    Disk.power_loss_after = each(0..10)
+  } else {
+    Fs.free_bytes = each(0, 10, 50)
+  }
+
+  was_saved = {
+    save(open_top(), archive_with([], two_threads))
+    true
+  } catch _ {
+    false
+  }
+
+  Disk.restart(each(0..10))
+  expect covers(recalled(["a@x"]), "b@x")
+  if was_saved { expect covers(recalled(["c@x"]), "d@x") }
+}
