@@ -1,18 +1,9 @@
 # Notes
 
 ## Open questions
-- **Should a word such as ann@x count as an ID when it's in a phrase, beside an ID in brackets?** It
-  doesn't: `<a@x>; from ann@x on Monday` names only a@x. Counting it would keep more mail, but one hold
-  could then cover every thread that has a reply to Ann.
-- **Should a missing audit log, or a damaged line in it, stop the run while anything is held?** It
-  doesn't. A missing log is taken for a first run, and a damaged line for one that a crash tore. But if
-  the log was rotated, edited or misnamed, a hold no longer reaches across the mail that it recorded, and
-  the far side is deleted. Stopping would mean creating the log by hand, and mending it after a crash.
-- **Should compressed mail be opened up?** It isn't, so one such file stops every run while anything is
-  held. Reading it would let an archive that the mail server compresses be purged.
-- **Should a link outlast a message that someone else deletes?** It doesn't: only the purger's own
-  deletions are logged. If a user deletes the one reply that joins two parts of a held thread, the
-  part with no hold is deleted when it expires. Preventing that takes a saved list of every link.
+- **Should a run that stops remember the links that it read?** One that stops before it has begun to
+  delete, as for an unknown held ID or a compressed message, changes nothing. So while runs keep
+  stopping, new links aren't remembered, and mail that someone removes meanwhile leaves none.
 
 ## Rules that must always hold
 1. No message in a thread that contains a held message is ever deleted, whenever that message arrived.
@@ -22,13 +13,18 @@
 4. The audit line for every deleted message is written before its file is removed.
 5. A dry run changes nothing, and lists just what a real run would delete.
 6. Mail that has expired and isn't protected by a hold does get deleted, encoded or not.
+7. Once a real run has finished, no hold loses its reach because a message or the audit log goes.
+8. A message's links are on the disk, in `purger-links`, before its file is removed.
 
 ## Other rules
 - A message's age begins at the latest date in its Date and Received fields. So a sender whose clock
   is behind can't shorten the period, but one whose clock is ahead lengthens it.
 - Mail with no readable date, or in a folder with no category, is kept and reported.
 - A hold on an ID that no message has or names may be mistyped, so nothing at all is deleted until the
-  hold is corrected, or the message or a reply to it arrives.
+  hold is corrected, or the message or a reply to it arrives. An ID in the audit log, or at either end
+  of a remembered link, is known. A message with no links leaves nothing in `purger-links`.
+- Every real run writes `purger-links` afresh before it deletes anything, so it needs room for a second
+  copy. A night with no new links doesn't make it grow. An empty file is a damaged one.
 - A message that has been deleted still links its thread. If its audit line has encoded words in place
   of IDs, they're decoded as the log is read. A link that the line lacks, or has only part of, is lost.
 - A message is a regular file in a folder named cur or new, unless its name begins with a dot.
@@ -43,6 +39,7 @@
 - An ID with an @ counts if it has lost one angle bracket. With neither, it counts if its field is just
   a list of IDs, or has no brackets at all. An ID in a comment counts only if a comment is left open, or
   the field has no well-formed ID.
+- An address in a phrase beside an ID is no link: `<a@x>; from ann@x on Monday` names only a@x.
 - An ID counts when it's in encoded words (RFC 2047), in Message-ID, In-Reply-To or References: in the Q
   or B form, in either case, under any label that spells ASCII as ASCII, and split over words and lines.
   Holds, the dry run and the audit log use the decoded ID, so a hold has to name that one.

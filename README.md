@@ -32,8 +32,15 @@ Each deletion first adds a line to the audit log:
 
     {"event":"delete","time":"2027-01-07T03:00:00.120Z","path":".Newsletters/cur/1","id":"77@shop.example","links":[],"date":"2026-10-01T10:00:00.000Z","category":"newsletters","retention":"1 month"}
 
-**Keep the whole audit log, and don't rotate it.** Later runs read it to learn how deleted messages
-joined their threads.
+**Back up `purger-links` with the archive.** In that file, at the archive's top, each real run that
+finishes remembers every link in the mail and in the audit log. So a hold still reaches across a message
+that has gone, whoever removed it. Mail that comes and goes between real runs leaves no links. If the
+file is missing, the run takes itself for the first. If it's damaged, or can't be read or written, the
+run stops and names it.
+
+The audit log may be rotated between runs, once a real run has finished and written `purger-links`.
+
+Compressed or encrypted mail isn't opened. One such file stops every run while anything is held.
 
 A message's age begins at the latest date in its Date and Received fields. A date that can't be read,
 such as one in ISO 8601 or with a zone but no time, is passed over. So a message can go early if its

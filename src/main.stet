@@ -3,6 +3,7 @@ import cli
 import io
 import system
 import ./archive
+import ./links
 import ./policy
 import ./purge
 import ./scan
@@ -26,12 +27,15 @@ claim before purge.purge(paths, now) {
     and time == now
 }
 
-// There's no other way to lose a file.
+// Only the file of links is ever replaced, and there's no other way to lose a file.
+claim before io.Folder.save(_, path) { path == links.file_name }
+
 claim never uses files except [
   files.read,
   io.Folder.open_to_edit,
   io.Folder.lock,
   io.Folder.remove,
+  io.Folder.save,
   io.append_lines,
 ]
 
@@ -52,7 +56,7 @@ Options is cli.Cli {
 
 fn run(options: Options) -> u8 {
   claim if options.dry_run {
-    io.Folder.remove never called and io.append_lines never called
+    io.Folder.remove never called and io.append_lines never called and io.Folder.save never called
   }
 
   paths = scan.Paths {
@@ -84,6 +88,8 @@ fn main() -> u8 {
   run(options) catch failure {
     match failure {
       io.Error(error) => stop(1, "stopped: {error}")
+      links.Damaged(file) =>
+        stop(1, "stopped: \"{file.path}\" is damaged, so restore it from a backup")
       policy.InvalidLine(line) => stop(2, "policy line {line.number}: {line.problem.message}")
       scan.PolicyChanged(_) =>
         stop(1, "stopped: the policy changed during the run, so run it again")

@@ -8,6 +8,7 @@ import ./helpers { StoredLink, Styles, categories, last_year, long_ago, mail, sp
 
 const real_run = "mail --policy policy --audit audit"
 const dry_run = "{real_run} --dry-run"
+const links_file = "mail/purger-links"
 
 // Runs a scene on an archive that has a message for each verdict.
 fn with_archive(scene: fn()) {
@@ -29,6 +30,8 @@ fn with_archive(scene: fn()) {
 fn files() -> Map<Text, List<u8>> { main_host().edit_disk(disk => disk.files) }
 
 fn audit_log() -> Text { read_file("audit") else panic("there is no audit log") }
+
+fn saved_links() -> Text { read_file(links_file) else "" }
 
 fn set_mode(path: Str, mode: Int) {
   main_host().run_function(() => file_details.chmod(system.any_path(path), mode))
@@ -62,6 +65,7 @@ test "a run deletes just those, and logs each" with scenarios {
 
     log = audit_log()
     expected["audit"] = copy log.bytes
+    expected[links_file] = copy saved_links().bytes
     expect files() == expected
 
     [invoice, newsletter] = log.lines() else panic("expected two lines")
@@ -117,10 +121,13 @@ test "nothing is deleted if the audit log can't be written" with scenarios {
   with_archive(() => {
     write_file("audit", "")
     set_mode("audit", 0o400)
-    before = files()
-    expect run_command(real_run).exit_code == 1 and files() == before
+    var expected = files()
+    expect run_command("mail --policy policy --audit ./policy").exit_code == 2
+    expect files() == expected
 
-    expect run_command("mail --policy policy --audit ./policy").exit_code == 2 and files() == before
+    expect run_command(real_run).exit_code == 1
+    expected[links_file] = copy saved_links().bytes
+    expect files() == expected
   })
 }
 
@@ -428,6 +435,48 @@ test "a mistake in the policy stops the run" with scenarios {
   })
 }
 
+test "a file of links that's damaged or can't be read stops the run" with scenarios {
+  with_archive(() => {
+    expect run_command(real_run).exit_code == 0
+    write_file("mail/News/cur/expired", mail("expired@x", long_ago))
+    set_mode(links_file, 0)
+    expect_refusal(1, "stopped: \"{links_file}\": access is denied")
+
+    set_mode(links_file, 0o600)
+    write_file(links_file, each("", saved_links().replace("held@x", "hald@x")))
+    expect_refusal(1, "stopped: \"{links_file}\" is damaged, so restore it from a backup")
+  })
+}
+
+test "nothing is deleted while the links can't be written" with scenarios {
+  with_archive(() => {
+    before = files()
+    main_host().edit_disk(disk => { disk.free_bytes = 10 })
+    result = run_command(real_run)
+    expect result.exit_code == 1 and result.stderr.contains(links_file) and files() == before
+
+    main_host().edit_disk(disk => { disk.free_bytes = 1_000_000 })
+    expect run_command(real_run).stdout.starts_with("deleted 2;")
+  })
+}
+
+test "only a real run with new links adds to their file" with scenarios {
+  with_archive(() => {
+    expect run_command(real_run).exit_code == 0
+    size = saved_links().size
+    write_file("mail/News/cur/copy", mail("reply@x", yesterday, "<held@x>"))
+    write_file("mail/News/cur/alone", mail("alone@x", long_ago))
+    for _ in 0..2 {
+      expect run_command(real_run).exit_code == 0 and saved_links().size == size
+    }
+
+    write_file("mail/News/cur/answer", mail("answer@x", yesterday, "<alone@x>"))
+    before = files()
+    expect run_command(dry_run).exit_code == 0 and files() == before
+    expect run_command(real_run).exit_code == 0 and saved_links().size > size
+  })
+}
+
 test "a hold isn't lost in a comment that ends in a bare carriage return" with scenarios {
   with_archive(() => {
     write_file("policy", categories + "# Smith v. Jones\rhold <held@x>\n")
@@ -510,6 +559,9 @@ test "a reply that arrives during a run protects its thread" with scenarios {
     expect result.exit_code == 0 and is_audit_log_true()
     if was_in_time {
       expect files().has(victim) and result.stdout.contains("kept 1 on hold")
+
+      scenarios.remove_file("mail/{folder}/new/late")
+      expect run_command(real_run).stdout.starts_with("deleted 0; kept 1 on hold")
     }
   })
 }
@@ -558,6 +610,20 @@ test "a message that is replaced during a run is judged as it now is" with scena
   })
 }
 
+test "a message that gains a link during a run stays until that link is saved" with scenarios {
+  can_save = each(true, false)
+  operation = each(1..=most_file_operations)
+  scenarios.run(main, autostart: false, () => {
+    (result, was_in_time) = run_interrupted(operation, () => {
+      write_file(victim, mail("victim@x", long_ago, "<gained@x>"))
+      if not can_save { set_mode("mail", 0o500) }
+    })
+
+    if can_save { expect result.exit_code == 0 }
+    if was_in_time and not files().has(victim) { expect saved_links().contains("gained@x") }
+  })
+}
+
 test "a message that is refiled during a run is kept, and isn't counted as deleted" with scenarios {
   operation = each(1..=most_file_operations)
   scenarios.run(main, autostart: false, () => {
@@ -591,6 +657,7 @@ test "a folder that can't be read stops the run, even if it arrives midway" with
 
 test "whatever fails, held mail stays and deleted mail is in the audit log" with scenarios {
   with_archive(() => {
+    write_file("mail/Invoices/cur/2", mail("old-invoice@x", long_ago, "<order@x>"))
     before = files()
     _ = simulate(() => run_command(real_run))
     scenarios.power_loss()
@@ -601,6 +668,8 @@ test "whatever fails, held mail stays and deleted mail is in the audit log" with
       expect path is "mail/Invoices/cur/2" | "mail/News/new/8:2,S"
       expect log.contains("\"path\":\"{path.trim_prefix("mail/")}\"")
     }
+
+    if read_file("mail/Invoices/cur/2") is none { expect saved_links().contains("order@x") }
 
     expect run_command(real_run).exit_code == 0
     expect run_command(dry_run).stdout.contains("would delete 0; kept 1 on hold, 2 not expired")

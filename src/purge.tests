@@ -8,7 +8,7 @@ fn disk_with_expired_mail() -> FakeDisk {
   var disk = FakeDisk.new()
   disk.write_file("policy", categories)
   for name in ["a", "b", "c"] {
-    disk.write_file("mail/News/cur/{name}", mail("{name}@x", long_ago))
+    disk.write_file("mail/News/cur/{name}", mail("{name}@x", long_ago, "<before-{name}@x>"))
   }
 
   disk
@@ -30,16 +30,18 @@ test "each audit line is written and synced before its file is removed" {
   }
 }
 
-test "after a power cut at any point, every message is in the archive or in the audit log" {
-  Disk.power_loss_after = each(0..20)
+test "after a power cut at any point, every message is in the archive or on record" {
+  Disk.power_loss_after = each(0..30)
   _ = purge(paths, Clock.now()) catch _ {}
   Disk.restart(each(0..10))
 
   log = Fs.files.get("audit") else []
+  links = Fs.files.get("mail/purger-links") else []
   for name in ["a", "b", "c"] {
-    expect Fs.files.has("mail/News/cur/{name}") or log.contains("\"id\":\"{name}@x\"")
+    expect Fs.files.has("mail/News/cur/{name}")
+      or (log.contains("\"id\":\"{name}@x\"") and links.contains("before-{name}@x"))
   }
 
   _ = purge(paths, Clock.now())
-  expect not Fs.files.any((path, _) => path.starts_with("mail/"))
+  expect Fs.files.keys().filter(path => path.starts_with("mail/")) == ["mail/purger-links"]
 }

@@ -10,6 +10,7 @@ import tasks
 import unix
 import ./archive { Archive, Message, Verdict }
 import ./audit
+import ./links
 import ./maildir
 import ./policy
 
@@ -28,6 +29,8 @@ pub unique type Scan {
   pub readonly paths: Paths,
   pub readonly top: io.Folder,
   pub readonly archive: Archive,
+  // The messages that have been read since the links were last saved.
+  pub readonly unsaved: Set<Id<Message>> = Set(),
   watch: TreeWatch,
   policy_text: Text,
 }
@@ -57,6 +60,7 @@ pub fn Scan.start(take top: io.Folder, paths: Paths) -> Scan {
   watch = file_watch.watch_tree(paths.archive, [])
   var scan = Scan { paths, top, archive, watch, policy_text }
   scan.read_all()
+  links.recall(scan.top, edit scan.archive)
   scan.catch_up()
   if not scan.archive.unmatched_holds.is_empty() {
     fail UnmatchedHolds { ids: scan.archive.unmatched_holds.keys().sorted() }
@@ -95,6 +99,12 @@ pub fn Scan.verdict(edit self, id: Id<Message>, now: Moment) -> Verdict? {
   @archive.verdict(id, now)
 }
 
+// Puts every link that has been read on the disk.
+pub fn Scan.save_links(edit self) {
+  links.save(@top, @archive)
+  @unsaved = Set()
+}
+
 fn Scan.read_all(edit self) {
   claim adds_what_was_read(old @archive, @archive)
   claim if succeeds { last maildir.list returned paths and has_looked_at(paths) }
@@ -114,7 +124,7 @@ fn Scan.read(edit self, path: Str) {
   claim if succeeds { maildir.read(_, path) returned _ and has_missed_nothing() }
 
   message = maildir.read(@top, path) else return
-  _ = @archive.add(message)
+  @unsaved.add(@archive.add(message))
   if message.header.is_opaque and not @archive.policy.holds.is_empty() {
     fail OpaqueMessage { path }
   }

@@ -39,7 +39,9 @@ pub fn Threads.linked_ids(self) -> List<List<Text>> {
   var linked = List<List<Text>>()
   for thread in @sets.threads.ids() {
     members = @sets.groups.members_of(thread)
-    if members.size > 1 { linked.push(members.map(member => copy @sets.members.name_of(member))) }
+    if members.size > 1 {
+      linked.push(members.map(member => copy @sets.members.name_of(member)))
+    }
   }
 
   linked

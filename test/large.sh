@@ -46,3 +46,10 @@ test -e mail/News/new/long-header
 test -e mail/News/new/long-encoded-header
 test ! -e mail/News/cur/1
 test ! -e mail/News/new/long-body
+
+# The next night, the held chain has lost its middle, and the audit log has been rotated.
+size=$(wc -c < mail/purger-links)
+rm audit "mail/News/cur/$((count / 2))"
+"$PROGRAM" mail --policy policy --audit audit > out
+grep -q "^deleted 0; kept $((count / 20 + 2)) on hold," out
+test "$(wc -c < mail/purger-links)" -eq "$size"

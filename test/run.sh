@@ -39,6 +39,7 @@ mkfifo mail/News/cur/pipe
 
 expect_exit 0 "$PROGRAM" mail --policy policy --audit audit --dry-run
 test ! -e audit
+test ! -e mail/purger-links
 expect_text out 'delete News/cur/old <old@x>'
 expect_text out 'would delete 2; kept 2 on hold, 1 not expired'
 
@@ -56,7 +57,23 @@ expect_exit 0 "$PROGRAM" mail --policy policy --audit audit
 expect_text out 'deleted 2; kept 2 on hold, 1 not expired'
 expect_text audit '"id":"old@x"'
 expect_text audit '"id":"odd@x"'
-test "$(find mail -type f | sort | tr '\n' ' ')" = 'mail/News/cur/held mail/News/cur/reply mail/News/cur/young '
+test "$(find mail -type f | sort | tr '\n' ' ')" = 'mail/News/cur/held mail/News/cur/reply mail/News/cur/young mail/purger-links '
+
+# The hold still reaches its reply's reply once that reply and the audit log have gone.
+mail News/cur/last last@x '1 year ago' '<reply@x>'
+rm mail/News/cur/reply audit
+expect_exit 0 "$PROGRAM" mail --policy policy --audit audit
+expect_text out 'deleted 0; kept 2 on hold, 1 not expired'
+
+# Nothing but a regular file will do for the links.
+mv mail/purger-links links
+for make in mkdir mkfifo 'ln -s ../links'; do
+  $make mail/purger-links
+  expect_exit 1 timeout 60 "$PROGRAM" mail --policy policy --audit audit
+  expect_text err 'mail/purger-links'
+  rm -r mail/purger-links
+done
+mv links mail/purger-links
 
 expect_exit 0 "$PROGRAM" --help
 expect_text out usage
