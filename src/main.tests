@@ -413,10 +413,10 @@ test "a hold reaches across mail that someone else has replaced" with scenarios 
 }
 
 // Checks that both kinds of run stop with this exit code and message, and change nothing.
-fn expect_refusal(exit_code: Int, message: Str) {
+fn expect_refusal(exit_code: Int, message: Str, command: Str = real_run) {
   before = files()
-  for command in [dry_run, real_run] {
-    expect run_command(command) == CommandResult { exit_code, stderr: "purger: {message}\n" }
+  for line in ["{command} --dry-run", command] {
+    expect run_command(line) == CommandResult { exit_code, stderr: "purger: {message}\n" }
   }
 
   expect files() == before
@@ -474,6 +474,21 @@ test "only a real run with new links adds to their file" with scenarios {
     before = files()
     expect run_command(dry_run).exit_code == 0 and files() == before
     expect run_command(real_run).exit_code == 0 and saved_links().size > size
+  })
+}
+
+fn expect_audit_refusal(command: Str) {
+  expect_refusal(2, "the audit log can't be a message in the archive, or purger-links", command)
+}
+
+test "the audit log can't be a message" with scenarios {
+  log = each("mail/Kept/../cur/1", "mail/cur/2", "mail/cur/audit.log")
+  scenarios.run(main, autostart: false, () => {
+    write_file("policy", two_periods + "hold <first@x.example>\n")
+    write_old("cur/1", "first")
+    write_old("cur/2", "other")
+    write_old("Kept/cur/3", "p")
+    expect_audit_refusal("mail --policy policy --audit {log}")
   })
 }
 
