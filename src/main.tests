@@ -492,6 +492,71 @@ test "the audit log can't be a message" with scenarios {
   })
 }
 
+// Where an audit log may be put.
+table Place  | path: Str              | is_allowed: Bool {
+  in_cur     | "mail/cur/log"         | false
+  in_new     | "mail/A/B/new/log:2,S" | false
+  named_cur  | "mail/cur/cur"         | false
+  links      | "mail/purger-links"    | false
+  outside    | "logs/cur/log"         | true
+  at_top     | "mail/log"             | true
+  hidden     | "mail/cur/.log"        | true
+  in_tmp     | "mail/tmp/log"         | true
+  like_links | "mail/A/purger-links"  | true
+}
+
+type Spelling = plain | dots | slashes | absolute | linked_folder | link | two_links | hard_link
+
+// Makes any links that it takes, and returns another way to name `path`.
+fn Spelling.of(self, path: Str) -> Text {
+  (folder, some(name)) = path.cut_last('/') else panic("expected a folder")
+  main_host().run_function(() => {
+    match self {
+      :plain => return copy path
+      :dots => return "./mail/A/../../{folder}/./{name}"
+      :slashes => return path.replace("/", "//")
+      :absolute => return "{io.real_path(".")}/{path}"
+      :linked_folder => {
+        file_details.make_symlink(system.any_path(folder), "new")
+        return "new/{name}"
+      }
+      :link => file_details.make_symlink(system.any_path(path), "alias")
+      :two_links => {
+        file_details.make_symlink(system.any_path("../{path}"), "logs/alias")
+        file_details.make_symlink("logs/alias", "alias")
+      }
+      :hard_link => file_details.make_hard_link(system.any_path(path), "alias")
+    }
+
+    "alias"
+  })
+}
+
+test "however it's spelled, the audit log is refused just where it would do harm" with scenarios {
+  run_as_written()
+  (place, spelling, exists) = (each(Place.all), each(Spelling.all), each(true, false))
+  if spelling is :hard_link and not exists { return }
+  scenarios.run(main, autostart: false, () => {
+    write_file("policy", two_periods)
+    write_old("cur/1", "expired")
+    for folder in ["mail/A/B/new", "mail/tmp", "logs/cur"] { write_file("{folder}/.keep", "") }
+    if exists { write_file(place.path, "") }
+
+    command = "mail --policy policy --audit {spelling.of(place.path)}"
+    if place.is_allowed {
+      expect run_command(command) == CommandResult { stdout: summary("deleted", 1, 0, 0) }
+      expect files().any((_, contents) => contents.contains(`"path":"cur/1"`))
+    } else {
+      expect_audit_refusal(command)
+    }
+  })
+}
+
+test "an audit log is refused in a maildir that hasn't been made yet" with scenarios {
+  log = each("mail/new/log", "mail/Later//cur//log")
+  with_archive(() => expect_audit_refusal("mail --policy policy --audit {log}"))
+}
+
 test "a hold isn't lost in a comment that ends in a bare carriage return" with scenarios {
   with_archive(() => {
     write_file("policy", categories + "# Smith v. Jones\rhold <held@x>\n")
