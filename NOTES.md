@@ -15,6 +15,7 @@
 6. Mail that has expired and isn't protected by a hold does get deleted, encoded or not.
 7. Once a real run has finished, no hold loses its reach because a message or the audit log goes.
 8. A message's links are on the disk, in `purger-links`, before its file is removed.
+9. No run alters a message that it keeps.
 
 ## Other rules
 - A message's age begins at the latest date in its Date and Received fields. So a sender whose clock
@@ -62,4 +63,7 @@
 - If a deletion is announced and then doesn't happen, a `cancel` line follows it in the audit log. After
   a crash that line may be missing, and the next run announces the message again.
 - The audit log has to be a regular file. A damaged line in it is skipped, with a warning on each run.
+- An audit log that is a message or `purger-links`, by any name or link, or would be once created, is
+  refused with exit 2. Elsewhere in the archive it's allowed. If its path can't be followed far enough
+  to tell, as with `missing/../log`, the run stops with exit 1.
 - A second run on the same archive waits for the first.

@@ -39,6 +39,7 @@ file is missing, the run takes itself for the first. If it's damaged, or can't b
 run stops and names it.
 
 The audit log may be rotated between runs, once a real run has finished and written `purger-links`.
+It can't be that file, or a message in the archive.
 
 Compressed or encrypted mail isn't opened. One such file stops every run while anything is held.
 

@@ -15,8 +15,8 @@ pub fn folder_of(path: Str) -> Str? {
 // A mail program changes what follows the colon as it marks a message, and never what precedes it.
 fn unique_name(path: Str) -> Str { (path.cut_last('/').1 else path).cut(':').0 }
 
-// Returns the path of everything in the tree.
-pub fn list(top: io.Folder) -> List<Text> { top.walk(enter: _ => true).map(entry => entry.name) }
+// Returns everything in the tree, each named by its path.
+pub fn list(top: io.Folder) -> List<io.Entry> { top.walk(enter: _ => true) }
 
 // Returns the message at `path`, or none if there isn't one. It fails for a symbolic link, which
 // may lead to mail that belongs in a held thread.

@@ -3,6 +3,7 @@ import cli
 import io
 import system
 import ./archive
+import ./audit_path
 import ./links
 import ./policy
 import ./purge
@@ -88,6 +89,8 @@ fn main() -> u8 {
   run(options) catch failure {
     match failure {
       io.Error(error) => stop(1, "stopped: {error}")
+      audit_path.Reserved(_) =>
+        stop(2, "the audit log can't be a message in the archive, or {links.file_name}")
       links.Damaged(file) =>
         stop(1, "stopped: \"{file.path}\" is damaged, so restore it from a backup")
       policy.InvalidLine(line) => stop(2, "policy line {line.number}: {line.problem.message}")

@@ -10,6 +10,7 @@ import tasks
 import unix
 import ./archive { Archive, Message, Verdict }
 import ./audit
+import ./audit_path
 import ./links
 import ./maildir
 import ./policy
@@ -49,17 +50,22 @@ pub fn Scan.start(take top: io.Folder, paths: Paths) -> Scan {
   }
 
   // The whole tree is read once the watch has begun, and no failure to read it is passed over.
-  claim before Scan.read_all(_) { file_watch.watch_tree(paths.archive) returned _ }
-  claim if succeeds { Scan.read_all returned _ and has_missed_nothing() }
+  claim before maildir.list(_) { file_watch.watch_tree(paths.archive) returned _ }
+  claim if succeeds {
+    has_missed_nothing() and any maildir.list returned entries { has_looked_at(entries) }
+  }
 
   policy_text = io.read_text(paths.policy)
   var archive = Archive.new(policy.parse(policy_text))
-  audit.link_deleted(paths.audit, edit archive)
 
   // The watch has to begin before the listing, so that no change falls between them.
   watch = file_watch.watch_tree(paths.archive, [])
+  entries = maildir.list(top)
+  audit_path.check(paths.audit, paths.archive, entries)
+  audit.link_deleted(paths.audit, edit archive)
+
   var scan = Scan { paths, top, archive, watch, policy_text }
-  scan.read_all()
+  scan.read_all(entries)
   links.recall(scan.top, edit scan.archive)
   scan.catch_up()
   if not scan.archive.unmatched_holds.is_empty() {
@@ -105,17 +111,15 @@ pub fn Scan.save_links(edit self) {
   @unsaved = Set()
 }
 
-fn Scan.read_all(edit self) {
+fn Scan.read_all(edit self, entries: [io.Entry]) {
   claim adds_what_was_read(old @archive, @archive)
-  claim if succeeds { last maildir.list returned paths and has_looked_at(paths) }
-  claim if succeeds { has_missed_nothing() }
+  claim if succeeds { has_looked_at(entries) and has_missed_nothing() }
 
-  paths = maildir.list(@top)
-  for at, path in paths {
-    invariant has_looked_at(paths[..at])
+  for at, entry in entries {
+    invariant has_looked_at(entries[..at])
     invariant adds_what_was_read(old @archive, @archive) and has_missed_nothing()
 
-    @read(path)
+    @read(entry.name)
   }
 }
 
@@ -145,7 +149,7 @@ fn Scan.catch_up(edit self) {
       match change.kind {
         :created | :moved_here | :written | :closed_after_write => @read(path)
         :removed | :moved_away | :metadata_changed => {}
-        :events_lost => @read_all()
+        :events_lost => @read_all(maildir.list(@top))
         :unreadable => fail @top.error(path, :denied)
         :watch_ended => fail @top.error("", :changed)
       }
@@ -173,8 +177,8 @@ spec fn has_missed_nothing() -> Bool {
   maildir.list never failed and maildir.read never failed and pending_changes never failed
 }
 
-spec fn has_looked_at(paths: [Text]) -> Bool {
-  every path in paths { maildir.read(_, path) returned _ }
+spec fn has_looked_at(entries: [io.Entry]) -> Bool {
+  every entry in entries { maildir.read(_, entry.name) returned _ }
 }
 
 pub spec fn was_read(message: Message) -> Bool {

@@ -53,6 +53,15 @@ rm mail/Linked
 expect_exit 1 "$PROGRAM" mail --policy policy --audit /dev/null
 test -e mail/News/cur/old
 
+# Nor may that record be a message or the links, by any name.
+ln mail/News/cur/held hard-link
+ln -s mail/News/new/log dangling-link
+ln -s mail/News/cur linked-folder
+for log in hard-link dangling-link linked-folder/log linked-folder/../../purger-links; do
+  expect_exit 2 "$PROGRAM" mail --policy policy --audit "$log"
+  expect_text err 'the audit log'
+done
+
 expect_exit 0 "$PROGRAM" mail --policy policy --audit audit
 expect_text out 'deleted 2; kept 2 on hold, 1 not expired'
 expect_text audit '"id":"old@x"'

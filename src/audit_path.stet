@@ -1,0 +1,43 @@
+// Where the audit log mustn't be. A message would be altered by its lines, or deleted along with
+// them, and so would the file of links.
+import file_details
+import io
+import ./links
+import ./maildir
+
+pub data Reserved {}
+
+// Fails if the log is one of those files, or would be once it's created. `entries` is all that's in
+// the archive.
+pub fn check(log: Path, archive: Path, entries: [io.Entry]) {
+  is_taken = match io.stat(log) {
+    // This finds the file by any of its names, even a hard link.
+    some(stat) => stat.kind is :file
+      and entries.any(entry => entry.stat.is_same_file(stat) and is_reserved(entry.name))
+    none => place_once_created(log, archive, entries) is some(place) and is_reserved(place)
+  }
+
+  if is_taken { fail Reserved {} }
+}
+
+fn is_reserved(place: Str) -> Bool {
+  place == links.file_name or maildir.folder_of(place) is not none
+}
+
+// Returns where in the archive a missing log would be, or none if it would be outside.
+fn place_once_created(log: Path, archive: Path, entries: [io.Entry]) -> Text? {
+  target = file_details.resolve_link(log)  // It may be a symbolic link to nothing.
+  if not io.is_within(target, archive) { return none }
+
+  names = target.display().split('/').filter(name => not name.is_empty()).map(name => copy name)
+  name = try names.last()
+  folders = entries.filter(entry => entry.stat.kind is :folder)
+  for place in [name] + folders.map(folder => "{folder.name}/{name}") {
+    if archive.inside(place) is some(path) and is_same_place(target, path) { return place }
+  }
+
+  // Its folder is missing too, so there's no link to follow, and the path ends as it's written.
+  names.join("/")
+}
+
+fn is_same_place(a: Path, b: Path) -> Bool { io.is_within(a, b) and io.is_within(b, a) }
