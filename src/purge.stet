@@ -46,7 +46,6 @@ pub fn purge(paths: Paths, now: Moment) -> Tally {
   top = io.Folder.open_to_edit(paths.archive)
   _lock = top.lock()
   var mail = Scan.start(top, paths), tally = Tally {}
-  mail.save_links()
   for id in mail.archive.messages.by_id.ids() {
     invariant mail.paths == paths
     invariant scan.has_all_mail(mail.archive) and scan.has_only_read_mail(mail.archive)
@@ -59,7 +58,7 @@ pub fn purge(paths: Paths, now: Moment) -> Tally {
     }
   }
 
-  if not mail.unsaved.is_empty() { mail.save_links() }
+  mail.save_links()
   tally
 }
 
@@ -121,7 +120,9 @@ fn delete_if_due(edit mail: Scan, id: Id<Message>, now: Moment) -> Outcome {
   verdict = mail.verdict(id, now) else return :changed
   :delete(expired) = verdict else return :carried_out(verdict)
   path = expired.message.path
-  if mail.unsaved.has(id) { mail.save_links() }  // Its file was replaced during the run.
+
+  // One save covers all that has been read, so only a file that's replaced mid-run needs another.
+  if mail.unsaved.has(id) { mail.save_links() }
   audit.announce(mail.paths.audit, expired)
 
   // That waited for the disk, which is long enough for a reply or a hold to arrive.
