@@ -48,8 +48,8 @@ such as one in ISO 8601 or with a zone but no time, is passed over. So a message
 latest Received date is unreadable and its other dates are too old.
 
 It exits with 0 if all went well, with 1 if it had to stop or couldn't remove a file, and with 2 for a
-mistake in the command line or the policy. A million messages take about 15 s and 550 MB to scan, and
-each deletion waits for the disk.
+mistake in the command line or the policy. A million messages take about 18 s and 750 MB to scan, and
+50 MB in `purger-links`. Each deletion waits for the disk.
 
 ## What's proved
 **The verdict on a message,** for any headers and policy, in whatever order the mail was added:
@@ -60,6 +60,12 @@ each deletion waits for the disk.
 - It is to delete if the message has expired and no hold reaches it, for dates in the years 0 to 9999.
 - IDs share a thread if a chain of links joins them, and unrelated threads stay apart.
 
+**What's remembered:**
+- A real run that finishes has saved every link that it read, from the mail, the audit log or
+  `purger-links`. When the saved bytes are read back, both ends of each link are in one thread.
+- Given those, a later verdict is never to delete a message that any chain of old and new links joins to
+  a held ID, even if all the old mail has gone.
+
 **When a file is removed:**
 - The latest verdict was to delete the message that was read from that path, as of the time that the
   clock gave when the run began.
@@ -68,16 +74,19 @@ each deletion waits for the disk.
 - It had every message that had been read. Each path in the archive's listing had been looked at, and
   a message's file was passed over only if it had gone.
 - It had the links from each undamaged line of the `--audit` file, which had been read to its end.
+- It had the links in `purger-links`, unless that file was missing.
+- This run had saved the message's own links there.
 - The last line added to the `--audit` file has the message's path, ID, links, date and category. That
   ID and those links read back from the line unchanged.
 - After that line was added, the run looked again for changes to the archive and the policy.
 
-The program has no other way to remove or overwrite a file, and announcing or canceling a deletion
-adds to no file but the `--audit` one. A dry run removes nothing and writes no audit line. A message's
-outcome is "deleted" only if its removal succeeded. Adding up the outcomes is only tested.
+The program has no other way to remove a file, and replaces none but `purger-links`. Announcing or
+canceling a deletion adds to no file but the `--audit` one. A dry run removes nothing, saves nothing and
+writes no audit line. A message's outcome is "deleted" only if its removal succeeded. Adding up the
+outcomes is only tested.
 
 The proofs take Stet's libraries and the system's answers on trust: the clock's time, what a listing
-or a file holds, and that an append or a removal did what it reported.
+or a file holds, and that an append, a save or a removal did what it reported.
 
 ## What's only tested
 - Which paths count as messages, and of which folder.
@@ -89,8 +98,14 @@ or a file holds, and that an append or a removal did what it reported.
   Tests draw the ways of spelling it.
 - That a run judges every message and acts on each verdict, that a dry run lists just what would go,
   and that a hold on an unknown ID stops both. Whole runs are compared with a plain model of the spec,
-  over several nights, with holds and replies that come after part of a thread has gone.
-- That the audit line is on the disk before the removal, through kills, power cuts and disk errors.
+  over several nights, with holds and replies that come after part of a thread has gone, and with
+  others removing or replacing mail and rotating or damaging the audit log.
+- That `purger-links` joins no unrelated threads, makes its IDs known, and grows only with new links.
+  That cutting it short, or flipping any one bit, stops the run.
+- That an audit log is refused just if it is, or would be, a message or `purger-links`. Tests try each
+  kind of place under each kind of spelling and link.
+- That the audit line and the links are on the disk before the removal, and that later runs go on,
+  through kills, power cuts and disk errors.
 - That a reply, a move or a replaced file in the middle of a run is noticed, that a symbolic link stops
   it, and that two runs take turns.
 

@@ -88,7 +88,11 @@ pub fn Archive.add_links(edit self, header: Header) {
 }
 
 // Returns the IDs in each thread that has a link.
-pub fn Archive.linked_ids(self) -> List<List<Text>> { @threads.linked_ids() }
+pub fn Archive.linked_ids(self) -> List<List<Text>> {
+  claim @is_listed_in(result)
+
+  @threads.linked_ids()
+}
 
 pub fn Archive.verdict(self, id: Id<Message>, now: Moment) -> Verdict {
   require @messages.has(id)
@@ -127,6 +131,60 @@ pub proof fn a_held_thread_survives(archive: Archive, chain: [Text], id: Id<Mess
   claim archive.verdict(id, now) is not :delete(_)
 
   threads.a_chain_is_one_thread(archive.threads, chain)
+}
+
+// Both ends of each link are in one of the lists.
+pub spec fn Archive.is_listed_in(self, lists: [List<Text>]) -> Bool {
+  every header in @headers {
+    every named in header.links { threads.lists_together(lists, header.id, named) }
+  }
+}
+
+// The IDs in each list are linked with its first.
+pub spec fn Archive.links_each(self, lists: [List<Text>]) -> Bool {
+  every ids in lists {
+    every id in ids { @names(ids[0], id) }
+  }
+}
+
+// Given what an earlier archive saved, a hold reaches along any chain of its links and new ones,
+// though all its mail may have gone.
+pub proof fn a_hold_keeps_its_reach(
+  earlier: Archive,
+  saved: [List<Text>],
+  later: Archive,
+  chain: [Text],
+  id: Id<Message>,
+  now: Moment,
+) {
+  require earlier.is_listed_in(saved) and later.links_each(saved)
+  require later.messages.has(id) and chain.size >= 1
+  require later.policy.holds.has(chain[0])
+  require chain[chain.size - 1] == later.messages.at(id).header.id
+  require every at in 1..chain.size {
+    (a, b) = (chain[at - 1], chain[at])
+    earlier.names(a, b) or earlier.names(b, a) or later.names(a, b) or later.names(b, a)
+  }
+
+  claim later.verdict(id, now) is not :delete(_)
+
+  prove every at in 1..chain.size {
+    chain[at - 1] == chain[at] or later.threads.share_thread(chain[at - 1], chain[at])
+  } by {
+    a_link_lasts(earlier, saved, later, chain[at - 1], chain[at])
+  }
+
+  threads.a_hold_spreads(later.threads, chain)
+}
+
+proof fn a_link_lasts(earlier: Archive, saved: [List<Text>], later: Archive, a: Str, b: Str) {
+  require earlier.is_listed_in(saved) and later.links_each(saved)
+  require earlier.names(a, b) or earlier.names(b, a) or later.names(a, b) or later.names(b, a)
+  claim a == b or later.threads.share_thread(a, b)
+
+  prove every ids in saved {
+    every id in ids { later.threads.share_thread(ids[0], id) }
+  }
 }
 
 // No message names an ID in `ids` without being in it, or the other way round. So it's made of

@@ -20,19 +20,57 @@ Saved is Json { is_saved = true }
 
 // Replaces the file, so the archive has to have recalled it. It's on the disk when this returns.
 pub fn save(top: io.Folder, archive: Archive) {
+  claim if succeeds {
+    last io.Folder.save(_, name, contents, _, is_durable) returned _
+      and name == file_name
+      and is_durable
+      and parse(contents) is some(threads)
+      and archive.is_listed_in(threads)
+  }
+
   top.save(file_name, contents_for(archive.linked_ids()))
+}
+
+// A save that had this header's links has succeeded.
+pub spec fn has_saved(header: Header) -> Bool {
+  any save(_, archive) returned _ { archive.headers.has(header) }
+}
+
+// The archive has the links of all that has been read from the file.
+pub spec fn has_all_recalled(archive: Archive) -> Bool {
+  every parse returned found {
+    if found is some(threads) { archive.links_each(threads) }
+  }
 }
 
 // Adds the links in the file, which needn't exist yet.
 pub fn recall(top: io.Folder, edit archive: Archive) {
+  // Only a missing file is passed over.
+  claim if succeeds {
+    io.Folder.read(_, file_name) failed io.Error { reason: :missing, .. }
+      or any io.Folder.read(_, name) returned bytes {
+        name == file_name and parse(bytes) returned some(_)
+      }
+  }
+
+  claim if succeeds { has_all_recalled(archive) }
+  claim every header in old archive.headers { archive.headers.has(header) }
+  claim identical(archive.policy, old archive.policy)
+  claim identical(archive.messages, old archive.messages)
+
   contents = top.read(file_name) catch io.Error { reason: :missing, .. } { return }
   threads = parse(contents) else fail Damaged { path: top.name_of(file_name) }
-  for ids in threads {
+  for at, ids in threads {
+    invariant archive.links_each(threads[..at])
+    invariant every header in old archive.headers { archive.headers.has(header) }
+
     if ids.first() is some(id) { archive.add_links(Header { id, links: ids }) }
   }
 }
 
 fn contents_for(take threads: List<List<Text>>) -> Text {
+  claim parse(result.bytes) == old threads
+
   var contents = json.encode(Saved { threads })
   checksum = checksum_line(contents.bytes)
   contents.add("\n{checksum}")

@@ -3,6 +3,9 @@ import idmap { Id }
 import io
 import ./archive { Archive, Message, Verdict }
 import ./audit
+import ./audit_path
+import ./header { Header }
+import ./links
 import ./policy
 import ./report { Tally }
 import ./scan { Paths, Scan }
@@ -32,24 +35,34 @@ pub fn purge(paths: Paths, now: Moment) -> Tally {
   claim before Scan.start(_, _) { io.Folder.lock(shared: false) returned _ }
 
   // Only `delete_if_due` removes files. It's given these paths, this time, and an archive of just
-  // the mail that has been read, with the links of what the audit log says earlier runs deleted.
+  // the mail that has been read, with the links of what the audit log says earlier runs deleted,
+  // and those that earlier runs remembered.
   claim never uses io.Folder.remove except [delete_if_due]
   claim before delete_if_due(mail, _, time) {
     mail.paths == paths
       and time == now
-      and scan.has_all_mail(mail.archive)
+      and has_every_link(mail.archive)
       and scan.has_only_read_mail(mail.archive)
-      and audit.has_all_deleted(mail.archive)
+      and links.recall returned _
       and any audit.link_deleted(log, _) returned _ { log == paths.audit }
+  }
+
+  // The audit log's place has been checked by then, and what counts as saved really is.
+  claim before delete_if_due(mail, _, _) {
+    audit_path.check(paths.audit, paths.archive, _) returned _ and is_on_disk(mail.saved)
+  }
+
+  // A run that finishes has remembered every link that it read.
+  claim if succeeds {
+    links.recall returned _ and last links.save(_, kept) returned _ and has_every_link(kept)
   }
 
   top = io.Folder.open_to_edit(paths.archive)
   _lock = top.lock()
   var mail = Scan.start(top, paths), tally = Tally {}
   for id in mail.archive.messages.by_id.ids() {
-    invariant mail.paths == paths
-    invariant scan.has_all_mail(mail.archive) and scan.has_only_read_mail(mail.archive)
-    invariant audit.has_all_deleted(mail.archive)
+    invariant mail.paths == paths and is_on_disk(mail.saved)
+    invariant has_every_link(mail.archive) and scan.has_only_read_mail(mail.archive)
 
     match delete_if_due(edit mail, id, now) {
       :carried_out(verdict) => tally.count(verdict)
@@ -60,6 +73,15 @@ pub fn purge(paths: Paths, now: Moment) -> Tally {
 
   mail.save_links()
   tally
+}
+
+// The archive has all that has been read from the mail, the audit log and the file of links.
+spec fn has_every_link(archive: Archive) -> Bool {
+  scan.has_all_mail(archive) and audit.has_all_deleted(archive) and links.has_all_recalled(archive)
+}
+
+spec fn is_on_disk(headers: [Header]) -> Bool {
+  every header in headers { links.has_saved(header) }
 }
 
 type Outcome =
@@ -96,6 +118,15 @@ fn delete_if_due(edit mail: Scan, id: Id<Message>, now: Moment) -> Outcome {
       and log == old mail.paths.audit
       and audit.announces(line, expired)
   }
+
+  // And its links have been saved, by this call or an earlier one. No save leaves out older links.
+  claim before io.Folder.remove(_, _, _) {
+    last Archive.verdict returned :delete(expired)
+      and (old mail.saved.has(expired.message.header) or links.has_saved(expired.message.header))
+  }
+
+  claim mail.saved == old mail.saved or is_on_disk(mail.saved)
+  claim before links.save(_, kept) { scan.adds_what_was_read(old mail.archive, kept) }
 
   // Nothing is added to any other file, and that goes for a cancellation too.
   claim before io.append_lines(log, _) { log == old mail.paths.audit }

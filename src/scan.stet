@@ -11,6 +11,7 @@ import unix
 import ./archive { Archive, Message, Verdict }
 import ./audit
 import ./audit_path
+import ./header { Header }
 import ./links
 import ./maildir
 import ./policy
@@ -30,16 +31,20 @@ pub unique type Scan {
   pub readonly paths: Paths,
   pub readonly top: io.Folder,
   pub readonly archive: Archive,
-  // The messages that have been read since the links were last saved.
+  // The headers whose links were last saved, and the messages that have been read since.
+  pub readonly saved: ProofOnly<List<Header>> = proof_only([]),
   pub readonly unsaved: Set<Id<Message>> = Set(),
   watch: TreeWatch,
   policy_text: Text,
 }
   claim policy.parse(@policy_text) returns rules and identical(@archive.policy, rules)
+  claim every id: Id<Message> {
+    if @archive.messages.get(id) is some(message) { @unsaved.has(id) or @saved.has(message.header) }
+  }
 
 // Fails if anything can't be read, since any message may be the link between a hold and a thread.
 pub fn Scan.start(take top: io.Folder, paths: Paths) -> Scan {
-  claim if succeeds { result.paths == paths }
+  claim if succeeds { result.paths == paths and result.saved.is_empty() }
   claim if succeeds {
     has_all_mail(result.archive) and has_only_read_mail(result.archive)
   }
@@ -48,6 +53,12 @@ pub fn Scan.start(take top: io.Folder, paths: Paths) -> Scan {
   claim if succeeds {
     any audit.link_deleted(log, _) returned _ { log == paths.audit }
   }
+
+  claim if succeeds {
+    links.recall returned _ and links.has_all_recalled(result.archive)
+  }
+
+  claim if succeeds { audit_path.check(paths.audit, paths.archive, _) returned _ }
 
   // The whole tree is read once the watch has begun, and no failure to read it is passed over.
   claim before maildir.list(_) { file_watch.watch_tree(paths.archive) returned _ }
@@ -78,7 +89,7 @@ pub fn Scan.start(take top: io.Folder, paths: Paths) -> Scan {
 // Returns the verdict on a message. One to delete it rests on how things stand at this moment, and
 // is none if its file has been moved or removed.
 pub fn Scan.verdict(edit self, id: Id<Message>, now: Moment) -> Verdict? {
-  claim @paths == old @paths
+  claim @paths == old @paths and @saved == old @saved
   claim adds_what_was_read(old @archive, @archive)
   claim if succeeds { has_missed_nothing() }
   claim if succeeds and result is some(:delete(expired)) {
@@ -108,6 +119,7 @@ pub fn Scan.verdict(edit self, id: Id<Message>, now: Moment) -> Verdict? {
 // Puts every link that has been read on the disk.
 pub fn Scan.save_links(edit self) {
   links.save(@top, @archive)
+  @saved = @archive.headers
   @unsaved = Set()
 }
 

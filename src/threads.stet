@@ -36,12 +36,26 @@ pub fn Threads.hold_on(self, id: Str) -> Text? { @sets.hold_on(id) }
 
 // Returns the IDs in each thread, apart from any that's alone in its own.
 pub fn Threads.linked_ids(self) -> List<List<Text>> {
+  claim every link in @links { lists_together(result, link.from, link.to) }
+  claim every ids in result {
+    ids.size > 1 and every id in ids { @share_thread(ids[0], id) }
+  }
+
   var linked = List<List<Text>>()
-  for thread in @sets.threads.ids() {
-    members = @sets.groups.members_of(thread)
-    if members.size > 1 {
-      linked.push(members.map(member => copy @sets.members.name_of(member)))
+  threads = @sets.threads.ids()
+  for at, thread in threads {
+    invariant every link in @links {
+      if @sets.thread_of(link.from) is some(done) and threads[..at].has(done) {
+        lists_together(linked, link.from, link.to)
+      }
     }
+
+    invariant every ids in linked {
+      ids.size > 1 and every id in ids { @share_thread(ids[0], id) }
+    }
+
+    ids = @sets.ids_in(thread)
+    if ids.size > 1 { linked.push(ids) }
   }
 
   linked
@@ -90,6 +104,14 @@ fn Sets.has(self, id: Str) -> Bool { @thread_of(id) is not none }
 fn Sets.share_thread(self, a: Str, b: Str) -> Bool { @has(a) and @thread_of(a) == @thread_of(b) }
 
 fn Sets.hold_on(self, id: Str) -> Text? { @threads.at(try @thread_of(id)).hold }
+
+fn Sets.ids_in(self, thread: Id<Thread>) -> List<Text> {
+  claim every id: Text { result.has(id) == (@thread_of(id) == thread) }
+
+  members = @groups.members_of(thread)
+  prove every member in members { @members.find(@members.name_of(member)) == member }
+  members.map(member => copy @members.name_of(member))
+}
 
 fn Sets.find_or_start(edit self, id: Str) -> Id<Thread> {
   claim @thread_of(id) == result
@@ -158,6 +180,11 @@ pub spec fn Threads.has_link(self, from: Str, to: Str) -> Bool {
   any link in @links { link.from == from and link.to == to }
 }
 
+// One of the lists has both IDs, unless they're the same one.
+pub spec fn lists_together(lists: [List<Text>], a: Str, b: Str) -> Bool {
+  a == b or any ids in lists { ids.has(a) and ids.has(b) }
+}
+
 // Each ID in `chain` was linked with the one before it, in one direction or the other.
 pub spec fn Threads.is_chain(self, chain: [Text]) -> Bool {
   every at in 1..chain.size {
@@ -172,6 +199,18 @@ pub proof fn a_chain_is_one_thread(threads: Threads, chain: [Text]) {
   claim if threads.holds.has(chain[0]) { threads.hold_on(chain[chain.size - 1]) is not none }
 
   if chain.size >= 2 { a_chain_is_one_thread(threads, chain[..chain.size - 1]) }
+}
+
+// A hold also crosses steps that are each a whole thread long.
+pub proof fn a_hold_spreads(threads: Threads, chain: [Text]) {
+  require chain.size >= 1 and threads.holds.has(chain[0])
+  require every at in 1..chain.size {
+    chain[at - 1] == chain[at] or threads.share_thread(chain[at - 1], chain[at])
+  }
+
+  claim threads.hold_on(chain[chain.size - 1]) is not none
+
+  if chain.size >= 2 { a_hold_spreads(threads, chain[..chain.size - 1]) }
 }
 
 // A group of IDs that no link leaves shares no thread with another ID, and has only its own holds.
