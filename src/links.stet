@@ -62,7 +62,6 @@ pub fn recall(top: io.Folder, edit archive: Archive) {
   threads = parse(contents) else fail Damaged { path: top.name_of(file_name) }
   for at, ids in threads {
     invariant archive.links_each(threads[..at])
-    invariant every header in old archive.headers { archive.headers.has(header) }
 
     if ids.first() is some(id) { archive.add_links(Header { id, links: ids }) }
   }

@@ -127,8 +127,7 @@ fn Scan.read_all(edit self, entries: [io.Entry]) {
   claim adds_what_was_read(old @archive, @archive)
   claim if succeeds { has_looked_at(entries) and has_missed_nothing() }
 
-  for at, entry in entries {
-    invariant has_looked_at(entries[..at])
+  for entry in entries {
     invariant adds_what_was_read(old @archive, @archive) and has_missed_nothing()
 
     @read(entry.name)
