@@ -63,7 +63,7 @@ pub fn Scan.start(take top: io.Folder, paths: Paths) -> Scan {
   // The whole tree is read once the watch has begun, and no failure to read it is passed over.
   claim before maildir.list(_) { file_watch.watch_tree(paths.archive) returned _ }
   claim if succeeds {
-    has_missed_nothing() and any maildir.list returned entries { has_looked_at(entries) }
+    maildir.list returned _ and has_read_each_listing() and has_missed_nothing()
   }
 
   policy_text = io.read_text(paths.policy)
@@ -149,6 +149,7 @@ fn Scan.read(edit self, path: Str) {
 fn Scan.catch_up(edit self) {
   claim adds_what_was_read(old @archive, @archive)
   claim if succeeds { last pending_changes returned none and has_missed_nothing() }
+  claim if succeeds { has_read_each_listing() }
 
   while pending_changes(edit @watch) is some(changes) {
     invariant adds_what_was_read(old @archive, @archive) and has_missed_nothing()
@@ -186,6 +187,10 @@ fn pending_changes(edit watch: TreeWatch) -> List<unix.Change>? {
 
 spec fn has_missed_nothing() -> Bool {
   maildir.list never failed and maildir.read never failed and pending_changes never failed
+}
+
+spec fn has_read_each_listing() -> Bool {
+  after maildir.list returned entries { has_looked_at(entries) }
 }
 
 spec fn has_looked_at(entries: [io.Entry]) -> Bool {
