@@ -1,9 +1,9 @@
 # Notes
 
 ## Open questions
-- **Should a run that stops remember the links that it read?** One that stops before it has begun to
-  delete, as for an unknown held ID or a compressed message, changes nothing. So while runs keep
-  stopping, new links aren't remembered, and mail that someone removes meanwhile leaves none.
+- **Should a match be forgotten once its `hold person` line is removed?** Removing the line releases the
+  mail, but the match stays in `purger-links`. So a line that's dropped by mistake and put back holds all
+  that it did, and the price is that a matched address is stored for good.
 
 ## Rules that must always hold
 1. No message in a thread that contains a held message is ever deleted, whenever that message arrived.
@@ -16,6 +16,9 @@
 7. Once a real run has finished, no hold loses its reach because a message or the audit log goes.
 8. A message's links are on the disk, in `purger-links`, before its file is removed.
 9. No run alters a message that it keeps.
+10. No message is deleted from a thread in which a person hold matches a message, present or remembered.
+11. `--holds` lists exactly the files that holds protect, and changes nothing.
+12. An address that no hold has matched is never stored.
 
 ## Other rules
 - A message's age begins at the latest date in its Date and Received fields. So a sender whose clock
@@ -23,9 +26,10 @@
 - Mail with no readable date, or in a folder with no category, is kept and reported.
 - A hold on an ID that no message has or names may be mistyped, so nothing at all is deleted until the
   hold is corrected, or the message or a reply to it arrives. An ID in the audit log, or at either end
-  of a remembered link, is known. A message with no links leaves nothing in `purger-links`.
+  of a remembered link, is known. A message with no links leaves no known ID in `purger-links`.
+- A run that stops before it has begun to delete remembers nothing, neither links nor matches.
 - Every real run writes `purger-links` afresh before it deletes anything, so it needs room for a second
-  copy. A night with no new links doesn't make it grow. An empty file is a damaged one.
+  copy. A night with no new links or matches doesn't make it grow. An empty file is a damaged one.
 - A message that has been deleted still links its thread. If its audit line has encoded words in place
   of IDs, they're decoded as the log is read. A link that the line lacks, or has only part of, is lost.
 - A message is a regular file in a folder named cur or new, unless its name begins with a dot.
@@ -67,3 +71,14 @@
   refused with exit 2. Elsewhere in the archive it's allowed. If its path can't be followed far enough
   to tell, as with `missing/../log`, the run stops with exit 1.
 - A second run on the same archive waits for the first.
+- A field with encoded words is searched for an address both as it's written and decoded. A hold on a
+  domain also matches `@client.example` with nothing before it.
+- A person hold's dates are compared with a message's as they count above. So a date with no zone is
+  taken in UTC-12, and a fraction in the range's last second falls outside it.
+- In a `hold person` line, `from` comes before `to`. A domain has only letters, digits, `._+-` and
+  characters beyond ASCII, or is in square brackets. So `<ann@client.example>` is refused.
+- Each `hold person` line needs a match of its own, even if another line has the same address.
+- A match is remembered as the message's ID, its earliest and latest dates, and the addresses that holds
+  matched. Any line that covers those holds the thread, so narrowing a line's dates can release it.
+- A file is `direct` only by its own header, and not by that of another copy with the same ID.
+- Matter names are compared exactly. `matter (none)` is a repeat if there are holds above the first matter.
