@@ -1,0 +1,68 @@
+// Holds on a person's mail, and which messages they match.
+import time { Date }
+
+pub data PersonHold {
+  spelling: Text,  // the address as the policy has it
+  address: Text,   // in lower case, and beginning with @ if it's a whole domain
+  from: Date? = none,
+  to: Date? = none,
+}
+
+// The earliest and latest of a message's readable dates, in seconds since 1970.
+pub data Dates { earliest: Int, latest: Int }
+
+// As much of a matching message as it takes to match it again. It has just the addresses that a
+// hold matched, in lower case.
+pub data Match { id: Text, addresses: List<Text>, dates: Dates? }
+
+// Returns what the holds match in a message, or none if they don't. `fields` is the text in which
+// an address counts.
+pub fn find_match(holds: [PersonHold], id: Str, fields: [u8], dates: Dates?) -> Match? {
+  text = fields.lower_ascii()
+  var addresses = Set<Text>()
+  for hold in holds {
+    if hold.includes(dates) { addresses.extend(hold.addresses_in(text)) }
+  }
+
+  if addresses.is_empty() { return none }
+  Match { id, addresses: addresses.keys().sorted(), dates }
+}
+
+pub fn PersonHold.covers(self, found: Match) -> Bool {
+  @includes(found.dates) and found.addresses.any(address => @names(address))
+}
+
+fn PersonHold.is_domain(self) -> Bool { @address.starts_with("@") }
+
+fn PersonHold.names(self, address: Str) -> Bool {
+  if @is_domain() { address.ends_with(@address) } else { address == @address }
+}
+
+// The range opens as its first day begins in UTC+14, and closes as its last day ends in UTC-12.
+fn PersonHold.includes(self, dates: Dates?) -> Bool {
+  some(span) = dates else return true
+  is_before = @from is some(day) and span.latest < (day.start_of_day() - 14h).seconds()
+  is_after = @to is some(day) and span.earliest >= (day.start_of_day() + 24h + 12h).seconds()
+  not is_before and not is_after
+}
+
+// Returns each address in `text` that stands whole and that this hold names.
+fn PersonHold.addresses_in(self, text: [u8]) -> List<Text> {
+  var found = List<Text>(), next = 0
+  while next < text.size and text[next..].find_bytes(@address) is some(offset) {
+    at = next + offset
+    end = at + @address.size
+    next = at + 1
+    if text.get(end) is some(byte) and extends_address(byte) { continue }
+
+    start = (text[..at].find_last_where(byte => not extends_address(byte)) else -1) + 1
+    if start == at or @is_domain() { found.push(text[start..at].utf8_lossy() + @address) }
+  }
+
+  found
+}
+
+// An address doesn't stand whole if one of these touches it.
+fn extends_address(byte: u8) -> Bool {
+  byte.is_letter() or byte.is_digit() or byte is '.' | '_' | '+' | '-'
+}
