@@ -1,10 +1,11 @@
-// Reads what the purger needs from a message's header: its IDs and its date.
+// Reads what the purger needs from a message's header: its IDs, its date and any held people.
 import zone
 import extra/mime
 import ./comments
 import ./damaged_ids
 import ./encoded_words
 import ./opaque
+import ./people { Dates, Match, PersonHold }
 
 pub data Header {
   id: Text,
@@ -13,10 +14,11 @@ pub data Header {
   date: Moment? = none,
   // The file is compressed or the like, so what it links is unknown.
   is_opaque: Bool = false,
+  matched: Match? = none,
 }
 
 // A message with no Message-ID goes by `fallback_id`, so that it can still be held.
-pub fn parse(message: [u8], fallback_id: Str) -> Header {
+pub fn parse(message: [u8], fallback_id: Str, person_holds: [PersonHold] = []) -> Header {
   if opaque.is_opaque(message) { return Header { id: fallback_id, is_opaque: true } }
 
   fields = read_fields(message)
@@ -24,7 +26,14 @@ pub fn parse(message: [u8], fallback_id: Str) -> Header {
   id = own_ids.first() else fallback_id
   var links = Set.of(own_ids + ids_in(fields, "references") + ids_in(fields, "in-reply-to"))
   links.retain(link => link != id)
-  Header { id, links: links.keys(), date: latest_date(fields) }
+  dates = readable_dates(fields)
+  matched = if person_holds.is_empty() {
+    none
+  } else {
+    people.find_match(person_holds, id, address_text(fields), span_of(dates))
+  }
+
+  Header { id, links: links.keys(), date: dates.max(), matched }
 }
 
 // The header of a deleted message, from its audit line. A line from an older purger may have
@@ -78,6 +87,30 @@ fn starts_field(line: [u8]) -> Bool {
   (before_colon, some(_)) = line.cut(':') else return false
   name = before_colon.trim_end_chars(blanks)
   not name.is_empty() and name.all(byte => byte is '!'..='~')
+}
+
+// Returns the fields in which an address counts, with a line for each way to read each. Decoding by
+// the label is what finds an address beyond ASCII, or one in a character set such as UTF-16.
+fn address_text(fields: mime.Headers) -> List<u8> {
+  var lines = List<List<u8>>()
+  for field in fields.fields() {
+    if not names_people(field.name.lower_ascii()) { continue }
+    value = field.unfolded_value()
+    decoded = encoded_words.decode(value)
+    if decoded is not none or not value.is_ascii() {
+      lines.push(mime.decode_header_text(value).into_bytes())
+    }
+
+    if decoded is some(bytes) { lines.push(bytes) }
+    lines.push(value)
+  }
+
+  lines.join("\n")
+}
+
+fn names_people(field: Str) -> Bool {
+  field == "delivered-to"
+    or field.trim_prefix("resent-") is "from" | "sender" | "reply-to" | "to" | "cc" | "bcc"
 }
 
 fn ids_in(fields: mime.Headers, name: Str) -> List<Text> {
@@ -145,10 +178,14 @@ fn malformed_ids(value: Str) -> List<Text> {
 
 // The sender chooses Date, so it alone could make new mail look old. Each server that handled the
 // message put its own date at the end of a Received field.
-fn latest_date(fields: mime.Headers) -> Moment? {
+fn readable_dates(fields: mime.Headers) -> List<Moment> {
   sent = fields.get_all("date").filter_map(value => parse_date(value))
   received = fields.get_all("received").filter_map(value => received_date(value))
-  (sent + received).max()
+  sent + received
+}
+
+fn span_of(dates: [Moment]) -> Dates? {
+  Dates { earliest: (try dates.min()).seconds(), latest: (try dates.max()).seconds() }
 }
 
 // The date follows the last semicolon outside a comment, unless stray parentheses enclose it.

@@ -309,3 +309,56 @@ test "no byte in or beside a field's name hides the fields after it" {
     expect (byte, parse(message, "file").links) == (byte, ["a@x"])
   }
 }
+
+fn match_for(address: Str, message: [u8]) -> Match? {
+  parse(message, "file", [PersonHold { spelling: address, address }]).matched
+}
+
+fn names_ann(message: Str) -> Bool { match_for("ann@c.example", message) is not none }
+
+test "an address counts in each field that names people" {
+  name = each("From", "SENDER", "reply-to", "To", "Cc", "Bcc")
+  field = each(copy name, "Resent-{name}", "Delivered-To")
+  value =
+    each(" ann@c.example", "ann@c.example", " b@x,\r\n\tANN@c.example", " b@x (ann@c.example)")
+  expect names_ann("{field}: b@x\nSubject: x\n{field}{each("", " ")}:{value}\n\n")
+}
+
+test names_ann {
+  "Subject: x\rTo: ann@c.example\n"                             => true
+  "To: b@x,\nann@c.example\n"                                   => true
+  "To: =?utf-8?q?Ann?=ann@c.example\n"                          => true
+  "To: =?utf-8?b?broken <ann@c.example>\n"                      => true
+  "To: =?utf-8?q?jo?= =?utf-8?q?ann=40c.example?=\n"            => false
+  "To: ann@c\nCc: .example\n"                                   => false
+  "Subject: ann@c.example\nReturn-Path: <ann@c.example>\n"      => false
+  "Message-ID: <ann@c.example>\nIn-Reply-To: <ann@c.example>\n" => false
+  "To: b@x\n\nTo: ann@c.example\n"                              => false
+}
+
+test "an address counts however it's put in encoded words" (styles: Styles) {
+  expect names_ann("From: {spell("Ann (ann@c.example) via List", styles)} <list@x>\n")
+}
+
+test "an address beyond ASCII counts in another character set" {
+  value = each(
+    copy "jürgen@x".bytes,
+    concat(["j", [0xfc], "rgen@x"]),
+    copy "=?iso-8859-1?q?j=FCrgen=40x?=".bytes,
+  )
+  expect match_for("jürgen@x", concat(["To: ", value, "\n"])) is not none
+}
+
+test "a match has the message's ID, and its earliest and latest readable dates" {
+  message = """
+    Received: by c; 1 Jan 1970 00:00:30 +0000
+    Received: by b; some time ago
+    Received: by a; 1 Jan 1970 00:00:10 +0000
+    Date: 1 Jan 1970 00:00:20 +0000
+    Message-ID: <m@x>
+    To: a@x, b@x
+    """
+  expect match_for("a@x", message)
+    == Match { id: "m@x", addresses: ["a@x"], dates: Dates { earliest: 10, latest: 30 } }
+  expect match_for("a@x", "To: a@x\n") == Match { id: "file", addresses: ["a@x"], dates: none }
+}
