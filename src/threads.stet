@@ -4,8 +4,9 @@
 // still share one. They only ever grow, so a message can be added at any time.
 import idmap { Groups, Id, IdMap, NamedIdMap }
 
-// `hold` is the ID of one of the thread's held messages.
-type Thread { hold: Text? = none }
+// `hold` is the ID of one of the thread's held messages, and `person_hold` is the position in the
+// policy of the first person hold that matches one.
+type Thread { hold: Text? = none, person_hold: Size? = none }
 type Member {}
 
 pub data Link { from: Text, to: Text }
@@ -33,6 +34,9 @@ pub fn Threads.share_thread(self, a: Str, b: Str) -> Bool { @sets.share_thread(a
 
 // Returns the ID of a held message in this ID's thread, if there is one.
 pub fn Threads.hold_on(self, id: Str) -> Text? { @sets.hold_on(id) }
+
+// Returns the position of the first person hold on this ID's thread, if there is one.
+pub fn Threads.person_hold_on(self, id: Str) -> Size? { @sets.person_hold_on(id) }
 
 // Returns the IDs in each thread, apart from any that's alone in its own.
 pub fn Threads.linked_ids(self) -> List<List<Text>> {
@@ -88,6 +92,16 @@ pub fn Threads.hold(edit self, id: Str) {
   @holds.push(id)
 }
 
+// Does the same for the person hold at this position in the policy.
+pub fn Threads.hold_for_person(edit self, id: Str, position: Size) {
+  thread = @sets.find_or_start(id)
+  @sets.threads.at(thread).add_person_hold(position)
+}
+
+fn Thread.add_person_hold(edit self, position: Size) {
+  @person_hold = min(position, @person_hold else position)
+}
+
 // Which thread each ID is in. It's apart from Threads, whose claims don't hold partway through a
 // link.
 type Sets {
@@ -104,6 +118,8 @@ fn Sets.has(self, id: Str) -> Bool { @thread_of(id) is not none }
 fn Sets.share_thread(self, a: Str, b: Str) -> Bool { @has(a) and @thread_of(a) == @thread_of(b) }
 
 fn Sets.hold_on(self, id: Str) -> Text? { @threads.at(try @thread_of(id)).hold }
+
+fn Sets.person_hold_on(self, id: Str) -> Size? { @threads.at(try @thread_of(id)).person_hold }
 
 fn Sets.ids_in(self, thread: Id<Thread>) -> List<Text> {
   claim every id: Text { result.has(id) == (@thread_of(id) == thread) }
@@ -159,7 +175,9 @@ fn Sets.merge(edit self, from: Id<Thread>, into: Id<Thread>) {
     @groups.put(into, member)
   }
 
-  if @threads.remove(from)?.hold is some(id) { @threads.at(into).hold = id }
+  merged = @threads.remove(from)
+  if merged?.hold is some(id) { @threads.at(into).hold = id }
+  if merged?.person_hold is some(position) { @threads.at(into).add_person_hold(position) }
 }
 
 // Each thread is wholly inside `ids` or wholly outside.

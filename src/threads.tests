@@ -12,7 +12,7 @@ test "a hold reaches what is linked before it and after it, in either direction"
 }
 
 type Number = Int where 0 <= it < 8
-type Step = link(Number, Number) | hold(Number)
+type Step = link(Number, Number) | hold(Number) | person(Number, position: Number)
 
 // Returns all that can be reached from `start`, by following every link until nothing changes.
 fn reachable(steps: [Step], start: Int) -> Set<Int> {
@@ -32,6 +32,7 @@ test "threads and holds are just those of a plain search" (steps: List<Step>) {
     match step {
       :link(a, b) => threads.link("{a}", "{b}")
       :hold(id) => threads.hold("{id}")
+      :person(id, position) => threads.hold_for_person("{id}", position)
     }
   }
 
@@ -40,6 +41,12 @@ test "threads and holds are just those of a plain search" (steps: List<Step>) {
     holds =
       steps.filter_map(step => if step is :hold(id) and thread.has(id) { "{id}" } else { none })
     expect if threads.hold_on("{a}") is some(id) { holds.has(id) } else { holds.is_empty() }
+
+    positions = steps.filter_map(step => {
+      if step is :person(id, position) and thread.has(id) { some(Size(position)) } else { none }
+    })
+
+    expect threads.person_hold_on("{a}") == positions.min()
     for b in 0..8 {
       if a != b { expect threads.share_thread("{a}", "{b}") == thread.has(b) }
     }
