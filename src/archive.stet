@@ -1,6 +1,7 @@
 // The messages that have been found, and the decision about each. Nothing here touches a file.
 import idmap { Id, NamedIdMap }
 import ./header { Header }
+import ./people { Match }
 import ./policy { Category, Policy }
 import ./retention
 import ./threads { Threads }
@@ -11,9 +12,12 @@ pub data Message { path: Text, folder: Text, header: Header }
 // A message whose retention period has ended.
 pub data Expired { message: Message, category: Category, date: Moment }
 
+// A held Message-ID, or a held address as the policy spells it.
+pub type Hold = id(Text) | person(Text)
+
 pub type Verdict =
   | delete(Expired)
-  | held(by: Text)  // It has expired, but this message in its thread is held.
+  | held(by: Hold)  // It has expired, but this hold covers its thread.
   | not_expired
   | future_date
   | no_date
@@ -28,6 +32,9 @@ pub type Archive {
   threads: Threads,
   // The holds on IDs that no message has or names.
   pub readonly unmatched_holds: Set<Text>,
+  // What person holds have matched, and the positions in the policy of those that cover none of it.
+  pub readonly matches: Set<Match> = Set(),
+  pub readonly unmatched_people: Set<Size>,
 }
   // Every hold is in force, and every message is linked with just what it names.
   claim @threads.holds == @policy.holds
@@ -48,7 +55,12 @@ pub fn Archive.new(take policy: Policy) -> Archive {
   var threads = Threads.new()
   for id in policy.holds { threads.hold(id) }
 
-  Archive { unmatched_holds: Set.of(policy.holds), policy, threads }
+  Archive {
+    unmatched_holds: Set.of(policy.holds),
+    unmatched_people: Set.of(List.filled_by(policy.person_holds.size, position => Size(position))),
+    policy,
+    threads,
+  }
 }
 
 // Adds a message, in place of any that had its path. That one's links stay.
@@ -65,12 +77,14 @@ pub fn Archive.add(edit self, message: Message) -> Id<Message> {
   id
 }
 
-// Adds just a message's links. A message that has been deleted still joins the rest of its thread.
+// Adds just a message's links and match. One that has been deleted still joins the rest of its
+// thread.
 pub fn Archive.add_links(edit self, header: Header) {
   claim @headers == old @headers + [header]
   claim every link in old @threads.links { @threads.links.has(link) }
   claim identical(@messages, old @messages) and identical(@policy, old @policy)
 
+  if header.matched is some(found) { @add_match(found) }
   _ = @unmatched_holds.swap_remove(header.id)
   for at, named in header.links {
     invariant every earlier in @headers { has_links(@threads, earlier) }
@@ -85,6 +99,24 @@ pub fn Archive.add_links(edit self, header: Header) {
   }
 
   @headers = proof_only(@headers + [header])
+}
+
+// Holds the message's thread under each person hold that covers it.
+pub fn Archive.add_match(edit self, found: Match) {
+  if not @matches.add(found) { return }
+  for position, hold in @policy.person_holds {
+    if hold.covers(found) {
+      _ = @unmatched_people.swap_remove(position)
+      @threads.hold_for_person(found.id, position)
+    }
+  }
+}
+
+// Returns a hold that covers this ID's thread: one on an ID, or else the policy's first on a
+// person.
+fn Archive.hold_on(self, id: Str) -> Hold? {
+  if @threads.hold_on(id) is some(held) { return :id(held) }
+  :person(@policy.person_holds[try @threads.person_hold_on(id)].spelling)
 }
 
 // Returns the IDs in each thread that has a link.
@@ -109,7 +141,7 @@ pub fn Archive.verdict(self, id: Id<Message>, now: Moment) -> Verdict {
   date = message.header.date else return :no_date
   if date > now { return :future_date }
   if not category.period.is_exceeded(date, now) { return :not_expired }
-  if @threads.hold_on(message.header.id) is some(held) { return :held(held) }
+  if @hold_on(message.header.id) is some(hold) { return :held(hold) }
   :delete(Expired { message, category, date })
 }
 

@@ -33,14 +33,14 @@ test "a late reply brings all that it names under the hold" {
   expect archive.verdict(other, now) is :delete(_)
 
   _ = archive.add(news("late", 1s, ["held", "other"]))
-  expect archive.verdict(other, now) == :held("held")
+  expect archive.verdict(other, now) == :held(:id("held"))
 }
 
 test "two replies to a message that isn't archived share a thread" {
   var archive = archive_holding(["first"])
   _ = archive.add(news("first", 1h, ["absent"]))
   second = archive.add(news("second", 24h * 99, ["absent"]))
-  expect archive.verdict(second, now) == :held("first")
+  expect archive.verdict(second, now) == :held(:id("first"))
 }
 
 test "a hold covers every copy of its message" {
@@ -48,7 +48,7 @@ test "a hold covers every copy of its message" {
   original = archive.add(news("a", 24h * 99))
   duplicate = archive.add(Message { ..news("a", 24h * 99), path: "News/new/copy" })
   expect original != duplicate
-  expect archive.verdict(each(original, duplicate), now) == :held("a")
+  expect archive.verdict(each(original, duplicate), now) == :held(:id("a"))
 }
 
 test "a hold is matched by a message that has its ID or names it" {

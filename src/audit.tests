@@ -15,7 +15,7 @@ fn is_covered(id: Str, held: Str) -> Bool {
 
   header = Header { id, date: Moment.epoch() }
   added = archive.add(Message { path: "cur/1", folder: ".", header })
-  archive.verdict(added, Clock.now()) == :held(held)
+  archive.verdict(added, Clock.now()) == :held(:id(held))
 }
 
 test "the log gives back each announced message's ID and links" (messages: [Expired; 3]) {

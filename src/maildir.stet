@@ -2,6 +2,7 @@
 import io
 import ./archive { Message }
 import ./header
+import ./people { PersonHold }
 
 // Returns the maildir that `path` is a message of, or none if it's another file, such as an index
 // or a delivery that's still in tmp. The maildir at the top of the tree is ".".
@@ -20,7 +21,7 @@ pub fn list(top: io.Folder) -> List<io.Entry> { top.walk(enter: _ => true) }
 
 // Returns the message at `path`, or none if there isn't one. It fails for a symbolic link, which
 // may lead to mail that belongs in a held thread.
-pub fn read(top: io.Folder, path: Str) -> Message? {
+pub fn read(top: io.Folder, path: Str, person_holds: [PersonHold]) -> Message? {
   claim if succeeds and result is some(message) {
     message.path == path
       and folder_of(path) == message.folder
@@ -41,7 +42,7 @@ pub fn read(top: io.Folder, path: Str) -> Message? {
   if stat.kind is not :file { return none }
   folder = try folder_of(path)
   file = top.open(path) catch io.Error { reason: :missing, .. } { return none }
-  Message { path, folder, header: header.parse(read_header(file), unique_name(path)) }
+  Message { path, folder, header: header.parse(read_header(file), unique_name(path), person_holds) }
 }
 
 // The body may be huge, and isn't needed.

@@ -84,6 +84,21 @@ fn stop(exit_code: u8, message: Str) -> u8 {
   io.report(exit_code, "purger: {system.unquoted_line(message)}")
 }
 
+fn describe(unmatched: scan.UnmatchedHolds) -> Text {
+  ids = unmatched.ids.map(id => "<{id}>").join(", ")
+  people = unmatched.people.map(hold => "{hold}").join(", ")
+  var problems = List<Text>()
+  if not ids.is_empty() {
+    problems.push("no message has or names these held IDs, so nothing can be deleted: {ids}")
+  }
+
+  if not people.is_empty() {
+    problems.push("no message matches these person holds, so nothing can be deleted: {people}")
+  }
+
+  problems.join("; ")
+}
+
 fn main() -> u8 {
   options = cli.read<Options>("purger") catch e { return cli.report(e) }
   run(options) catch failure {
@@ -100,10 +115,7 @@ fn main() -> u8 {
         1,
         "stopped: \"{message.path}\" is compressed, encrypted or in UTF-16, and may be part of a held thread",
       )
-      scan.UnmatchedHolds(holds) => {
-        ids = holds.ids.map(id => "<{id}>").join(", ")
-        stop(2, "no message has or names these held IDs, so nothing can be deleted: {ids}")
-      }
+      scan.UnmatchedHolds(holds) => stop(2, describe(holds))
     }
   }
 }

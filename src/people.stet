@@ -8,12 +8,27 @@ pub data PersonHold {
   to: Date? = none,
 }
 
+pub PersonHold is Shown {
+  fn text(self) -> Text {
+    @spelling + (@from.map(day => " from {day}") else "") + (@to.map(day => " to {day}") else "")
+  }
+}
+
 // The earliest and latest of a message's readable dates, in seconds since 1970.
 pub data Dates { earliest: Int, latest: Int }
 
 // As much of a matching message as it takes to match it again. It has just the addresses that a
 // hold matched, in lower case.
 pub data Match { id: Text, addresses: List<Text>, dates: Dates? }
+
+// It has one @, and then a domain. Anything more, as in <ann@client.example>, would match only some
+// of that person's mail.
+pub fn is_address(word: Str) -> Bool {
+  (_, some(domain)) = word.cut('@') else return false
+  if domain.is_empty() or domain.has('@') { return false }
+  (domain.starts_with("[") and domain.ends_with("]"))
+    or domain.bytes.all(byte => extends_address(byte) or byte >= 0x80)
+}
 
 // Returns what the holds match in a message, or none if they don't. `fields` is the text in which
 // an address counts.

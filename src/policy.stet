@@ -3,8 +3,11 @@
 //     category invoices: 7 years
 //     folder Accounts/Invoices: invoices
 //     hold <1234@example.com>
+//     hold person ann@client.example from 2015-01-01 to 2015-12-31
 //
 // A line that isn't understood rejects the whole file, since it may have been meant as a hold.
+import time { Date }
+import ./people { PersonHold }
 import ./retention { Period }
 
 pub data Category { name: Text, period: Period }
@@ -12,7 +15,10 @@ pub data Category { name: Text, period: Period }
 pub data Policy {
   category_by_folder: Map<Text, Category> = Map(),
   holds: List<Text> = [],  // Message-IDs, without their angle brackets
+  person_holds: List<PersonHold> = [],
 }
+
+pub fn Policy.holds_anything(self) -> Bool { not @holds.is_empty() or not @person_holds.is_empty() }
 
 pub table Problem   | message: Str {
   unknown_keyword   | "expected a line that begins with category, folder, hold or #"
@@ -24,6 +30,10 @@ pub table Problem   | message: Str {
   unknown_category  | "no line above this one defines that category"
   repeated_folder   | "this folder already has a category"
   bad_hold          | "expected `hold <MESSAGE-ID>`, with one ID and nothing after it"
+  bad_person_hold   | "expected `hold person ADDRESS from DATE to DATE`, where either date may be left out"
+  bad_address       | "expected an address such as ann@client.example or @client.example"
+  bad_date          | "expected a date that exists, such as 2015-03-31"
+  reversed_dates    | "the `from` date is later than the `to` date"
 }
 
 pub data InvalidLine { number: Int, problem: Problem }
@@ -47,16 +57,33 @@ pub fn parse(text: Str) -> Policy {
   parser.policy
 }
 
-// If the line's first word is `hold`, the policy holds the ID that it ends with, in angle brackets.
+// If the line's first word is `hold`, the policy holds the person that it names, or else the ID
+// that it ends with, in angle brackets.
 spec fn has_hold_of(policy: Policy, line: Str) -> Bool {
   if line.words().first() == "hold" {
-    any id in policy.holds { line.trim_prefix("hold").trim() == "<{id}>" }
+    rest = line.trim_prefix("hold").trim()
+    (any id in policy.holds { rest == "<{id}>" })
+      or any hold in policy.person_holds { spells(rest.words().list(), hold) }
   }
+}
+
+spec fn spells(words: [Str], hold: PersonHold) -> Bool {
+  words.size >= 2
+    and words[1] == hold.spelling
+    and hold.address == hold.spelling.lower_ascii()
+    and match words[2..] {
+      [] => hold.from is none and hold.to is none
+      ["from", first] => hold.from == Date.parse(first) and hold.to is none
+      ["to", last] => hold.from is none and hold.to == Date.parse(last)
+      ["from", first, "to", last] => hold.from == Date.parse(first) and hold.to == Date.parse(last)
+      else => false
+    }
 }
 
 fn Parser.read_line(edit self, line: Str) {
   claim if succeeds { has_hold_of(@policy, line) }
   claim every id in old @policy.holds { @policy.holds.has(id) }
+  claim every hold in old @policy.person_holds { @policy.person_holds.has(hold) }
 
   if line.chars.any(char => looks_like_line_break(char)) { fail Problem.odd_line_break }
   keyword = line.words().first() else return
@@ -65,6 +92,7 @@ fn Parser.read_line(edit self, line: Str) {
   match keyword {
     "category" => @add_category(rest)
     "folder" => @add_folder(rest)
+    "hold" if rest.words().first() == "person" => @add_person_hold(rest.words().list())
     "hold" => @add_hold(rest)
     else => fail Problem.unknown_keyword
   }
@@ -94,6 +122,24 @@ fn Parser.add_hold(edit self, text: Str) {
   if id.is_empty() or id.has('>') { fail Problem.bad_hold }
   @policy.holds.push(id)
 }
+
+// The first of the words is `person`.
+fn Parser.add_person_hold(edit self, words: [Str]) {
+  spelling = words.get(1) else fail Problem.bad_person_hold
+  if not people.is_address(spelling) { fail Problem.bad_address }
+  (from, to): (Date?, Date?) = match words[2..] {
+    [] => (none, none)
+    ["from", first] => (parse_day(first), none)
+    ["to", last] => (none, parse_day(last))
+    ["from", first, "to", last] => (parse_day(first), parse_day(last))
+    else => fail Problem.bad_person_hold
+  }
+
+  if from is some(first) and to is some(last) and first > last { fail Problem.reversed_dates }
+  @policy.person_holds.push(PersonHold { spelling, address: spelling.lower_ascii(), from, to })
+}
+
+fn parse_day(word: Str) -> Date { Date.parse(word) else fail Problem.bad_date }
 
 // Splits "left: right" at the last colon, since a folder's name may have one.
 fn split_pair(text: Str) -> (Str, Str)? {

@@ -46,6 +46,40 @@ test problem_in {
   "hold <a@x> <b@x>"     => some(:bad_hold)
 }
 
+test "a person hold has an address, and may have either date" {
+  (first, last) = (Date.parse("2015-03-01"), Date.parse("2016-02-29"))
+  (dates, from, to): (Str, Date?, Date?) = each(
+    ("", none, none),
+    ("from 2015-03-01", first, none),
+    ("to 2016-02-29", none, last),
+    ("from\t2015-03-01  to 2016-02-29", first, last),
+    ("from 2015-03-01 to 2015-03-01", first, first),
+  )
+  (spelling, address) = each(("O'Hara@X", "o'hara@x"), ("@Ü.x", "@Ü.x"), ("a@[::1]", "a@[::1]"))
+  expect parse("hold person {spelling} {dates}").person_holds
+    == [PersonHold { spelling, address, from, to }]
+}
+
+fn problem_in_person(words: Str) -> Problem? { problem_in("hold person {words}") }
+
+test problem_in_person {
+  ""                                  => some(:bad_person_hold)
+  "a@x b@x"                           => some(:bad_person_hold)
+  "a@x # Ann"                         => some(:bad_person_hold)
+  "a@x from"                          => some(:bad_person_hold)
+  "a@x to 2015-01-01 to 2015-01-02"   => some(:bad_person_hold)
+  "a@x to 2015-01-02 from 2015-01-01" => some(:bad_person_hold)
+  "ann"                               => some(:bad_address)
+  "ann@"                              => some(:bad_address)
+  "@"                                 => some(:bad_address)
+  "a@x@y"                             => some(:bad_address)
+  "<a@x>"                             => some(:bad_address)
+  "a@x,"                              => some(:bad_address)
+  "a@x from 2015-02-29"               => some(:bad_date)
+  "a@x to 2015"                       => some(:bad_date)
+  "a@x from 2015-01-02 to 2015-01-01" => some(:reversed_dates)
+}
+
 test "a hold is never dropped, whatever lines are around it" (before: Text, after: Text) {
   policy = parse("{before}\nhold <a@x>\n{after}") catch _ { return }
   expect policy.holds.has("a@x")

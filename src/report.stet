@@ -10,7 +10,8 @@ pub fn explain(message: Message, verdict: Verdict) -> Text? {
       "delete",
       "dated {time.date(expired.date)}, and category {expired.category.name} is kept for {expired.category.period}",
     )
-    :held(id) => ("keep", "expired, but the hold on <{id}> covers its thread")
+    :held(:id(id)) => ("keep", "expired, but the hold on <{id}> covers its thread")
+    :held(:person(address)) => ("keep", "expired, but the hold on {address} covers its thread")
     :future_date => ("keep", "dated in the future")
     :no_date => ("keep", "no readable date")
     :no_category => ("keep", "folder {message.folder} has no category")

@@ -14,12 +14,13 @@ import ./audit_path
 import ./header { Header }
 import ./links
 import ./maildir
+import ./people { PersonHold }
 import ./policy
 
 pub data Paths { archive: Path, policy: Path, audit: Path }
 
 // A mistyped hold would leave the thread that it was meant for unprotected.
-pub data UnmatchedHolds { ids: List<Text> }
+pub data UnmatchedHolds { ids: List<Text>, people: List<PersonHold> }
 
 // This message's links can't be read, and may be what joins other mail to a hold.
 pub data OpaqueMessage { path: Text }
@@ -79,11 +80,16 @@ pub fn Scan.start(take top: io.Folder, paths: Paths) -> Scan {
   scan.read_all(entries)
   links.recall(scan.top, edit scan.archive)
   scan.catch_up()
-  if not scan.archive.unmatched_holds.is_empty() {
-    fail UnmatchedHolds { ids: scan.archive.unmatched_holds.keys().sorted() }
-  }
-
+  check_holds(scan.archive)
   scan
+}
+
+fn check_holds(archive: Archive) {
+  if archive.unmatched_holds.is_empty() and archive.unmatched_people.is_empty() { return }
+  fail UnmatchedHolds {
+    ids: archive.unmatched_holds.keys().sorted(),
+    people: archive.unmatched_people.keys().sorted().map(at => archive.policy.person_holds[at]),
+  }
 }
 
 // Returns the verdict on a message. One to delete it rests on how things stand at this moment, and
@@ -138,11 +144,9 @@ fn Scan.read(edit self, path: Str) {
   claim adds_what_was_read(old @archive, @archive)
   claim if succeeds { maildir.read(_, path) returned _ and has_missed_nothing() }
 
-  message = maildir.read(@top, path) else return
+  message = maildir.read(@top, path, @archive.policy.person_holds) else return
   @unsaved.add(@archive.add(message))
-  if message.header.is_opaque and not @archive.policy.holds.is_empty() {
-    fail OpaqueMessage { path }
-  }
+  if message.header.is_opaque and @archive.policy.holds_anything() { fail OpaqueMessage { path } }
 }
 
 // Reads all that has changed, including what changes while it does so.
