@@ -1,22 +1,27 @@
-// The file in which an archive remembers its links, so that they outlast the mail and the audit
-// log.
+// The file in which an archive remembers its links and what person holds have matched, so that they
+// outlast the mail and the audit log.
 //
 // All that links ever decide is which IDs share a thread, so that's what the file has: a line of
-// JSON with each thread's IDs, and a line with the CRC-32 of that one. It's only ever replaced
-// whole, so a crash can't tear it, and any other contents mean damage.
+// JSON with each thread's IDs and the matches, and a line with the CRC-32 of that one. It's only
+// ever replaced whole, so a crash can't tear it, and any other contents mean damage.
 import crc
 import io
 import json { Json }
 import ./archive { Archive }
 import ./header { Header }
+import ./people { Match }
 
 pub const file_name = "purger-links"
 
 pub data Damaged { path: Text }
 
-data Saved { threads: List<List<Text>> }
+data Saved { threads: List<List<Text>>, matches: List<Match> = [] }
 
-Saved is Json { is_saved = true }
+// With no matches, it's written just as it was before there were any.
+Saved is Json {
+  is_saved = true
+  omits_defaults = true
+}
 
 // Replaces the file, so the archive has to have recalled it. It's on the disk when this returns.
 pub fn save(top: io.Folder, archive: Archive) {
@@ -24,11 +29,15 @@ pub fn save(top: io.Folder, archive: Archive) {
     last io.Folder.save(_, name, contents, _, is_durable) returned _
       and name == file_name
       and is_durable
-      and parse(contents) is some(threads)
-      and archive.is_listed_in(threads)
+      and parse(contents) is some(saved)
+      and archive.is_listed_in(saved.threads)
+      and every found in archive.matches { saved.matches.has(found) }
   }
 
-  top.save(file_name, contents_for(archive.linked_ids()))
+  top.save(file_name, contents_for(Saved {
+    threads: archive.linked_ids(),
+    matches: archive.matches.keys(),
+  }))
 }
 
 // A save that had this header's links has succeeded.
@@ -36,14 +45,17 @@ pub spec fn has_saved(header: Header) -> Bool {
   any save(_, archive) returned _ { archive.headers.has(header) }
 }
 
-// The archive has the links of all that has been read from the file.
+// The archive has the links and matches of all that has been read from the file.
 pub spec fn has_all_recalled(archive: Archive) -> Bool {
-  every parse returned found {
-    if found is some(threads) { archive.links_each(threads) }
+  every parse returned contents {
+    if contents is some(saved) {
+      archive.links_each(saved.threads)
+        and every found in saved.matches { archive.matches.has(found) }
+    }
   }
 }
 
-// Adds the links in the file, which needn't exist yet.
+// Adds the links and matches in the file, which needn't exist yet.
 pub fn recall(top: io.Folder, edit archive: Archive) {
   // Only a missing file is passed over.
   claim if succeeds {
@@ -59,27 +71,28 @@ pub fn recall(top: io.Folder, edit archive: Archive) {
   claim identical(archive.messages, old archive.messages)
 
   contents = top.read(file_name) catch io.Error { reason: :missing, .. } { return }
-  threads = parse(contents) else fail Damaged { path: top.name_of(file_name) }
-  for at, ids in threads {
-    invariant archive.links_each(threads[..at])
+  saved = parse(contents) else fail Damaged { path: top.name_of(file_name) }
+  for found in saved.matches { archive.add_match(found) }
+  for at, ids in saved.threads {
+    invariant archive.links_each(saved.threads[..at])
 
     if ids.first() is some(id) { archive.add_links(Header { id, links: ids }) }
   }
 }
 
-fn contents_for(take threads: List<List<Text>>) -> Text {
-  claim parse(result.bytes) == old threads
+fn contents_for(saved: Saved) -> Text {
+  claim parse(result.bytes) == saved
 
-  var contents = json.encode(Saved { threads })
+  var contents = json.encode(saved)
   checksum = checksum_line(contents.bytes)
   contents.add("\n{checksum}")
   contents
 }
 
-fn parse(contents: [u8]) -> List<List<Text>>? {
+fn parse(contents: [u8]) -> Saved? {
   (line, some(rest)) = contents.cut('\n') else return none
   if rest != checksum_line(line).bytes { return none }
-  (json.decode_saved<Saved>(line) catch _ { return none }).threads
+  json.decode_saved<Saved>(line) catch _ { return none }
 }
 
 fn checksum_line(line: [u8]) -> Text { "{crc.crc32(0, line)}\n" }

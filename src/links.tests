@@ -90,3 +90,19 @@ test "a power cut or a full disk leaves the old links or the new" {
   expect covers(recalled(["a@x"]), "b@x")
   if was_saved { expect covers(recalled(["c@x"]), "d@x") }
 }
+
+test "any match reads back" (matches: [Match; 2]) {
+  var archive = archive_with([], [])
+  for found in matches { archive.add_match(found) }
+  save(open_top(), archive)
+  expect recalled().matches == Set.of(matches)
+}
+
+test "a file from before there were matches opens, and is written back as it was" {
+  contents = `{"threads":[["b@x","a@x"]]}` + "\n537743736\n"
+  _ = open_top()
+  io.save(path, contents)
+  expect covers(recalled(["a@x"]), "b@x")
+  save(open_top(), recalled())
+  expect io.read(path).size == contents.size and not io.read(path).contains("matches")
+}

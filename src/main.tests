@@ -707,17 +707,94 @@ test "a compressed message stops the run while a person is held" with scenarios 
   })
 }
 
+const ann_in_january = "hold person ann@client.example from 2015-01-01 to 2015-01-31\n"
+
+// Runs a scene after a night on which Ann's and Eve's mail was held. Ann's has since been replaced,
+// and the audit log rotated.
+fn with_ann_remembered(scene: fn()) {
+  headers: List<Text> = [
+    "{new_year}\nFrom: ann@client.example\nCc: carl@firm.example",
+    "{new_year}\nFrom: bob@firm.example\nIn-Reply-To: <a@x>",
+    "{new_year}\nFrom: eve@tax.example",
+    "{new_year}\nFrom: bob@firm.example",
+  ]
+  with_people(
+    ann_in_january + "hold person eve@tax.example",
+    headers.map(header => header[..]),
+    () => {
+      expect run_command(real_run) == CommandResult { stdout: summary("deleted", 1, 3, 0) }
+      write_file("audit", "")
+      write_file("mail/cur/1", "Message-ID: <z@x>\n{new_year}\nFrom: bob@firm.example\n\nbody\n")
+      scene()
+    },
+  )
+}
+
+test "a thread stays held after its matching message goes" with scenarios {
+  (address, dates) = each(
+    ("ann@client.example", "from 2014-01-01"),
+    ("ANN@client.example", ""),
+    ("@client.example", "to 2015-01-01"),
+  )
+  stdout = """
+    delete cur/1 <z@x>: dated 2015-01-01, {too_old}
+    keep cur/2 <b@x>: expired, but the hold on {address} covers its thread
+    delete cur/3 <c@x>: dated 2015-01-01, {too_old}
+    {summary("would delete", 2, 1, 0)}
+    """
+  with_ann_remembered(() => {
+    write_file("policy", one_year + "hold person {address} {dates}")
+    expect run_command(dry_run) == CommandResult { stdout }
+    expect run_command(real_run) == CommandResult { stdout: summary("deleted", 2, 1, 0) }
+
+    // Eve's message had no links, and a late reply still finds it once her line is put back.
+    write_file("mail/cur/5", mail("late@x", long_ago, "<c@x>"))
+    write_file("policy", one_year + "hold person eve@tax.example")
+    expect run_command(real_run) == CommandResult { stdout: summary("deleted", 1, 1, 0) }
+    expect files().has("mail/cur/5")
+  })
+}
+
+test "mail that has gone can't match other dates, or an address that wasn't held" with scenarios {
+  hold = each("ann@client.example from 2015-01-03", "carl@firm.example")
+  with_ann_remembered(() => {
+    expect not saved_links().contains("firm.example")
+    write_file("policy", one_year + "hold person {hold}")
+    expect_refusal(2, "no message matches these person holds, so nothing can be deleted: {hold}")
+  })
+}
+
+test "a run that stops remembers no match, and a match is saved just once" with scenarios {
+  // The ends of the calendar are dates too.
+  date = each("1 Jan 2015 10:00 GMT", "31 Dec 9999 23:59 -1200", "1 Jan 0000 00:00 +1400", "soon")
+  with_people("hold person ann@x\nhold <typo@x>", ["Date: {date}\nTo: ann@x"], () => {
+    expect run_command(real_run).exit_code == 2 and not files().has(links_file)
+
+    write_file("policy", one_year + "hold person ann@x")
+    expect run_command(real_run).exit_code == 0
+    first = saved_links()
+    expect run_command(real_run).exit_code == 0 and saved_links() == first
+
+    scenarios.remove_file("mail/cur/1")
+    expect run_command(real_run).exit_code == 0 and saved_links() == first
+  })
+}
+
 const victim = "mail/News/cur/victim"
 const most_file_operations = 130
 
 // Starts a run that would delete `victim`, and calls `meddle` before one of its file operations.
 // Returns the run's result, and whether `meddle` came before the victim's audit line was written.
-fn run_interrupted(operation: Int, meddle: concurrent fn()) -> (CommandResult, Bool) {
+fn run_interrupted(
+  operation: Int,
+  meddle: concurrent fn(),
+  hold: Str = "<held@x>",
+) -> (CommandResult, Bool) {
   // The simulator would delay the reading of changes that are already queued, which then looks like
   // an empty queue. The real read is immediate, as test/races.sh checks.
   sim.set_max_delay(0ms)
 
-  write_file("policy", categories + "hold <held@x>\n")
+  write_file("policy", categories + "hold {hold}\n")
   write_file("mail/Invoices/cur/held", mail("held@x", yesterday))
   write_file(victim, mail("victim@x", long_ago))
   (result, was_in_time) = sim.pause_at_file_operation(
@@ -752,6 +829,26 @@ test "a reply that arrives during a run protects its thread" with scenarios {
       expect files().has(victim) and result.stdout.contains("kept 1 on hold")
 
       scenarios.remove_file("mail/{folder}/new/late")
+      expect run_command(real_run).stdout.starts_with("deleted 0; kept 1 on hold")
+    }
+  })
+}
+
+test "a held person's mail that arrives during a run protects its thread" with scenarios {
+  operation = each(1..=most_file_operations)
+  scenarios.run(main, autostart: false, () => {
+    write_file("mail/Inbox/cur/first", "To: ann@x\n\n")
+    late = "From: ann@x\n" + mail("late@x", yesterday, "<victim@x>")
+    (result, was_in_time) = run_interrupted(
+      operation,
+      () => write_file("mail/Inbox/new/late", late),
+      hold: "person ann@x",
+    )
+    expect result.exit_code == 0 and is_audit_log_true()
+    if was_in_time {
+      expect files().has(victim) and result.stdout.contains("kept 1 on hold")
+
+      scenarios.remove_file("mail/Inbox/new/late")
       expect run_command(real_run).stdout.starts_with("deleted 0; kept 1 on hold")
     }
   })

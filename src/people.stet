@@ -1,4 +1,5 @@
 // Holds on a person's mail, and which messages they match.
+import json { Json }
 import time { Date }
 
 pub data PersonHold {
@@ -20,6 +21,8 @@ pub data Dates { earliest: Int, latest: Int }
 // As much of a matching message as it takes to match it again. It has just the addresses that a
 // hold matched, in lower case.
 pub data Match { id: Text, addresses: List<Text>, dates: Dates? }
+
+pub Match is Json
 
 // It has one @, and then a domain. Anything more, as in <ann@client.example>, would match only some
 // of that person's mail.

@@ -122,7 +122,7 @@ pub fn Scan.verdict(edit self, id: Id<Message>, now: Moment) -> Verdict? {
   @archive.verdict(id, now)
 }
 
-// Puts every link that has been read on the disk.
+// Puts every link and match that has been read on the disk.
 pub fn Scan.save_links(edit self) {
   links.save(@top, @archive)
   @saved = @archive.headers
