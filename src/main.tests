@@ -425,7 +425,10 @@ fn expect_refusal(exit_code: Int, message: Str, command: Str = real_run) {
 test "a mistake in the policy stops the run" with scenarios {
   with_archive(() => {
     write_file("policy", categories + "hodl <held@x>\n")
-    expect_refusal(2, "policy line 5: expected a line that begins with category, folder, hold or #")
+    expect_refusal(
+      2,
+      "policy line 5: expected a line that begins with category, folder, matter, hold or #",
+    )
 
     write_file("policy", categories + "hold <hled@x>\n")
     expect_refusal(2, "no message has or names these held IDs, so nothing can be deleted: <hled@x>")
@@ -707,7 +710,8 @@ test "a compressed message stops the run while a person is held" with scenarios 
   })
 }
 
-const ann_in_january = "hold person ann@client.example from 2015-01-01 to 2015-01-31\n"
+const ann_in_january =
+  "matter Smith\nhold person ann@client.example from 2015-01-01 to 2015-01-31\n"
 
 // Runs a scene after a night on which Ann's and Eve's mail was held. Ann's has since been replaced,
 // and the audit log rotated.
@@ -743,7 +747,7 @@ test "a thread stays held after its matching message goes" with scenarios {
     {summary("would delete", 2, 1, 0)}
     """
   with_ann_remembered(() => {
-    write_file("policy", one_year + "hold person {address} {dates}")
+    write_file("policy", one_year + "matter Smith v. Jones\nhold person {address} {dates}")
     expect run_command(dry_run) == CommandResult { stdout }
     expect run_command(real_run) == CommandResult { stdout: summary("deleted", 2, 1, 0) }
 

@@ -1,7 +1,8 @@
-// The policy file, which gives the categories, the folders in each, and the holds:
+// The policy file, which gives the categories, the folders in each, and the holds in each matter:
 //
 //     category invoices: 7 years
 //     folder Accounts/Invoices: invoices
+//     matter Smith v. Jones
 //     hold <1234@example.com>
 //     hold person ann@client.example from 2015-01-01 to 2015-12-31
 //
@@ -12,16 +13,19 @@ import ./retention { Period }
 
 pub data Category { name: Text, period: Period }
 
+pub data Matter { name: Text, holds: List<Text> = [], person_holds: List<PersonHold> = [] }
+
 pub data Policy {
   category_by_folder: Map<Text, Category> = Map(),
   holds: List<Text> = [],  // Message-IDs, without their angle brackets
   person_holds: List<PersonHold> = [],
+  matters: List<Matter> = [],  // These divide up the same holds.
 }
 
 pub fn Policy.holds_anything(self) -> Bool { not @holds.is_empty() or not @person_holds.is_empty() }
 
 pub table Problem   | message: Str {
-  unknown_keyword   | "expected a line that begins with category, folder, hold or #"
+  unknown_keyword   | "expected a line that begins with category, folder, matter, hold or #"
   odd_line_break    | "this line has a line break other than LF or CR LF in it"
   bad_category      | "expected `category NAME: PERIOD`"
   bad_period        | "expected a period such as 30 days, 1 month, 7 years or forever"
@@ -34,6 +38,8 @@ pub table Problem   | message: Str {
   bad_address       | "expected an address such as ann@client.example or @client.example"
   bad_date          | "expected a date that exists, such as 2015-03-31"
   reversed_dates    | "the `from` date is later than the `to` date"
+  blank_matter      | "expected `matter NAME`"
+  repeated_matter   | "there is already a matter with this name"
 }
 
 pub data InvalidLine { number: Int, problem: Problem }
@@ -92,6 +98,7 @@ fn Parser.read_line(edit self, line: Str) {
   match keyword {
     "category" => @add_category(rest)
     "folder" => @add_folder(rest)
+    "matter" => @add_matter(rest)
     "hold" if rest.words().first() == "person" => @add_person_hold(rest.words().list())
     "hold" => @add_hold(rest)
     else => fail Problem.unknown_keyword
@@ -117,9 +124,23 @@ fn Parser.add_folder(edit self, text: Str) {
   @policy.category_by_folder[folder] = Category { name, period }
 }
 
+fn Parser.add_matter(edit self, name: Str) {
+  if name.is_empty() { fail Problem.blank_matter }
+  if @policy.matters.any(matter => matter.name == name) { fail Problem.repeated_matter }
+  @policy.matters.push(Matter { name })
+}
+
+// Returns the position of the matter that a hold on this line belongs to.
+fn Parser.current_matter(edit self) -> Size {
+  if @policy.matters.is_empty() { @policy.matters.push(Matter { name: "(none)" }) }
+  @policy.matters.size - 1
+}
+
 fn Parser.add_hold(edit self, text: Str) {
   id = text.strip_prefix("<")?.strip_suffix(">") else fail Problem.bad_hold
   if id.is_empty() or id.has('>') { fail Problem.bad_hold }
+  matter = @current_matter()
+  @policy.matters[matter].holds.push(id)
   @policy.holds.push(id)
 }
 
@@ -136,7 +157,10 @@ fn Parser.add_person_hold(edit self, words: [Str]) {
   }
 
   if from is some(first) and to is some(last) and first > last { fail Problem.reversed_dates }
-  @policy.person_holds.push(PersonHold { spelling, address: spelling.lower_ascii(), from, to })
+  hold = PersonHold { spelling, address: spelling.lower_ascii(), from, to }
+  matter = @current_matter()
+  @policy.matters[matter].person_holds.push(hold)
+  @policy.person_holds.push(hold)
 }
 
 fn parse_day(word: Str) -> Date { Date.parse(word) else fail Problem.bad_date }

@@ -80,6 +80,35 @@ test problem_in_person {
   "a@x from 2015-01-02 to 2015-01-01" => some(:reversed_dates)
 }
 
+test "a hold belongs to the nearest matter above it" {
+  text = """
+    matter  Smith v. Jones #2
+    hold person ann@x
+    category news: 1 month
+    hold <b@x>
+    matter Closed
+    matter Tax
+    hold <b@x>
+    """
+  ann = PersonHold { spelling: "ann@x", address: "ann@x" }
+  named: List<Matter> = [
+    Matter { name: "Smith v. Jones #2", holds: ["b@x"], person_holds: [ann] },
+    Matter { name: "Closed" },
+    Matter { name: "Tax", holds: ["b@x"] },
+  ]
+  expect parse(text).matters == named
+  expect parse("hold <a@x>\nhold person ann@x\n{text}").matters
+    == [Matter { name: "(none)", holds: ["a@x"], person_holds: [ann] }] + named
+}
+
+test "a matter needs a name of its own" {
+  expect parse("matter A\nmatter \t\n") fails InvalidLine { number: 2, problem: :blank_matter }
+  expect parse(each("matter A\nmatter  A ", "hold <a@x>\nmatter (none)")) fails InvalidLine {
+    number: 2,
+    problem: :repeated_matter,
+  }
+}
+
 test "a hold is never dropped, whatever lines are around it" (before: Text, after: Text) {
   policy = parse("{before}\nhold <a@x>\n{after}") catch _ { return }
   expect policy.holds.has("a@x")
