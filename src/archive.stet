@@ -2,9 +2,9 @@
 import idmap { Id, NamedIdMap }
 import ./header { Header }
 import ./people { Match }
-import ./policy { Category, Policy }
+import ./policy { Category, Matter, Policy }
 import ./retention
-import ./threads { Threads }
+import ./threads { Thread, Threads }
 
 // `path` and `folder` are relative to the top of the archive.
 pub data Message { path: Text, folder: Text, header: Header }
@@ -22,6 +22,9 @@ pub type Verdict =
   | future_date
   | no_date
   | no_category
+
+// A message that a hold protects.
+pub data HeldFile { id: Id<Message>, thread: Id<Thread> }
 
 pub type Archive {
   pub readonly policy: Policy,
@@ -143,6 +146,33 @@ pub fn Archive.verdict(self, id: Id<Message>, now: Moment) -> Verdict {
   if not category.period.is_exceeded(date, now) { return :not_expired }
   if @hold_on(message.header.id) is some(hold) { return :held(hold) }
   :delete(Expired { message, category, date })
+}
+
+// Returns the messages that holds protect, whatever their age, date or category.
+pub fn Archive.held_files(self) -> List<HeldFile> {
+  var files = List<HeldFile>()
+  for id in @messages.by_id.ids() {
+    header = @messages.at(id).header
+    if @hold_on(header.id) is not none and @threads.thread_of(header.id) is some(thread) {
+      files.push(HeldFile { id, thread })
+    }
+  }
+
+  files
+}
+
+// Returns those of `files` that the matter's own holds cover.
+pub fn Archive.held_for(self, matter: Matter, files: [HeldFile]) -> List<HeldFile> {
+  var reached = Set<Id<Thread>>()
+  for id in matter.holds {
+    if @threads.thread_of(id) is some(thread) { reached.add(thread) }
+  }
+
+  for found in @matches {
+    if matter.covers(found) and @threads.thread_of(found.id) is some(thread) { reached.add(thread) }
+  }
+
+  files.filter(file => reached.has(file.thread))
 }
 
 // Some message that was added, even if it has since gone, has the ID `from` and names `to`.

@@ -1,4 +1,4 @@
-// purger ARCHIVE --policy FILE --audit FILE [--dry-run]
+// purger ARCHIVE --policy FILE --audit FILE [--dry-run] [--holds]
 import cli
 import io
 import system
@@ -21,6 +21,7 @@ claim never uses io.Folder.remove except [purge.purge]
 claim before purge.purge(paths, now) {
   last cli.read<Options> returned options
     and not options.dry_run
+    and not options.holds
     and paths.archive == options.archive.path()
     and paths.policy == options.policy.path()
     and paths.audit == options.audit.path()
@@ -46,17 +47,19 @@ data Options {
   policy: cli.File,  // the file of categories, folders and holds
   audit: cli.File,   // the log that each deletion is added to
   dry_run: Bool,     // list what would go and why, and change nothing
+  holds: Bool,       // list the files that each matter holds, and change nothing
 }
 
 Options is cli.Cli {
   archive as "ARCHIVE",
   policy as "--policy FILE",
   audit as "--audit FILE",
-  dry_run as "-n --dry-run"
+  dry_run as "-n --dry-run",
+  holds as "--holds"
 }
 
 fn run(options: Options) -> u8 {
-  claim if options.dry_run {
+  claim if options.dry_run or options.holds {
     io.Folder.remove never called and io.append_lines never called and io.Folder.save never called
   }
 
@@ -68,6 +71,11 @@ fn run(options: Options) -> u8 {
 
   if io.is_same_file(paths.audit, paths.policy) {
     return stop(2, "the audit log and the policy are the same file")
+  }
+
+  if options.holds {
+    for line in purge.list_holds(paths) { Console.print(line) }
+    return 0
   }
 
   if options.dry_run {

@@ -8,6 +8,7 @@ import ./helpers { StoredLink, Styles, categories, last_year, long_ago, mail, sp
 
 const real_run = "mail --policy policy --audit audit"
 const dry_run = "{real_run} --dry-run"
+const list_holds = "{real_run} --holds"
 const links_file = "mail/purger-links"
 
 // Runs a scene on an archive that has a message for each verdict.
@@ -194,6 +195,10 @@ test "a name or an ID can't forge a line or control the terminal" with scenarios
     write_file("mail/News/cur/a\nkeep b", mail("\u{1b}[2J@x", long_ago))
     listing = run_command(dry_run).stdout
     expect listing.lines().size == 8 and not listing.contains("\u{1b}")
+
+    write_file("policy", "matter \u{1b}[2J\nhold <\u{1b}[2J@x>\n")
+    held = run_command(list_holds).stdout
+    expect held.lines().size == 3 and not held.contains("\u{1b}")
   })
 }
 
@@ -412,10 +417,10 @@ test "a hold reaches across mail that someone else has replaced" with scenarios 
   })
 }
 
-// Checks that both kinds of run stop with this exit code and message, and change nothing.
+// Checks that every kind of run stops with this exit code and message, and changes nothing.
 fn expect_refusal(exit_code: Int, message: Str, command: Str = real_run) {
   before = files()
-  for line in ["{command} --dry-run", command] {
+  for line in ["{command} --dry-run", "{command} --holds", command] {
     expect run_command(line) == CommandResult { exit_code, stderr: "purger: {message}\n" }
   }
 
@@ -710,6 +715,71 @@ test "a compressed message stops the run while a person is held" with scenarios 
   })
 }
 
+test "a mistake in a person hold is reported with its line" with scenarios {
+  hold = "hold person ann@client.example from 2015-01-01 to 2015-02-30"
+  with_people(hold, ["{new_year}\nFrom: ann@client.example"], () => {
+    expect_refusal(2, "policy line 3: expected a date that exists, such as 2015-03-31")
+  })
+}
+
+test "--holds lists what each matter holds, and changes nothing" with scenarios {
+  holds = """
+    category deeds: forever
+    folder Deeds: deeds
+    hold <e@x>
+    matter Smith v. Jones
+    hold person Ann@Client.example
+    matter Closed
+    matter Tax audit
+    hold person eve@tax.example to 2015-12-31
+    hold <d@x>
+    """
+  listing = """
+    matter (none): 1 held
+      cur/5 <e@x>: direct
+    matter Smith v. Jones: 4 held
+      Deeds/cur/1 <a@x>: direct
+      Misc/cur/2 <b@x>: by thread
+      cur/3 <c@x>: by thread
+      cur/4 <d@x>: direct
+    matter Closed: 0 held
+    matter Tax audit: 4 held
+      Deeds/cur/1 <a@x>: by thread
+      Misc/cur/2 <b@x>: direct
+      cur/3 <c@x>: by thread
+      cur/4 <d@x>: direct
+    total: 5 held
+
+    """
+  verdicts = """
+    keep Misc/cur/2 <b@x>: folder Misc has no category
+    keep cur/3 <c@x>: expired, but the hold on Ann@Client.example covers its thread
+    keep cur/4 <d@x>: expired, but the hold on <d@x> covers its thread
+    keep cur/5 <e@x>: expired, but the hold on <e@x> covers its thread
+    delete cur/6 <f@x>: dated 2016-06-01, {too_old}
+    would delete 1; kept 3 on hold, 1 not expired, 0 with a bad date, 1 with no category
+
+    """
+  with_people(holds, [], () => {
+    write_file("mail/Deeds/cur/1", "From: ann@client.example\n" + mail("a@x", long_ago))
+    write_file("mail/Misc/cur/2", "From: eve@tax.example\n" + mail("b@x", long_ago, "<a@x>"))
+    write_file("mail/cur/3", "In-Reply-To: <b@x>\n" + mail("c@x", long_ago))
+    write_file("mail/cur/4", "To: ann@client.example\n" + mail("d@x", long_ago))
+    write_file("mail/cur/5", mail("e@x", long_ago))
+    write_file("mail/cur/6", "From: eve@tax.example\n" + mail("f@x", "1 Jun 2016 10:00 GMT"))
+    before = files()
+    expect run_command(list_holds + each("", " --dry-run")) == CommandResult { stdout: listing }
+    expect files() == before
+    expect run_command(dry_run) == CommandResult { stdout: verdicts }
+  })
+}
+
+test "with no holds, --holds has no matter to list" with scenarios {
+  with_people("", [new_year], () => {
+    expect run_command(list_holds) == CommandResult { stdout: "total: 0 held\n" }
+  })
+}
+
 const ann_in_january =
   "matter Smith\nhold person ann@client.example from 2015-01-01 to 2015-01-31\n"
 
@@ -887,6 +957,26 @@ test "a link that is moved during a run isn't missed" with scenarios {
     (result, _) =
       run_interrupted(operation, () => main_host().run_function(() => io.rename(from, to)))
     expect result.exit_code == 0 and files().has(victim)
+  })
+}
+
+test "a held file that is moved during --holds is listed once" with scenarios {
+  operation = each(1..=most_file_operations)
+  scenarios.run(main, autostart: false, () => {
+    sim.set_max_delay(0ms)  // As in run_interrupted.
+    write_file("policy", "hold person ann@x\n")
+    write_file("mail/cur/1", "To: ann@x\n" + mail("a@x", yesterday))
+    write_file("mail/new/2", mail("b@x", yesterday, "<a@x>"))
+    (result, moved) = sim.pause_at_file_operation(
+      operation,
+      1m,
+      () => run_command(list_holds),
+      _ => main_host().run_function(() => io.rename("mail/new/2", "mail/cur/2:2,S")),
+    )
+
+    if operation == most_file_operations { expect moved is none }
+    expect result.stdout.replace("cur/2:2,S", "new/2")
+      == "matter (none): 2 held\n  cur/1 <a@x>: direct\n  new/2 <b@x>: by thread\ntotal: 2 held\n"
   })
 }
 

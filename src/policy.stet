@@ -8,12 +8,20 @@
 //
 // A line that isn't understood rejects the whole file, since it may have been meant as a hold.
 import time { Date }
-import ./people { PersonHold }
+import ./header { Header }
+import ./people { Match, PersonHold }
 import ./retention { Period }
 
 pub data Category { name: Text, period: Period }
 
-pub data Matter { name: Text, holds: List<Text> = [], person_holds: List<PersonHold> = [] }
+pub data Matter { name: Text, holds: Set<Text> = Set(), person_holds: List<PersonHold> = [] }
+
+pub fn Matter.covers(self, found: Match) -> Bool { @person_holds.any(hold => hold.covers(found)) }
+
+// Returns true if the matter would hold this message even if it had no thread.
+pub fn Matter.holds_directly(self, header: Header) -> Bool {
+  @holds.has(header.id) or (header.matched is some(found) and @covers(found))
+}
 
 pub data Policy {
   category_by_folder: Map<Text, Category> = Map(),
@@ -140,7 +148,7 @@ fn Parser.add_hold(edit self, text: Str) {
   id = text.strip_prefix("<")?.strip_suffix(">") else fail Problem.bad_hold
   if id.is_empty() or id.has('>') { fail Problem.bad_hold }
   matter = @current_matter()
-  @policy.matters[matter].holds.push(id)
+  @policy.matters[matter].holds.add(id)
   @policy.holds.push(id)
 }
 

@@ -92,13 +92,13 @@ test "a hold belongs to the nearest matter above it" {
     """
   ann = PersonHold { spelling: "ann@x", address: "ann@x" }
   named: List<Matter> = [
-    Matter { name: "Smith v. Jones #2", holds: ["b@x"], person_holds: [ann] },
+    Matter { name: "Smith v. Jones #2", holds: Set.of<Text>(["b@x"]), person_holds: [ann] },
     Matter { name: "Closed" },
-    Matter { name: "Tax", holds: ["b@x"] },
+    Matter { name: "Tax", holds: Set.of<Text>(["b@x"]) },
   ]
   expect parse(text).matters == named
   expect parse("hold <a@x>\nhold person ann@x\n{text}").matters
-    == [Matter { name: "(none)", holds: ["a@x"], person_holds: [ann] }] + named
+    == [Matter { name: "(none)", holds: Set.of<Text>(["a@x"]), person_holds: [ann] }] + named
 }
 
 test "a matter needs a name of its own" {

@@ -28,6 +28,17 @@ pub fn dry_run(paths: Paths, now: Moment) -> List<Text> {
   lines
 }
 
+// Returns a line for each matter and for each file that it holds, and then a total.
+pub fn list_holds(paths: Paths) -> List<Text> {
+  claim never uses files except [files.read, io.Folder.lock]
+
+  top = io.Folder.open_to_read(paths.archive)
+  _lock = top.lock(shared: true)
+  var mail = Scan.start(top, paths)
+  files = mail.held_files()
+  report.list_matters(mail.archive, files)
+}
+
 // Deletes what has expired and isn't held. Mail that arrives meanwhile is left for the next run.
 pub fn purge(paths: Paths, now: Moment) -> Tally {
   // No other folder is opened to be changed, and this one is locked before anything is read.

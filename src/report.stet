@@ -1,7 +1,7 @@
 // What a run prints.
 import printf
 import time
-import ./archive { Message, Verdict }
+import ./archive { Archive, HeldFile, Message, Verdict }
 
 // Returns a dry run's line for a message, or none if it's simply too young to delete.
 pub fn explain(message: Message, verdict: Verdict) -> Text? {
@@ -20,6 +20,23 @@ pub fn explain(message: Message, verdict: Verdict) -> Text? {
 
   // Strangers choose the IDs, and mustn't be able to forge a line or control the terminal.
   printf.replace_control_chars("{action} {message.path} <{message.header.id}>: {reason}")
+}
+
+// Returns the lines of --holds, where `files` is all that's held.
+pub fn list_matters(archive: Archive, files: [HeldFile]) -> List<Text> {
+  var lines = List<Text>()
+  for matter in archive.policy.matters {
+    held = archive.held_for(matter, files)
+    lines.push(printf.replace_control_chars("matter {matter.name}: {held.size} held"))
+    for file in held {
+      message = archive.messages.at(file.id)
+      reason = if matter.holds_directly(message.header) { "direct" } else { "by thread" }
+      lines.push(printf.replace_control_chars("  {message.path} <{message.header.id}>: {reason}"))
+    }
+  }
+
+  lines.push("total: {files.size} held")
+  lines
 }
 
 pub data Tally {

@@ -8,7 +8,7 @@ import io
 import system
 import tasks
 import unix
-import ./archive { Archive, Message, Verdict }
+import ./archive { Archive, HeldFile, Message, Verdict }
 import ./audit
 import ./audit_path
 import ./header { Header }
@@ -117,9 +117,25 @@ pub fn Scan.verdict(edit self, id: Id<Message>, now: Moment) -> Verdict? {
   if verdict is not :delete(_) { return verdict }
 
   @catch_up()
-  if io.read_text(@paths.policy) != @policy_text { fail PolicyChanged {} }
+  @check_policy()
   if not @top.exists(@archive.messages.at(id).path) { return none }
   @archive.verdict(id, now)
+}
+
+// Returns the files that holds protect at this moment. A mail program may be moving one, so this
+// looks again until they stay put.
+pub fn Scan.held_files(edit self) -> List<HeldFile> {
+  loop {
+    held = @archive.held_files()
+    present = held.filter(file => @top.exists(@archive.messages.at(file.id).path))
+    @catch_up()
+    @check_policy()
+    if @archive.held_files() == held { return present }
+  }
+}
+
+fn Scan.check_policy(self) {
+  if io.read_text(@paths.policy) != @policy_text { fail PolicyChanged {} }
 }
 
 // Puts every link and match that has been read on the disk.

@@ -6,7 +6,7 @@ import idmap { Groups, Id, IdMap, NamedIdMap }
 
 // `hold` is the ID of one of the thread's held messages, and `person_hold` is the position in the
 // policy of the first person hold that matches one.
-type Thread { hold: Text? = none, person_hold: Size? = none }
+pub type Thread { hold: Text? = none, person_hold: Size? = none }
 type Member {}
 
 pub data Link { from: Text, to: Text }
@@ -29,6 +29,9 @@ pub type Threads {
   }
 
 pub fn Threads.new() -> Threads { Threads {} }
+
+// A thread's id only lasts until the next link.
+pub fn Threads.thread_of(self, id: Str) -> Id<Thread>? { @sets.thread_of(id) }
 
 pub fn Threads.share_thread(self, a: Str, b: Str) -> Bool { @sets.share_thread(a, b) }
 
