@@ -1063,10 +1063,16 @@ type Number = Int where 0 <= it < 10
 type Folder = news | invoices | inbox
 
 // A letter's age on the first night.
-table Age | date: Str | days: Int {
-  day     | yesterday | 1
-  year    | last_year | 424
-  decade  | long_ago  | 4442
+table Age | date: Str | days: Int | iso_date: Str {
+  day     | yesterday | 1         | "2027-02-28"
+  year    | last_year | 424       | "2026-01-01"
+  decade  | long_ago  | 4442      | "2015-01-01"
+}
+
+table Person | address: Str           | domain: Str {
+  ann        | "ann@client.example"   | "@client.example"
+  joann      | "joann@client.example" | "@client.example"
+  eve        | "eve@tax.example"      | "@tax.example"
 }
 
 data Letter {
@@ -1076,6 +1082,7 @@ data Letter {
   age: Age,
   folder: Folder,
   is_held: Bool,
+  to: Person?,
   // How its own ID and its links are spelled, which the model doesn't look at.
   id_styles: Styles?,
   link_styles: Styles?,
@@ -1097,7 +1104,8 @@ fn Letter.contents(self) -> Text {
   in_reply_to = @in_reply_to.map(id => "In-Reply-To: {spell("<{id}@x>", @link_styles)}\n") else ""
   references = @reference.map(id => spell("<{id}@x>", @link_styles)) else ""
   own_id = spell("<{@id}@x>", @id_styles)
-  "{in_reply_to}Message-ID: {own_id}\nDate: {@age.date}\nReferences: {references}\n\nHello.\n"
+  to = @to.map(person => "To: {spell(person.address, @link_styles)}\n") else ""
+  "{to}{in_reply_to}Message-ID: {own_id}\nDate: {@age.date}\nReferences: {references}\n\nHello.\n"
 }
 
 // The spec's rules, in the slowest and plainest way. `letters` is all whose links count.
@@ -1125,8 +1133,30 @@ fn should_go(letter: Letter, letters: [Letter], holds: [Int], days_passed: Int =
   has_expired(letter, days_passed) and not thread_of(letter, letters).has_any(Set.of(holds))
 }
 
-fn write_policy(holds: [Int]) {
-  write_file("policy", categories + holds.map(id => "hold <{id}@x>\n").join(""))
+// A `hold person` line.
+data PersonLine { person: Person, is_domain: Bool, from: Age?, to: Age? }
+
+fn PersonLine.words(self) -> Text {
+  from = @from.map(age => " from {age.iso_date}") else ""
+  to = @to.map(age => " to {age.iso_date}") else ""
+  "{if @is_domain { @person.domain } else { @person.address }}{from}{to}"
+}
+
+fn PersonLine.matches(self, letter: Letter) -> Bool {
+  some(person) = letter.to else return false
+  if @from is some(age) and letter.age.days > age.days { return false }
+  if @to is some(age) and letter.age.days < age.days { return false }
+  person == @person or (@is_domain and person.domain == @person.domain)
+}
+
+// The held IDs are in no matter, and each matter's name is its position.
+fn write_policy(holds: [Int], matters: [List<PersonLine>] = []) {
+  var text = categories + holds.map(id => "hold <{id}@x>\n").join("")
+  for name, lines in matters {
+    text.add("matter {name}\n" + lines.map(line => "hold person {line.words()}\n").join(""))
+  }
+
+  write_file("policy", text)
 }
 
 test "both kinds of run match a plain model of the spec" (drawn: [Letter?; 10]) with scenarios {
@@ -1156,8 +1186,10 @@ type Firm {
   logged: List<Int> = [],    // deleted since the audit log was last lost
   taken: List<Int> = [],     // removed or replaced by someone else
   was_read: List<Int> = [],  // by a real run that finished
+  matched: List<Int> = [],   // by a person hold, in such a run
   torn_lines: Int = 0,
   holds: List<Int> = [],
+  matters: List<List<PersonLine>> = [],
   days_passed: Int = 0,
 }
 
@@ -1205,16 +1237,61 @@ fn Firm.known(self) -> List<Letter> {
   known
 }
 
-// Does a dry run and a real one, and compares them, the archive and the audit log with the model.
+// The IDs of the letters, present or remembered, that any of the lines matches.
+fn Firm.matched_by(self, lines: [PersonLine]) -> List<Int> {
+  var ids = List<Int>()
+  for number, letter in @letters {
+    counts = @has(number) or @matched.has(number)
+    if counts and lines.any(line => line.matches(letter)) { ids.push(letter.id) }
+  }
+
+  ids
+}
+
+// The positions of the letters that these holds cover, in the order of their paths.
+fn Firm.covered_by(self, holds: [Int], lines: [PersonLine]) -> List<Int> {
+  held = Set.of(holds + @matched_by(lines))
+  List
+    .filled_by(@letters.size, number => Int(number))
+    .filter(number => @has(number) and thread_of(@letters[number], @known()).has_any(held))
+    .sorted_by(number => @letters[number].path(number))
+}
+
+fn Firm.list_matter(self, name: Str, holds: [Int], lines: [PersonLine]) -> Text {
+  covered = @covered_by(holds, lines)
+  var text = "matter {name}: {covered.size} held\n"
+  for number in covered {
+    letter = @letters[number]
+    is_direct = holds.has(letter.id) or lines.any(line => line.matches(letter))
+    text.add("  {letter.path(number)} <{letter.id}@x>: ")
+    text.add(if is_direct { "direct\n" } else { "by thread\n" })
+  }
+
+  text
+}
+
+fn Firm.list_holds(self) -> Text {
+  var text = if @holds.is_empty() { "" } else { @list_matter("(none)", @holds, []) }
+  for name, lines in @matters { text.add(@list_matter("{name}", [], lines)) }
+  text + "total: {@covered_by(@holds, @matters.flatten()).size} held\n"
+}
+
+// Does each kind of run, and compares them, the archive and the audit log with the model.
 fn Firm.check_night(edit self) {
-  write_policy(@holds)
+  write_policy(@holds, @matters)
   known = @known()
+  lines = @matters.flatten()
   is_refused = @holds.any(id => not known.any(letter => letter.ids().has(id)))
+    or lines.any(line => @matched_by([line]).is_empty())
+  expect run_command(list_holds).stdout == if is_refused { "" } else { @list_holds() }
+
+  held = @holds + @matched_by(lines)
   var going = List<Int>()
   for number, letter in @letters {
     if is_refused or not @has(number) { continue }
     @was_read.push(number)
-    if should_go(letter, known, @holds, @days_passed) { going.push(number) }
+    if lines.any(line => line.matches(letter)) { @matched.push(number) }
+    if should_go(letter, known, held, @days_passed) { going.push(number) }
   }
 
   listing = run_command(dry_run)
@@ -1263,6 +1340,37 @@ test "night after night, runs match the model" (first: [Letter; 4], days: [Day; 
   })
 }
 
+// Before a night's run, lines may be added to a matter, which replace its old ones or join them.
+data LegalDay {
+  day: Day,
+  matter: Int where 0 <= it < 2,
+  lines: [PersonLine?; 3],
+  replaces_lines: Bool,
+  allows_mistakes: Bool,
+}
+
+test "with person holds too, runs match the model" (first: [Letter; 4], days: [LegalDay; 4])
+    with scenarios {
+  scenarios.run(main, autostart: false, () => {
+    var firm = Firm { matters: [[], []] }
+    for letter in first { firm.deliver(letter) }
+    for legal in days {
+      for letter in legal.day.mail.filter_map(letter => letter) { firm.deliver(letter) }
+      for loss in legal.day.losses.filter_map(loss => loss) { firm.suffer(loss) }
+      if legal.day.lifts_holds { firm.holds.clear() }
+      if legal.replaces_lines { firm.matters[legal.matter].clear() }
+      for line in legal.lines.filter_map(line => line) {
+        if legal.allows_mistakes or not firm.matched_by([line]).is_empty() {
+          firm.matters[legal.matter].push(line)
+        }
+      }
+
+      firm.check_night()
+      firm.wait(legal.day.pause.days)
+    }
+  })
+}
+
 // An expired letter that answers `parent`.
 fn old_letter(id: Number, folder: Folder, parent: Number?) -> Letter {
   Letter {
@@ -1272,6 +1380,7 @@ fn old_letter(id: Number, folder: Folder, parent: Number?) -> Letter {
     age: :year,
     folder,
     is_held: false,
+    to: none,
     id_styles: none,
     link_styles: none,
   }
