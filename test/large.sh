@@ -12,7 +12,7 @@ awk -v count="$count" 'BEGIN {
   for (n = 0; n < count; n++) {
     file = "mail/News/cur/" n
     date = n < count / 10 ? "1 Jan 2015" : "1 Jan 2099"
-    printf "Message-ID: <%d@x>\nIn-Reply-To: <%d@x>\nDate: %s 10:00 GMT\n\nHello.\n", n, n - 2, date > file
+    printf "Message-ID: <%d@x>\nIn-Reply-To: <%d@x>\nTo: p%d@x\nDate: %s 10:00 GMT\n\nHello.\n", n, n - 2, n, date > file
     close(file)
   }
 }'
@@ -53,3 +53,27 @@ rm audit "mail/News/cur/$((count / 2))"
 "$PROGRAM" mail --policy policy --audit audit > out
 grep -q "^deleted 0; kept $((count / 20 + 2)) on hold," out
 test "$(wc -c < mail/purger-links)" -eq "$size"
+
+# A matter for each of 200 people, and one for a domain that's on every message in the chains and
+# many times over in a huge header.
+{
+  printf 'Cc:\n'
+  seq -f ' p%.0f@x, =?utf-8?q?near=40x.miss?=,' 100000
+  printf '\n'
+} > mail/News/new/long-list
+
+{
+  printf 'category news: 1 month\nfolder News: news\nmatter all\nhold person @x\n'
+  for n in $(seq 200); do printf 'matter %d\nhold person p%d@x\n' "$n" $((count - 2 * n + 1)); done
+} > policy
+
+"$PROGRAM" mail --policy policy --audit audit --holds > out
+test "$(grep -c '^matter ' out)" -eq 201
+test "$(tail -n 1 out)" = "total: $(find mail/News -type f | wc -l) held"
+
+# The even chain stays held once all its matching mail has gone.
+"$PROGRAM" mail --policy policy --audit audit > out
+grep -q "^deleted 0;" out
+find mail/News/cur -name '*[02468]' -delete
+"$PROGRAM" mail --policy policy --audit audit > out
+grep -q "^deleted 0; kept 2 on hold," out

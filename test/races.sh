@@ -12,8 +12,9 @@ mail() {
 # during_run EXIT_CODE COMMAND: the command has to save a message that the run is about to delete.
 during_run() {
   rm -rf mail audit
-  printf 'category news: 1 month\nfolder News: news\nhold <held@x>\n' > policy
+  printf 'category news: 1 month\nfolder News: news\nhold <held@x>\nhold person ann@x\n' > policy
   mail mail/Inbox/cur/held held@x
+  printf 'From: ann@x\n\n' > mail/Inbox/cur/ann
   mail mail/News/cur/victim victim@x
 
   exec 9> audit
@@ -44,6 +45,10 @@ deliver_reply() {
   mv mail/Inbox/tmp/late mail/Inbox/cur/late
 }
 
+deliver_from_ann() {
+  printf 'From: ann@x\nIn-Reply-To: <victim@x>\n\n' > mail/Inbox/cur/late
+}
+
 import_folder() {
   mail imported/A/cur/first first@x
   (cd imported/A/cur && seq 5000 | xargs touch)
@@ -62,6 +67,7 @@ replace_victim() { mail mail/News/cur/victim another@x; }
 place_hold() { echo 'hold <victim@x>' >> policy; }
 
 during_run 0 deliver_reply
+during_run 0 deliver_from_ann
 during_run 0 import_folder
 during_run 0 overflow_queue
 during_run 0 refile_victim
