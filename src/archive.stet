@@ -4,7 +4,7 @@ import ./header { Header }
 import ./people { Match }
 import ./policy { Category, Matter, Policy }
 import ./retention
-import ./threads { Thread, Threads }
+import ./threads { HeldPerson, Thread, Threads }
 
 // `path` and `folder` are relative to the top of the archive.
 pub data Message { path: Text, folder: Text, header: Header }
@@ -47,6 +47,25 @@ pub type Archive {
     if @messages.get(id) is some(message) { @headers.has(message.header) }
   }
 
+  // Every match is kept, and holds its thread under just the person holds that cover it.
+  claim every header in @headers {
+    if header.matched is some(found) { @matches.has(found) }
+  }
+  claim every found in @matches { is_in_force(@threads, @policy, found) }
+  claim every held in @threads.people { has_match(@policy, @matches, held) }
+
+spec fn is_in_force(threads: Threads, policy: Policy, found: Match) -> Bool {
+  every position, hold in policy.person_holds {
+    if hold.covers(found) { threads.people.has(HeldPerson { id: found.id, position }) }
+  }
+}
+
+spec fn has_match(policy: Policy, matches: Set<Match>, held: HeldPerson) -> Bool {
+  held.position < policy.person_holds.size and any found in matches {
+    found.id == held.id and policy.person_holds[held.position].covers(found)
+  }
+}
+
 spec fn has_links(threads: Threads, header: Header) -> Bool {
   every named in header.links { threads.has_link(header.id, named) }
 }
@@ -70,6 +89,7 @@ pub fn Archive.new(take policy: Policy) -> Archive {
 pub fn Archive.add(edit self, message: Message) -> Id<Message> {
   claim @messages.get(result) == message
   claim @headers == old @headers + [message.header] and identical(@policy, old @policy)
+  claim @matches.has_all(old @matches)
   claim every id: Id<Message> {
     if id != result { @messages.get(id) == (old self).messages.get(id) }
   }
@@ -85,6 +105,7 @@ pub fn Archive.add(edit self, message: Message) -> Id<Message> {
 pub fn Archive.add_links(edit self, header: Header) {
   claim @headers == old @headers + [header]
   claim every link in old @threads.links { @threads.links.has(link) }
+  claim @matches.has_all(old @matches)
   claim identical(@messages, old @messages) and identical(@policy, old @policy)
 
   if header.matched is some(found) { @add_match(found) }
@@ -106,8 +127,20 @@ pub fn Archive.add_links(edit self, header: Header) {
 
 // Holds the message's thread under each person hold that covers it.
 pub fn Archive.add_match(edit self, found: Match) {
+  claim @matches.has(found) and @matches.has_all(old @matches)
+  claim @headers == old @headers and @threads.links == old @threads.links
+  claim identical(@messages, old @messages) and identical(@policy, old @policy)
+
   if not @matches.add(found) { return }
   for position, hold in @policy.person_holds {
+    invariant every held in old @threads.people { @threads.people.has(held) }
+    invariant every held in @threads.people { has_match(@policy, @matches, held) }
+    invariant every done in 0..position {
+      if @policy.person_holds[done].covers(found) {
+        @threads.people.has(HeldPerson { id: found.id, position: done })
+      }
+    }
+
     if hold.covers(found) {
       _ = @unmatched_people.swap_remove(position)
       @threads.hold_for_person(found.id, position)
@@ -150,8 +183,23 @@ pub fn Archive.verdict(self, id: Id<Message>, now: Moment) -> Verdict {
 
 // Returns the messages that holds protect, whatever their age, date or category.
 pub fn Archive.held_files(self) -> List<HeldFile> {
+  claim every file in result { @protects(file.id) and @is_in_its_thread(file) }
+  claim every id: Id<Message> {
+    if @protects(id) {
+      any file in result { file.id == id }
+    }
+  }
+
   var files = List<HeldFile>()
-  for id in @messages.by_id.ids() {
+  ids = @messages.by_id.ids()
+  for at, id in ids {
+    invariant every file in files { @protects(file.id) and @is_in_its_thread(file) }
+    invariant every done in ids[..at] {
+      if @protects(done) {
+        any file in files { file.id == done }
+      }
+    }
+
     header = @messages.at(id).header
     if @hold_on(header.id) is not none and @threads.thread_of(header.id) is some(thread) {
       files.push(HeldFile { id, thread })
@@ -163,16 +211,67 @@ pub fn Archive.held_files(self) -> List<HeldFile> {
 
 // Returns those of `files` that the matter's own holds cover.
 pub fn Archive.held_for(self, matter: Matter, files: [HeldFile]) -> List<HeldFile> {
+  claim every file in result { files.has(file) }
+  claim every file in files { result.has(file) == @reaches(matter, file.thread) }
+
   var reached = Set<Id<Thread>>()
   for id in matter.holds {
+    invariant every thread in reached { @reaches(matter, thread) }
+    invariant every done in matter.holds {
+      if not _rest.has(done) and @threads.thread_of(done) is some(thread) { reached.has(thread) }
+    }
+
     if @threads.thread_of(id) is some(thread) { reached.add(thread) }
   }
 
   for found in @matches {
+    invariant every thread in reached { @reaches(matter, thread) }
+    invariant every id in matter.holds {
+      if @threads.thread_of(id) is some(thread) { reached.has(thread) }
+    }
+
+    invariant every done in @matches {
+      if not _rest.has(done)
+          and matter.covers(done)
+          and @threads.thread_of(done.id) is some(thread) {
+        reached.has(thread)
+      }
+    }
+
     if matter.covers(found) and @threads.thread_of(found.id) is some(thread) { reached.add(thread) }
   }
 
   files.filter(file => reached.has(file.thread))
+}
+
+// A hold covers the message's thread.
+pub spec fn Archive.protects(self, id: Id<Message>) -> Bool {
+  @messages.get(id) is some(message) and @threads.is_held(message.header.id)
+}
+
+pub spec fn Archive.is_in_its_thread(self, file: HeldFile) -> Bool {
+  @messages.get(file.id) is some(message) and @threads.thread_of(message.header.id) == file.thread
+}
+
+// The thread has one of the matter's IDs, or a match for one of its person holds.
+pub spec fn Archive.reaches(self, matter: Matter, thread: Id<Thread>) -> Bool {
+  (any id in matter.holds { @threads.thread_of(id) == thread }) or any found in @matches {
+    matter.covers(found) and @threads.thread_of(found.id) == thread
+  }
+}
+
+// So the matters' lists, taken together, have just the files that are protected.
+pub proof fn matters_cover_what_is_protected(archive: Archive, file: HeldFile) {
+  require archive.is_in_its_thread(file) and archive.policy.is_divided_into_matters()
+  claim archive.protects(file.id)
+    == any matter in archive.policy.matters { archive.reaches(matter, file.thread) }
+}
+
+// The policy holds this ID, or a person hold covers a match for it, whether present or remembered.
+pub spec fn Archive.has_hold_for(self, id: Str) -> Bool {
+  @policy.holds.has(id) or any found in @matches {
+    found.id == id and any hold in @policy.person_holds { hold.covers(found) }
+  }
 }
 
 // Some message that was added, even if it has since gone, has the ID `from` and names `to`.
@@ -184,13 +283,13 @@ pub spec fn Archive.names(self, from: Str, to: Str) -> Bool {
 // every Archive, so it doesn't matter when or in what order its messages were added.
 pub proof fn a_held_thread_survives(archive: Archive, chain: [Text], id: Id<Message>, now: Moment) {
   require archive.messages.has(id) and chain.size >= 1
-  require archive.policy.holds.has(chain[0])
+  require archive.has_hold_for(chain[0])
   require chain[chain.size - 1] == archive.messages.at(id).header.id
   require every at in 1..chain.size {
     archive.names(chain[at - 1], chain[at]) or archive.names(chain[at], chain[at - 1])
   }
 
-  claim archive.verdict(id, now) is not :delete(_)
+  claim archive.verdict(id, now) is not :delete(_) and archive.protects(id)
 
   threads.a_chain_is_one_thread(archive.threads, chain)
 }
@@ -221,14 +320,14 @@ pub proof fn a_hold_keeps_its_reach(
 ) {
   require earlier.is_listed_in(saved) and later.links_each(saved)
   require later.messages.has(id) and chain.size >= 1
-  require later.policy.holds.has(chain[0])
+  require later.has_hold_for(chain[0])
   require chain[chain.size - 1] == later.messages.at(id).header.id
   require every at in 1..chain.size {
     (a, b) = (chain[at - 1], chain[at])
     earlier.names(a, b) or earlier.names(b, a) or later.names(a, b) or later.names(b, a)
   }
 
-  claim later.verdict(id, now) is not :delete(_)
+  claim later.verdict(id, now) is not :delete(_) and later.protects(id)
 
   prove every at in 1..chain.size {
     chain[at - 1] == chain[at] or later.threads.share_thread(chain[at - 1], chain[at])
@@ -257,7 +356,8 @@ pub spec fn Archive.is_closed(self, ids: Set<Text>) -> Bool {
   }
 }
 
-// An expired message is deleted unless its own thread has a hold, whatever else the archive has.
+// A message isn't protected unless its own thread has a hold, whatever else the archive has. So
+// it's deleted if it has expired.
 pub proof fn expired_mail_with_no_hold_goes(
   archive: Archive,
   thread: Set<Text>,
@@ -266,9 +366,11 @@ pub proof fn expired_mail_with_no_hold_goes(
 ) {
   require archive.messages.has(id) and thread.has(archive.messages.at(id).header.id)
   require archive.is_closed(thread)
-  require every held in archive.policy.holds { not thread.has(held) }
-  require has_expired(archive.messages.at(id), archive.policy, now)
-  claim archive.verdict(id, now) is :delete(_)
+  require every member in thread { not archive.has_hold_for(member) }
+  claim not archive.protects(id)
+  claim if has_expired(archive.messages.at(id), archive.policy, now) {
+    archive.verdict(id, now) is :delete(_)
+  }
 
   // A hold on the message's thread would have to be one of these IDs.
   threads.unlinked_ids_stay_apart(archive.threads, thread, archive.messages.at(id).header.id)

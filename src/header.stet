@@ -19,6 +19,8 @@ pub data Header {
 
 // A message with no Message-ID goes by `fallback_id`, so that it can still be held.
 pub fn parse(message: [u8], fallback_id: Str, person_holds: [PersonHold] = []) -> Header {
+  claim if result.matched is some(found) { found.id == result.id }
+
   if opaque.is_opaque(message) { return Header { id: fallback_id, is_opaque: true } }
 
   fields = read_fields(message)

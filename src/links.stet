@@ -49,10 +49,13 @@ pub spec fn has_saved(header: Header) -> Bool {
 pub spec fn has_all_recalled(archive: Archive) -> Bool {
   every parse returned contents {
     if contents is some(saved) {
-      archive.links_each(saved.threads)
-        and every found in saved.matches { archive.matches.has(found) }
+      archive.links_each(saved.threads) and has_matches(archive, saved.matches)
     }
   }
+}
+
+spec fn has_matches(archive: Archive, matches: [Match]) -> Bool {
+  every found in matches { archive.matches.has(found) }
 }
 
 // Adds the links and matches in the file, which needn't exist yet.
@@ -72,9 +75,14 @@ pub fn recall(top: io.Folder, edit archive: Archive) {
 
   contents = top.read(file_name) catch io.Error { reason: :missing, .. } { return }
   saved = parse(contents) else fail Damaged { path: top.name_of(file_name) }
-  for found in saved.matches { archive.add_match(found) }
+  for at, found in saved.matches {
+    invariant has_matches(archive, saved.matches[..at])
+
+    archive.add_match(found)
+  }
+
   for at, ids in saved.threads {
-    invariant archive.links_each(saved.threads[..at])
+    invariant archive.links_each(saved.threads[..at]) and has_matches(archive, saved.matches)
 
     if ids.first() is some(id) { archive.add_links(Header { id, links: ids }) }
   }

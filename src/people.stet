@@ -36,6 +36,8 @@ pub fn is_address(word: Str) -> Bool {
 // Returns what the holds match in a message, or none if they don't. `fields` is the text in which
 // an address counts.
 pub fn find_match(holds: [PersonHold], id: Str, fields: [u8], dates: Dates?) -> Match? {
+  claim if result is some(found) { found.id == id and found.dates == dates }
+
   text = fields.lower_ascii()
   var addresses = Set<Text>()
   for hold in holds {
@@ -58,10 +60,36 @@ fn PersonHold.names(self, address: Str) -> Bool {
 
 // The range opens as its first day begins in UTC+14, and closes as its last day ends in UTC-12.
 fn PersonHold.includes(self, dates: Dates?) -> Bool {
+  claim result == (dates is not some(span) or is_within_days(span, @from, @to))
+
   some(span) = dates else return true
   is_before = @from is some(day) and span.latest < (day.start_of_day() - 14h).seconds()
   is_after = @to is some(day) and span.earliest >= (day.start_of_day() + 24h + 12h).seconds()
   not is_before and not is_after
+}
+
+// The latest date isn't before the first day in UTC+14, nor the earliest after the last in UTC-12.
+spec fn is_within_days(span: Dates, from: Date?, to: Date?) -> Bool {
+  (if from is some(day) {
+    (span.latest + 14 * 3600).floor_div(86_400) >= day.day_number()
+  })
+    and (if to is some(day) {
+      (span.earliest - 12 * 3600).floor_div(86_400) <= day.day_number()
+    })
+}
+
+// A hold still covers all that it did once its dates are widened.
+pub proof fn widening_releases_nothing(narrow: PersonHold, wide: PersonHold, found: Match) {
+  require narrow.covers(found) and wide.address == narrow.address
+  require if wide.from is some(day) {
+    narrow.from is some(was) and day.day_number() <= was.day_number()
+  }
+
+  require if wide.to is some(day) {
+    narrow.to is some(was) and day.day_number() >= was.day_number()
+  }
+
+  claim wide.covers(found)
 }
 
 // Returns each address in `text` that stands whole and that this hold names.

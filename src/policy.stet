@@ -30,6 +30,20 @@ pub data Policy {
   matters: List<Matter> = [],  // These divide up the same holds.
 }
 
+// Each hold is in a matter, and matters have no others.
+pub spec fn Policy.is_divided_into_matters(self) -> Bool {
+  (every id in @holds {
+    any matter in @matters { matter.holds.has(id) }
+  })
+    and (every hold in @person_holds {
+      any matter in @matters { matter.person_holds.has(hold) }
+    })
+    and every matter in @matters {
+      (every id in matter.holds { @holds.has(id) })
+        and every hold in matter.person_holds { @person_holds.has(hold) }
+    }
+}
+
 pub fn Policy.holds_anything(self) -> Bool { not @holds.is_empty() or not @person_holds.is_empty() }
 
 pub table Problem   | message: Str {
@@ -53,12 +67,15 @@ pub table Problem   | message: Str {
 pub data InvalidLine { number: Int, problem: Problem }
 
 type Parser { policy: Policy = Policy {}, periods: Map<Text, Period> = Map() }
+  claim @policy.is_divided_into_matters()
 
 pub fn parse(text: Str) -> Policy {
   // No hold is dropped, whatever lines are around it.
   claim if succeeds {
     every line in text.trim_prefix("\u{feff}").lines() { has_hold_of(result, line.trim()) }
   }
+
+  claim if succeeds { result.is_divided_into_matters() }
 
   var parser = Parser {}
   lines = text.trim_prefix("\u{feff}").lines()

@@ -159,6 +159,7 @@ fn Scan.read_all(edit self, entries: [io.Entry]) {
 fn Scan.read(edit self, path: Str) {
   claim adds_what_was_read(old @archive, @archive)
   claim if succeeds { maildir.read(_, path) returned _ and has_missed_nothing() }
+  claim before maildir.read(_, _, holds) { holds == old @archive.policy.person_holds }
 
   message = maildir.read(@top, path, @archive.policy.person_holds) else return
   @unsaved.add(@archive.add(message))
@@ -239,6 +240,7 @@ pub spec fn has_only_read_mail(archive: Archive) -> Bool {
 pub spec fn adds_what_was_read(before: Archive, after: Archive) -> Bool {
   has_all_mail(after)
     and (every header in before.headers { after.headers.has(header) })
+    and after.matches.has_all(before.matches)
     and every id: Id<Message> {
       if after.messages.get(id) is some(message) {
         before.messages.get(id) == message or was_read(message)

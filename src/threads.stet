@@ -10,15 +10,20 @@ pub type Thread { hold: Text? = none, person_hold: Size? = none }
 type Member {}
 
 pub data Link { from: Text, to: Text }
+pub data HeldPerson { id: Text, position: Size }
 
 pub type Threads {
   sets: Sets = Sets {},
-  // All that `link` and `hold` have been given.
+  // All that `link`, `hold` and `hold_for_person` have been given.
   pub readonly links: ProofOnly<List<Link>> = proof_only([]),
   pub readonly holds: List<Text> = [],
+  pub readonly people: ProofOnly<List<HeldPerson>> = proof_only([]),
 }
   claim every link in @links { @share_thread(link.from, link.to) }
   claim every id in @holds { @hold_on(id) is not none }
+  claim every held in @people {
+    @person_hold_on(held.id) is some(first) and first <= held.position
+  }
 
   // Nothing but a link joins two IDs, and nothing but a hold on one of its IDs holds a thread.
   claim every ids: Set<Text> {
@@ -26,6 +31,11 @@ pub type Threads {
   }
   claim every id: Text {
     if @hold_on(id) is some(held) { @holds.has(held) and @share_thread(id, held) }
+  }
+  claim every id: Text {
+    if @person_hold_on(id) is some(position) {
+      any held in @people { held.position == position and @share_thread(id, held.id) }
+    }
   }
 
 pub fn Threads.new() -> Threads { Threads {} }
@@ -71,6 +81,7 @@ pub fn Threads.linked_ids(self) -> List<List<Text>> {
 // Puts the two IDs, and all that already shares a thread with either, in one thread.
 pub fn Threads.link(edit self, from: Str, to: Str) {
   claim @links == old @links + [Link { from, to }] and @holds == old @holds
+  claim @people == old @people
 
   first = @sets.find_or_start(from)
   second = @sets.find_or_start(to)
@@ -88,7 +99,7 @@ pub fn Threads.link(edit self, from: Str, to: Str) {
 
 // Holds this ID's thread, along with whatever joins it later.
 pub fn Threads.hold(edit self, id: Str) {
-  claim @holds == old @holds + [id] and @links == old @links
+  claim @holds == old @holds + [id] and @links == old @links and @people == old @people
 
   thread = @sets.find_or_start(id)
   @sets.threads.at(thread).hold = id
@@ -97,8 +108,12 @@ pub fn Threads.hold(edit self, id: Str) {
 
 // Does the same for the person hold at this position in the policy.
 pub fn Threads.hold_for_person(edit self, id: Str, position: Size) {
+  claim @people == old @people + [HeldPerson { id, position }]
+  claim @links == old @links and @holds == old @holds
+
   thread = @sets.find_or_start(id)
   @sets.threads.at(thread).add_person_hold(position)
+  @people = proof_only(@people + [HeldPerson { id, position }])
 }
 
 fn Thread.add_person_hold(edit self, position: Size) {
@@ -144,6 +159,7 @@ fn Sets.find_or_start(edit self, id: Str) -> Id<Thread> {
   }
 
   claim every other: Text { @hold_on(other) == (old self).hold_on(other) }
+  claim every other: Text { @person_hold_on(other) == (old self).person_hold_on(other) }
 
   if @thread_of(id) is some(thread) { return thread }
   member = @members.find_or_add_by(id, _ => Member {})
@@ -168,6 +184,15 @@ fn Sets.merge(edit self, from: Id<Thread>, into: Id<Thread>) {
       }
   }
 
+  claim every id: Text {
+    @person_hold_on(id)
+      == if @thread_of(id) == into {
+        first_of((old self).threads.at(from).person_hold, (old self).threads.at(into).person_hold)
+      } else {
+        (old self).person_hold_on(id)
+      }
+  }
+
   while @groups.members_of(from).last() is some(member) {
     invariant @groups.joins(@threads, @members.by_id)
     invariant every other: Id<Member> {
@@ -181,6 +206,15 @@ fn Sets.merge(edit self, from: Id<Thread>, into: Id<Thread>) {
   merged = @threads.remove(from)
   if merged?.hold is some(id) { @threads.at(into).hold = id }
   if merged?.person_hold is some(position) { @threads.at(into).add_person_hold(position) }
+}
+
+spec fn first_of(a: Size?, b: Size?) -> Size? {
+  if a is some(left) and b is some(right) and right < left { b } else { a else b }
+}
+
+// A hold of either kind covers this ID's thread.
+pub spec fn Threads.is_held(self, id: Str) -> Bool {
+  @hold_on(id) is not none or @person_hold_on(id) is not none
 }
 
 // Each thread is wholly inside `ids` or wholly outside.
@@ -218,18 +252,19 @@ pub proof fn a_chain_is_one_thread(threads: Threads, chain: [Text]) {
   require chain.size >= 1 and threads.is_chain(chain)
   claim if chain.size >= 2 { threads.share_thread(chain[0], chain[chain.size - 1]) }
   claim if threads.holds.has(chain[0]) { threads.hold_on(chain[chain.size - 1]) is not none }
+  claim if threads.is_held(chain[0]) { threads.is_held(chain[chain.size - 1]) }
 
   if chain.size >= 2 { a_chain_is_one_thread(threads, chain[..chain.size - 1]) }
 }
 
 // A hold also crosses steps that are each a whole thread long.
 pub proof fn a_hold_spreads(threads: Threads, chain: [Text]) {
-  require chain.size >= 1 and threads.holds.has(chain[0])
+  require chain.size >= 1 and threads.is_held(chain[0])
   require every at in 1..chain.size {
     chain[at - 1] == chain[at] or threads.share_thread(chain[at - 1], chain[at])
   }
 
-  claim threads.hold_on(chain[chain.size - 1]) is not none
+  claim threads.is_held(chain[chain.size - 1])
 
   if chain.size >= 2 { a_hold_spreads(threads, chain[..chain.size - 1]) }
 }
@@ -242,4 +277,7 @@ pub proof fn unlinked_ids_stay_apart(threads: Threads, ids: Set<Text>, id: Str) 
   }
 
   claim if threads.hold_on(id) is some(held) { ids.has(held) and threads.holds.has(held) }
+  claim if threads.person_hold_on(id) is not none {
+    any held in threads.people { ids.has(held.id) }
+  }
 }
