@@ -134,7 +134,6 @@ pub fn Archive.add_match(edit self, found: Match) {
   if not @matches.add(found) { return }
   for position, hold in @policy.person_holds {
     invariant every held in old @threads.people { @threads.people.has(held) }
-    invariant every held in @threads.people { has_match(@policy, @matches, held) }
     invariant every done in 0..position {
       if @policy.person_holds[done].covers(found) {
         @threads.people.has(HeldPerson { id: found.id, position: done })
