@@ -1,6 +1,7 @@
 # purger
 Deletes mail from a tree of maildirs once its category's retention period has ended. A legal hold on
-any message protects its whole thread, including replies that arrive later. It runs on Linux.
+any message, or on a person's mail, protects its whole thread, including replies that arrive later. It
+runs on Linux.
 
 ## Running it
 Build it with `stet build`, which writes tmp/main, and install that as `purger`. Then write a policy:
@@ -13,8 +14,11 @@ Build it with `stet build`, which writes tmp/main, and install that as `purger`.
     folder .Newsletters: newsletters
     folder Accounts/Invoices: invoices
 
-    # Smith v. Jones
+    # A hold belongs to the nearest matter above it, or else to "(none)".
+    matter Smith v. Jones
     hold <1234@example.com>
+    hold person ann@client.example
+    hold person @client.example from 2015-03-01 to 2015-03-31
 
 See what would go and why:
 
@@ -31,6 +35,27 @@ Then have cron run this nightly. It prints only the summary.
 Each deletion first adds a line to the audit log:
 
     {"event":"delete","time":"2027-01-07T03:00:00.120Z","path":".Newsletters/cur/1","id":"77@shop.example","links":[],"date":"2026-10-01T10:00:00.000Z","category":"newsletters","retention":"1 month"}
+
+To list the files that each matter holds, add `--holds`. That changes nothing. A file is `direct` if the
+matter holds its ID or one of its people, and counts once in the total.
+
+    purger mail --policy policy --audit audit.log --holds
+
+    matter Smith v. Jones: 2 held
+      Accounts/Invoices/cur/2 <1234@example.com>: direct
+      Accounts/Invoices/cur/3 <1235@example.com>: by thread
+    total: 2 held
+
+**A person hold** matches a message that has the address in From, Sender, Reply-To, To, Cc, Bcc, their
+Resent- forms or Delivered-To, even in a display name, a comment or encoded words. ASCII case is ignored,
+and no ASCII letter, digit or any of `._+-` may touch either end. `@client.example` matches any address at
+exactly that domain. Either date may be left out. The range opens as its first day begins in UTC+14, and
+closes as its last day ends in UTC-12. A message is outside it only if all its readable dates come before
+it, or all come after. A hold that matches nothing may be mistyped, so it stops every run.
+
+Each real run that finishes remembers its matches in `purger-links`, so a thread stays held after the
+matching message goes. Addresses that no hold matched aren't stored, so **mail that went before a hold was
+placed can't match it.** Once that file has a match, an older purger takes it for damaged.
 
 **Back up `purger-links` with the archive.** In that file, at the archive's top, each real run that
 finishes remembers every link in the mail and in the audit log. So a hold still reaches across a message
@@ -49,12 +74,14 @@ latest Received date is unreadable and its other dates are too old.
 
 It exits with 0 if all went well, with 1 if it had to stop or couldn't remove a file, and with 2 for a
 mistake in the command line or the policy. A million messages take about 18 s and 750 MB to scan, and
-50 MB in `purger-links`. Each deletion waits for the disk.
+50 MB in `purger-links`. A million matches add about 600 MB, and 130 MB to that file. Each deletion waits
+for the disk.
 
 ## What's proved
 **The verdict on a message,** for any headers and policy, in whatever order the mail was added:
-- It's never to delete if a chain of links, of any length, joins the message to a held ID. The chain
-  may pass through messages that are absent or were deleted.
+- It's never to delete if a chain of links, of any length, joins the message to a held ID, or to a
+  match that a person hold covers. The chain may pass through messages that are absent or were deleted.
+  Finding the matches in a header is only tested.
 - It's to delete only if the message's age exceeds the period of its folder's category. A month is
   never under 28 days, or a year under 365.
 - It is to delete if the message has expired and no hold reaches it, for dates in the years 0 to 9999.
@@ -64,7 +91,15 @@ mistake in the command line or the policy. A million messages take about 18 s an
 - A real run that finishes has saved every link that it read, from the mail, the audit log or
   `purger-links`. When the saved bytes are read back, both ends of each link are in one thread.
 - Given those, a later verdict is never to delete a message that any chain of old and new links joins to
-  a held ID, even if all the old mail has gone.
+  a held ID or a covered match, even if all the old mail has gone.
+- Such a run has also saved every match that it found or recalled, and they read back unchanged.
+- A person hold's dates run from its first day in UTC+14 to its last in UTC-12, and widening them
+  releases no match.
+
+**The files that `--holds` picks** from the mail that was read:
+- They're all those that a chain of links joins to a hold, and none from a thread that no hold reaches.
+- A matter gets just those whose thread has one of its IDs or matches, and each is in some matter.
+- Leaving out files that have gone, marking them `direct`, and printing and counting them are only tested.
 
 **When a file is removed:**
 - The latest verdict was to delete the message that was read from that path, as of the time that the
@@ -74,16 +109,16 @@ mistake in the command line or the policy. A million messages take about 18 s an
 - It had every message that had been read. Each path in the archive's listing had been looked at, and
   a message's file was passed over only if it had gone.
 - It had the links from each undamaged line of the `--audit` file, which had been read to its end.
-- It had the links in `purger-links`, unless that file was missing.
+- It had the links and matches in `purger-links`, unless that file was missing.
 - This run had saved the message's own links there.
 - The last line added to the `--audit` file has the message's path, ID, links, date and category. That
   ID and those links read back from the line unchanged.
 - After that line was added, the run looked again for changes to the archive and the policy.
 
 The program has no other way to remove a file, and replaces none but `purger-links`. Announcing or
-canceling a deletion adds to no file but the `--audit` one. A dry run removes nothing, saves nothing and
-writes no audit line. A message's outcome is "deleted" only if its removal succeeded. Adding up the
-outcomes is only tested.
+canceling a deletion adds to no file but the `--audit` one. A dry run or `--holds` removes nothing, saves
+nothing and writes no audit line. A message's outcome is "deleted" only if its removal succeeded. Adding
+up the outcomes is only tested.
 
 The proofs take Stet's libraries and the system's answers on trust: the clock's time, what a listing
 or a file holds, and that an append, a save or a removal did what it reported.
@@ -92,22 +127,25 @@ or a file holds, and that an append, a save or a removal did what it reported.
 - Which paths count as messages, and of which folder.
 - Reading a message's IDs and date from its header, and the policy's categories and periods from its text.
   Tests draw damaged brackets, comments, line ends, and dates with a fraction of a second or no time.
+- Which addresses a person hold matches, and that no others are stored. Which matter a hold is in, and
+  which hold a dry run names.
 - That any other line break inside a policy line stops the run, and that a compressed or encrypted
   message does while anything is held.
 - That an ID in MIME encoded words counts as the plain one does, in a header or an old audit line.
   Tests draw the ways of spelling it.
 - That a run judges every message and acts on each verdict, that a dry run lists just what would go,
-  and that a hold on an unknown ID stops both. Whole runs are compared with a plain model of the spec,
+  and that a hold on an unknown ID or person stops both. Whole runs are compared with a plain model of the spec,
   over several nights, with holds and replies that come after part of a thread has gone, and with
-  others removing or replacing mail and rotating or damaging the audit log.
-- That `purger-links` joins no unrelated threads, makes its IDs known, and grows only with new links.
-  That cutting it short, or flipping any one bit, stops the run.
+  others removing or replacing mail and rotating or damaging the audit log. So is the list of `--holds`,
+  as person holds come and go.
+- That `purger-links` joins no unrelated threads, makes its IDs known, and grows only with new links
+  or matches. That cutting it short, or flipping any one bit, stops the run.
 - That an audit log is refused just if it is, or would be, a message or `purger-links`. Tests try each
   kind of place under each kind of spelling and link.
 - That the audit line and the links are on the disk before the removal, and that later runs go on,
   through kills, power cuts and disk errors.
-- That a reply, a move or a replaced file in the middle of a run is noticed, that a symbolic link stops
-  it, and that two runs take turns.
+- That a reply, a held person's mail, a move or a replaced file in the middle of a run is noticed, that a
+  symbolic link stops it, and that two runs take turns.
 
 The last look at the archive and the policy comes just before each removal. A change in the instant
 between the two is too late for that message. Mail is followed by inotify, so run the purger on the
