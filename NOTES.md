@@ -71,8 +71,9 @@
   refused with exit 2. Elsewhere in the archive it's allowed. If its path can't be followed far enough
   to tell, as with `missing/../log`, the run stops with exit 1.
 - A second run on the same archive waits for the first.
-- A field with encoded words is searched for an address both as it's written and decoded. A hold on a
-  domain also matches `@client.example` with nothing before it.
+- An address in encoded words has to stand whole once they're decoded. A plain one counts whatever is
+  encoded beside it, and even inside a broken word.
+- A hold on a domain also matches `@client.example` with nothing before it.
 - A person hold's dates are compared with a message's as they count above. So a date with no zone is
   taken in UTC-12, and a fraction in the range's last second falls outside it.
 - In a `hold person` line, `from` comes before `to`. A domain has only letters, digits, `._+-` and

@@ -1,12 +1,33 @@
 // Decodes the encoded words of RFC 2047, such as =?utf-8?q?=3Ca=40x=3E?=, to the bytes they carry.
 //
-// mime.decode_header_text skips a word whose character set it doesn't know. Here the label is
-// ignored, which is right for ASCII under every label that spells it as ASCII.
+// mime.decode_header_text skips a word whose character set it doesn't know. `decode` ignores the
+// label, which is right for ASCII under every label that spells it as ASCII.
 import extra/mime
 
 // Returns a field's value with its words decoded, or none if it has none. A word that's too broken
 // to read stays as it is.
-pub fn decode(value: [u8]) -> List<u8>? {
+pub fn decode(value: [u8]) -> List<u8>? { rewrite(value, (_, bytes) => copy bytes) }
+
+// Does the same, but gives a word in UTF-8 if mime knows its label.
+pub fn decode_by_label(value: [u8]) -> List<u8>? {
+  rewrite(value, (word, bytes) => {
+    text = mime.decode_header_text(word)
+    if text.starts_with("=?") { copy bytes } else { text.into_bytes() }
+  })
+}
+
+// Returns a value with a space in place of each word. One that has a space in it, or an @ in the B
+// form, may really be plain text, and stays.
+pub fn remove(value: [u8]) -> List<u8>? {
+  rewrite(value, (word, _) => {
+    is_broken =
+      word.any(byte => byte.is_space()) or (word.has('@') and word.lower_ascii().contains("?b?"))
+    if is_broken { copy word } else { [' '] }
+  })
+}
+
+// `replacement` is given each word as it's written, and the bytes that it carries.
+fn rewrite(value: [u8], replacement: fn([u8], [u8]) -> List<u8>) -> List<u8>? {
   var decoded = List<u8>(), copied = 0, at = 0
   while value[at..].find_bytes("=?") is some(offset) {
     start = at + offset
@@ -16,8 +37,8 @@ pub fn decode(value: [u8]) -> List<u8>? {
     // Space between two words isn't part of the text.
     between = value[copied..start]
     if copied == 0 or not between.trim().is_empty() { decoded.extend(between) }
-    decoded.extend(bytes)
     at = value.size - rest.size
+    decoded.extend(replacement(value[start..at], bytes))
     copied = at
   }
 

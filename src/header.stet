@@ -91,23 +91,24 @@ fn starts_field(line: [u8]) -> Bool {
   not name.is_empty() and name.all(byte => byte is '!'..='~')
 }
 
-// Returns the fields in which an address counts, with a line for each way to read each. Decoding by
-// the label is what finds an address beyond ASCII, or one in a character set such as UTF-16.
+// Returns the fields in which an address counts, with a line for each way to read each.
 fn address_text(fields: mime.Headers) -> List<u8> {
-  var lines = List<List<u8>>()
-  for field in fields.fields() {
-    if not names_people(field.name.lower_ascii()) { continue }
-    value = field.unfolded_value()
-    decoded = encoded_words.decode(value)
-    if decoded is not none or not value.is_ascii() {
-      lines.push(mime.decode_header_text(value).into_bytes())
-    }
+  fields.fields()
+    .filter(field => names_people(field.name.lower_ascii()))
+    .flat_map(field => readings(field.unfolded_value()))
+    .join("\n")
+}
 
-    if decoded is some(bytes) { lines.push(bytes) }
-    lines.push(value)
-  }
-
-  lines.join("\n")
+// The plain text is read by itself too, so that nothing that's encoded beside an address can hide
+// it. No reading has a run of words half decoded, since part of an address could pass for another.
+fn readings(value: [u8]) -> List<List<u8>> {
+  plain = encoded_words.remove(value) else copy value
+  var texts = List<List<u8>>()
+  if encoded_words.decode(value) is some(text) { texts.push(text) }
+  if encoded_words.decode_by_label(value) is some(text) { texts.push(text) }
+  if plain.utf8() is none { texts.push(mime.decode_header_text(plain).into_bytes()) }
+  texts.push(plain)
+  texts
 }
 
 fn names_people(field: Str) -> Bool {

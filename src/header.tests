@@ -325,19 +325,29 @@ test "an address counts in each field that names people" {
 }
 
 test names_ann {
-  "Subject: x\rTo: ann@c.example\n"                             => true
-  "To: b@x,\nann@c.example\n"                                   => true
-  "To: =?utf-8?q?Ann?=ann@c.example\n"                          => true
-  "To: =?utf-8?b?broken <ann@c.example>\n"                      => true
-  "To: =?utf-8?q?jo?= =?utf-8?q?ann=40c.example?=\n"            => false
-  "To: ann@c\nCc: .example\n"                                   => false
-  "Subject: ann@c.example\nReturn-Path: <ann@c.example>\n"      => false
-  "Message-ID: <ann@c.example>\nIn-Reply-To: <ann@c.example>\n" => false
-  "To: b@x\n\nTo: ann@c.example\n"                              => false
+  "Subject: x\rTo: ann@c.example\n"                                   => true
+  "To: b@x,\nann@c.example\n"                                         => true
+  "To: =?utf-8?q?Ann?=ann@c.example\n"                                => true
+  "To: =?utf-8?b?broken <ann@c.example>\n"                            => true
+  "To: =?utf-8?q?jo?= =?utf-8?q?ann=40c.example?=\n"                  => false
+  "To: =?utf-8?b?QW5u <ann@c.example> ?=\n"                           => true
+  "To: =?utf-8?B?ann@c.example?=\n"                                   => true
+  "To: =?utf-16be?b?AGEAbgBu?= =?x-made-up?q?=40c.example?=\n"        => true
+  "To: =?utf-8?q?jo?= =?utf-8?q?ann@c.example?=\n"                    => false
+  "To: =?x-made-up?b?am8=?= =?utf-8?q?ann@c?= =?utf-8?q?.example?=\n" => false
+  "To: =?utf-8?q?ann@c.example=2Eorg?=\n"                             => false
+  "To: ann@c\nCc: .example\n"                                         => false
+  "Subject: ann@c.example\nReturn-Path: <ann@c.example>\n"            => false
+  "Message-ID: <ann@c.example>\nIn-Reply-To: <ann@c.example>\n"       => false
+  "To: b@x\n\nTo: ann@c.example\n"                                    => false
 }
 
 test "an address counts however it's put in encoded words" (styles: Styles) {
   expect names_ann("From: {spell("Ann (ann@c.example) via List", styles)} <list@x>\n")
+}
+
+test "encoded words don't make part of an address pass for the whole" (styles: Styles) {
+  expect not names_ann("To: {spell(each("joann@c.example", "ann@c.example.org"), styles)}\n")
 }
 
 test "an address beyond ASCII counts in another character set" {
