@@ -1,9 +1,7 @@
 # Notes
 
 ## Open questions
-- **Should a match be forgotten once its `hold person` line is removed?** Removing the line releases the
-  mail, but the match stays in `purger-links`. So a line that's dropped by mistake and put back holds all
-  that it did, and the price is that a matched address is stored for good.
+None.
 
 ## Rules that must always hold
 1. No message in a thread that contains a held message is ever deleted, whenever that message arrived.
@@ -19,6 +17,8 @@
 10. No message is deleted from a thread in which a person hold matches a message, present or remembered.
 11. `--holds` lists exactly the files that holds protect, and changes nothing.
 12. An address that no hold has matched is never stored.
+13. With `--only`, no message outside FOLDER is deleted, listed or counted.
+14. A dry run with `--only` lists just what the real run with the same FOLDER would delete.
 
 ## Other rules
 - A message's age begins at the latest date in its Date and Received fields. So a sender whose clock
@@ -83,3 +83,10 @@
   matched. Any line that covers those holds the thread, so narrowing a line's dates can release it.
 - A file is `direct` only by its own header, and not by that of another copy with the same ID.
 - Matter names are compared exactly. `matter (none)` is a repeat if there are holds above the first matter.
+- `--only` narrows what's judged, and not what's read. So holds reach in from other mailboxes, whatever
+  stops a whole run stops this one, and a real run remembers the links and matches of the whole archive.
+- `--only` goes by a message's maildir. So `ann/cur` is refused, and if `Clients/new` is a maildir, it
+  doesn't take in the new mail of `Clients`. A plain file named `cur` or `new` makes no maildir.
+- FOLDER is compared exactly, as a `folder` line's is. So `./ann`, `ann//` and `Ann` don't name `ann`.
+- `--only .` is refused if the archive has no maildir, though a run without `--only` isn't.
+- A FOLDER with no maildir is reported before any mail is read, and so before a hold that matches nothing.

@@ -57,6 +57,9 @@ Each real run that finishes remembers its matches in `purger-links`, so a thread
 matching message goes. Addresses that no hold matched aren't stored, so **mail that went before a hold was
 placed can't match it.** Once that file has a match, an older purger takes it for damaged.
 
+A match stays remembered after its `hold person` line is removed. The mail is released, and putting the
+line back holds all that's left of it again. So a matched address is stored for good.
+
 **Back up `purger-links` with the archive.** In that file, at the archive's top, each real run that
 finishes remembers every link in the mail and in the audit log. So a hold still reaches across a message
 that has gone, whoever removed it. Mail that comes and goes between real runs leaves no links. If the
