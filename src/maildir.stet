@@ -9,8 +9,13 @@ import ./people { PersonHold }
 pub fn folder_of(path: Str) -> Str? {
   (parent, some(name)) = path.cut_last('/') else return none
   if name.starts_with(".") { return none }
-  if parent is "cur" | "new" { return "." }
-  parent.strip_suffix("/cur") else parent.strip_suffix("/new")
+  owner_of(parent)
+}
+
+// Returns the maildir whose cur or new is `folder`, or none if it has another name.
+pub fn owner_of(folder: Str) -> Str? {
+  if folder is "cur" | "new" { return "." }
+  folder.strip_suffix("/cur") else folder.strip_suffix("/new")
 }
 
 // A mail program changes what follows the colon as it marks a message, and never what precedes it.

@@ -1,4 +1,4 @@
-// purger ARCHIVE --policy FILE --audit FILE [--dry-run] [--holds]
+// purger ARCHIVE --policy FILE --audit FILE [--only FOLDER] [--dry-run] [--holds]
 import cli
 import io
 import system
@@ -8,6 +8,7 @@ import ./links
 import ./policy
 import ./purge
 import ./scan
+import ./scope
 
 // A file is removed only on the latest verdict.
 claim before io.Folder.remove(_, path, _) {
@@ -46,14 +47,16 @@ data Options {
   archive: cli.File,
   policy: cli.File,  // the file of categories, folders and holds
   audit: cli.File,   // the log that each deletion is added to
+  only: Text?,       // deal with just this folder of the archive, and all that's below it
   dry_run: Bool,     // list what would go and why, and change nothing
   holds: Bool,       // list the files that each matter holds, and change nothing
-}
+} where only is none or not holds, "--only can't be used with --holds, whose list is never partial"
 
 Options is cli.Cli {
   archive as "ARCHIVE",
   policy as "--policy FILE",
   audit as "--audit FILE",
+  only as "--only FOLDER",
   dry_run as "-n --dry-run",
   holds as "--holds"
 }
@@ -67,6 +70,7 @@ fn run(options: Options) -> u8 {
     archive: options.archive.path(),
     policy: options.policy.path(),
     audit: options.audit.path(),
+    scope: scope.parse(options.only),
   }
 
   if io.is_same_file(paths.audit, paths.policy) {
@@ -107,8 +111,24 @@ fn describe(unmatched: scan.UnmatchedHolds) -> Text {
   problems.join("; ")
 }
 
+// cli keeps an option's last value, and can only refuse repeats of all options or of none. It never
+// takes an argument that looks like an option for a value, so each of these is one.
+fn is_only_repeated() -> Bool {
+  var count = 0
+  for argument in Env.args() {
+    if argument == "--" { break }
+    if argument.cut('=').0 == "--only" { count += 1 }
+  }
+
+  count > 1
+}
+
 fn main() -> u8 {
   options = cli.read<Options>("purger") catch e { return cli.report(e) }
+  if is_only_repeated() {
+    return cli.report(cli.invalid("purger", "--only was given twice"))
+  }
+
   run(options) catch failure {
     match failure {
       io.Error(error) => stop(1, "stopped: {error}")
@@ -124,6 +144,12 @@ fn main() -> u8 {
         "stopped: \"{message.path}\" is compressed, encrypted or in UTF-16, and may be part of a held thread",
       )
       scan.UnmatchedHolds(holds) => stop(2, describe(holds))
+      scope.InvalidFolder(only) => stop(
+        2,
+        "--only takes a path from the archive's top, with no .. in it, and not \"{only.folder}\"",
+      )
+      scope.NoMaildir(only) =>
+        stop(2, "--only: the archive has no maildir at or below \"{only.folder}\"")
     }
   }
 }

@@ -854,6 +854,149 @@ test "a run that stops remembers no match, and a match is saved just once" with 
   })
 }
 
+const mailboxes = """
+  category general: 1 year
+  category deeds: forever
+  folder ann: general
+  folder ann/.Sent: general
+  folder ann/.Deeds: deeds
+  folder anna: general
+  folder bob: general
+
+  """
+
+// Runs a scene on an archive of four mailboxes. Cy's is empty.
+fn with_mailboxes(scene: fn()) {
+  scenarios.run(main, autostart: false, () => {
+    write_file("policy", mailboxes)
+    write_file("mail/ann/cur/1", mail("a@x", long_ago))
+    write_file("mail/ann/.Sent/cur/2", mail("b@x", long_ago))
+    write_file("mail/ann/.Deeds/cur/3", mail("c@x", long_ago))
+    write_file("mail/ann/.Misc/cur/4", mail("d@x", long_ago))
+    write_file("mail/ann/new/5", "Message-ID: <e@x>\n\nbody\n")
+    write_file("mail/anna/cur/6", mail("f@x", long_ago))
+    write_file("mail/bob/cur/7", mail("g@x", long_ago))
+    write_file("mail/bob/.Misc/cur/8", mail("h@x", long_ago))
+    write_file("mail/cy/cur/.keep", "")
+    scene()
+  })
+}
+
+test "--only lists, deletes and counts just one mailbox" with scenarios {
+  kept = "kept 0 on hold, 1 not expired, 1 with a bad date, 1 with no category"
+  anns = """
+    keep ann/.Misc/cur/4 <d@x>: folder ann/.Misc has no category
+    delete ann/.Sent/cur/2 <b@x>: dated 2015-01-01, {too_old}
+    delete ann/cur/1 <a@x>: dated 2015-01-01, {too_old}
+    keep ann/new/5 <e@x>: no readable date
+    would delete 2; {kept}
+
+    """
+  the_rest = """
+    keep ann/.Misc/cur/4 <d@x>: folder ann/.Misc has no category
+    keep ann/new/5 <e@x>: no readable date
+    delete anna/cur/6 <f@x>: dated 2015-01-01, {too_old}
+    keep bob/.Misc/cur/8 <h@x>: folder bob/.Misc has no category
+    delete bob/cur/7 <g@x>: dated 2015-01-01, {too_old}
+    would delete 2; kept 0 on hold, 1 not expired, 1 with a bad date, 2 with no category
+
+    """
+  with_mailboxes(() => {
+    expect run_command("{dry_run} --only ann") == CommandResult { stdout: anns }
+    expect run_command("{real_run} --only ann/") == CommandResult { stdout: "deleted 2; {kept}\n" }
+    [first, second] = audit_log().lines() else panic("expected two lines")
+    expect first.contains(`"path":"ann/.Sent/cur/2"`) and second.contains(`"path":"ann/cur/1"`)
+
+    expect run_command("{real_run} --only cy")
+      == CommandResult { stdout: summary("deleted", 0, 0, 0) }
+    expect run_command("{dry_run} --only .") == CommandResult { stdout: the_rest }
+  })
+}
+
+test "only a slash makes a level for --only" with scenarios {
+  stdout =
+    "delete .Clients/cur/2 <b@x>: dated 2015-01-01, {too_old}\n" + summary("would delete", 1, 0, 0)
+  with_people("folder .Clients: general\nfolder .Clients.Smith: general", [new_year], () => {
+    write_file("mail/.Clients/cur/2", mail("b@x", long_ago))
+    write_file("mail/.Clients.Smith/cur/3", mail("c@x", long_ago))
+    expect run_command("{dry_run} --only .Clients") == CommandResult { stdout }
+  })
+}
+
+test "--only may name a folder that isn't a maildir itself" with scenarios {
+  lines = "folder staff/ann: general\nfolder staff/bob: general\nfolder info: general\nhold <a@x>"
+  stdout = """
+    keep staff/ann/cur/1 <a@x>: expired, but the hold on <a@x> covers its thread
+    keep staff/ann/cur/2 <b@x>: expired, but the hold on <a@x> covers its thread
+    delete staff/bob/cur/3 <c@x>: dated 2015-01-01, {too_old}
+    {summary("would delete", 1, 2, 0)}
+    """
+  with_people(lines, [], () => {
+    write_file("mail/staff/ann/cur/1", mail("a@x", long_ago))
+    write_file("mail/staff/ann/cur/2", mail("b@x", long_ago, "<a@x>"))
+    write_file("mail/staff/bob/cur/3", mail("c@x", long_ago))
+    write_file("mail/info/cur/4", mail("d@x", long_ago))
+    expect run_command("{dry_run} --only staff") == CommandResult { stdout }
+  })
+}
+
+// Like `expect_refusal`, for the two kinds of run that take --only.
+fn expect_only_refused(folder: Str, exit_code: Int, message: Str) {
+  before = files()
+  for command in [dry_run, real_run] {
+    expect run_command("{command} --only '{folder}'")
+      == CommandResult { exit_code, stderr: "purger: {message}\n" }
+  }
+
+  expect files() == before
+}
+
+fn expect_no_maildir(folder: Str) {
+  expect_only_refused(folder, 2, "--only: the archive has no maildir at or below \"{folder}\"")
+}
+
+test "--only is refused for a folder with no maildir" with scenarios {
+  folder = each("bo", "bo/", "Ann", "./ann", "ann//", "ann/cur", "ann/cur/1", "notes", "mail/ann")
+  with_mailboxes(() => {
+    write_file("mail/notes/new", "This is a file.")
+    write_file("mail/notes/tmp/1", "")
+    expect_no_maildir(folder)
+  })
+}
+
+test "an archive with no maildir is refused only with --only" with scenarios {
+  with_people("", [], () => {
+    write_file("mail/index", "")
+    expect_no_maildir(".")
+    expect run_command(real_run) == CommandResult { stdout: summary("deleted", 0, 0, 0) }
+  })
+}
+
+test "--only is refused for an empty or absolute path, or one with .." with scenarios {
+  folder = each("", "/", "/ann", "..", "bob/../ann")
+  problem = "--only takes a path from the archive's top, with no .. in it, and not \"{folder}\""
+  with_mailboxes(() => expect_only_refused(folder, 2, problem))
+}
+
+test "--only is refused twice over, or with --holds" with scenarios {
+  other = each("--only bob", "--only=ann", "--holds", "--holds --dry-run")
+  with_mailboxes(() => {
+    before = files()
+    result = run_command("{real_run} --only ann {other}")
+    expect result.exit_code == 2 and result.stdout == "" and result.stderr.contains("--only")
+    expect files() == before
+  })
+}
+
+test "nothing else is taken for a second --only" with scenarios {
+  with_mailboxes(() => {
+    write_file("--only/cur/.keep", "")
+    expect run_command("--policy missing {dry_run} --dry-run") == run_command(dry_run)
+    expect run_command("--policy policy --audit=--only=log --only . -- --only")
+      == CommandResult { stdout: summary("deleted", 0, 0, 0) }
+  })
+}
+
 const victim = "mail/News/cur/victim"
 const most_file_operations = 130
 

@@ -77,7 +77,7 @@ pub fn purge(paths: Paths, now: Moment) -> Tally {
 
     match delete_if_due(edit mail, id, now) {
       :carried_out(verdict) => tally.count(verdict)
-      :changed => {}
+      :passed_over => {}
       :failed => tally.failed += 1
     }
   }
@@ -97,8 +97,8 @@ spec fn is_on_disk(headers: [Header]) -> Bool {
 
 type Outcome =
   | carried_out(Verdict)
-  | changed  // Another program moved, replaced or removed the file.
-  | failed   // The file couldn't be removed, which needn't hold up the others.
+  | passed_over  // The file is out of scope, or another program moved, replaced or removed it.
+  | failed       // The file couldn't be removed, which needn't hold up the others.
 
 fn delete_if_due(edit mail: Scan, id: Id<Message>, now: Moment) -> Outcome {
   claim mail.paths == old mail.paths and scan.adds_what_was_read(old mail.archive, mail.archive)
@@ -159,7 +159,7 @@ fn delete_if_due(edit mail: Scan, id: Id<Message>, now: Moment) -> Outcome {
     (result is :carried_out(:delete(_))) == io.Folder.remove returned _
   }
 
-  verdict = mail.verdict(id, now) else return :changed
+  verdict = mail.verdict(id, now) else return :passed_over
   :delete(expired) = verdict else return :carried_out(verdict)
   path = expired.message.path
 
@@ -175,7 +175,7 @@ fn delete_if_due(edit mail: Scan, id: Id<Message>, now: Moment) -> Outcome {
 
   if latest != verdict {
     audit.cancel(mail.paths.audit, path, "the message or its thread changed")
-    return if latest is some(:held(by)) { :carried_out(:held(by)) } else { :changed }
+    return if latest is some(:held(by)) { :carried_out(:held(by)) } else { :passed_over }
   }
 
   mail.top.remove(path) catch error {

@@ -16,8 +16,9 @@ import ./links
 import ./maildir
 import ./people { PersonHold }
 import ./policy
+import ./scope { Scope }
 
-pub data Paths { archive: Path, policy: Path, audit: Path }
+pub data Paths { archive: Path, policy: Path, audit: Path, scope: Scope = :whole_archive }
 
 // A mistyped hold would leave the thread that it was meant for unprotected.
 pub data UnmatchedHolds { ids: List<Text>, people: List<PersonHold> }
@@ -74,6 +75,7 @@ pub fn Scan.start(take top: io.Folder, paths: Paths) -> Scan {
   watch = file_watch.watch_tree(paths.archive, [])
   entries = maildir.list(top)
   audit_path.check(paths.audit, paths.archive, entries)
+  paths.scope.check(entries)
   audit.link_deleted(paths.audit, edit archive)
 
   var scan = Scan { paths, top, archive, watch, policy_text }
@@ -92,8 +94,8 @@ fn check_holds(archive: Archive) {
   }
 }
 
-// Returns the verdict on a message. One to delete it rests on how things stand at this moment, and
-// is none if its file has been moved or removed.
+// Returns the verdict on a message, or none if it's outside the run's scope. One to delete it rests
+// on how things stand at this moment, and is none if its file has been moved or removed.
 pub fn Scan.verdict(edit self, id: Id<Message>, now: Moment) -> Verdict? {
   claim @paths == old @paths and @saved == old @saved
   claim adds_what_was_read(old @archive, @archive)
@@ -113,6 +115,7 @@ pub fn Scan.verdict(edit self, id: Id<Message>, now: Moment) -> Verdict? {
       and answer == verdict
   }
 
+  if not @paths.scope.covers(@archive.messages.at(id).folder) { return none }
   verdict = @archive.verdict(id, now)
   if verdict is not :delete(_) { return verdict }
 

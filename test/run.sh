@@ -86,3 +86,4 @@ mv links mail/purger-links
 
 expect_exit 0 "$PROGRAM" --help
 expect_text out usage
+expect_text out '--only FOLDER'
