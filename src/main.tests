@@ -997,6 +997,58 @@ test "nothing else is taken for a second --only" with scenarios {
   })
 }
 
+test "a hold in another mailbox reaches in, even once its mail has gone" with scenarios {
+  hold = each("<held@x>", "person eve@tax.example")
+  with_mailboxes(() => {
+    write_file("policy", mailboxes + "hold {hold}")
+    write_file("mail/bob/cur/held", "From: eve@tax.example\n" + mail("held@x", long_ago))
+    write_file("mail/cy/cur/link", mail("link@x", long_ago, "<held@x> <f@x>"))
+    expect run_command("{real_run} --only ann/.Sent")
+      == CommandResult { stdout: summary("deleted", 1, 0, 0) }
+
+    // That run had nothing to do with this thread, but has remembered it.
+    for path in ["mail/bob/cur/held", "mail/cy/cur/link"] { scenarios.remove_file(path) }
+    expect run_command("{real_run} --only anna")
+      == CommandResult { stdout: summary("deleted", 0, 1, 0) }
+  })
+}
+
+test "mail that can't be read in another mailbox stops a run with --only" with scenarios {
+  with_mailboxes(() => {
+    write_file("policy", mailboxes + "hold <g@x>")
+    write_file("mail/bob/cur/link", StoredLink.gzip.bytes())
+    expect_only_refused(
+      "ann",
+      1,
+      `stopped: "bob/cur/link" is compressed, encrypted or in UTF-16, and may be part of a held thread`,
+    )
+
+    set_mode("mail/bob/cur/link", 0)
+    expect_only_refused("ann", 1, `stopped: "mail/bob/cur/link": access is denied`)
+    expect_no_maildir("bo")
+  })
+}
+
+test "--only goes by a message's maildir, and not by its path" with scenarios {
+  with_people("folder Clients: general\nfolder Clients/new: general", [], () => {
+    write_file("mail/Clients/new/1", mail("a@x", long_ago))
+    write_file("mail/Clients/new/cur/2", mail("b@x", long_ago))
+    expect run_command("{real_run} --only Clients/new")
+      == CommandResult { stdout: summary("deleted", 1, 0, 0) }
+    expect files().has("mail/Clients/new/1")
+  })
+}
+
+test "two mailboxes purged at once act as if one went after the other" with scenarios {
+  second = each("{real_run} --only bob", "{dry_run} --only ann", real_run)
+  scenarios.run(main, autostart: false, () => {
+    write_file("policy", mailboxes)
+    write_file("mail/ann/cur/1", mail("a@x", long_ago, "<first@x>"))
+    write_file("mail/bob/cur/2", mail("b@x", long_ago, "<second@x>"))
+    scenarios.check_concurrent("{real_run} --only ann", second, reads: [dry_run])
+  })
+}
+
 const victim = "mail/News/cur/victim"
 const most_file_operations = 130
 
@@ -1006,6 +1058,7 @@ fn run_interrupted(
   operation: Int,
   meddle: concurrent fn(),
   hold: Str = "<held@x>",
+  command: Str = real_run,
 ) -> (CommandResult, Bool) {
   // The simulator would delay the reading of changes that are already queued, which then looks like
   // an empty queue. The real read is immediate, as test/races.sh checks.
@@ -1017,7 +1070,7 @@ fn run_interrupted(
   (result, was_in_time) = sim.pause_at_file_operation(
     operation,
     1m,
-    () => run_command(real_run),
+    () => run_command(command),
     _ => {
       meddle()
       (read_file("audit") else "").is_empty()
@@ -1047,6 +1100,22 @@ test "a reply that arrives during a run protects its thread" with scenarios {
 
       scenarios.remove_file("mail/{folder}/new/late")
       expect run_command(real_run).stdout.starts_with("deleted 0; kept 1 on hold")
+    }
+  })
+}
+
+test "a reply that arrives in another mailbox during --only protects its thread" with scenarios {
+  operation = each(1..=most_file_operations)
+  scenarios.run(main, autostart: false, () => {
+    reply = mail("late@x", yesterday, "<held@x> <victim@x>")
+    (result, was_in_time) = run_interrupted(
+      operation,
+      () => write_file("mail/Invoices/new/late", reply),
+      command: "{real_run} --only News",
+    )
+    expect result.exit_code == 0 and is_audit_log_true()
+    if was_in_time {
+      expect files().has(victim) and result.stdout == summary("deleted", 0, 1, 0)
     }
   })
 }
@@ -1203,7 +1272,12 @@ test "whatever fails, held mail stays and deleted mail is in the audit log" with
 
 // There are few IDs, so that they are often shared, repeated or absent.
 type Number = Int where 0 <= it < 10
-type Folder = news | invoices | inbox
+
+table Folder | path: Str {
+  news       | "News"
+  invoices   | "Invoices"
+  inbox      | "Inbox"
+}
 
 // A letter's age on the first night.
 table Age | date: Str | days: Int | iso_date: Str {
@@ -1233,15 +1307,7 @@ data Letter {
 
 fn Letter.ids(self) -> List<Int> { [some(@id), @in_reply_to, @reference].filter_map(id => id) }
 
-fn Letter.path(self, number: Int) -> Text {
-  folder = match @folder {
-    :news => "News"
-    :invoices => "Invoices"
-    :inbox => "Inbox"
-  }
-
-  "{folder}/cur/{number}"
-}
+fn Letter.path(self, number: Int) -> Text { "{@folder.path}/cur/{number}" }
 
 fn Letter.contents(self) -> Text {
   in_reply_to = @in_reply_to.map(id => "In-Reply-To: {spell("<{id}@x>", @link_styles)}\n") else ""
@@ -1419,8 +1485,19 @@ fn Firm.list_holds(self) -> Text {
   text + "total: {@covered_by(@holds, @matters.flatten()).size} held\n"
 }
 
+// A run with --only lists just those lines of a whole run that are about the folder, and counts
+// each file there once. `listing` is what its dry run printed.
+fn expect_share_of_whole(folder: Folder, listing: Str) {
+  lines = listing.lines()
+  whole = run_command(dry_run).stdout
+  expect lines[..lines.size - 1] == whole.lines().filter(line => line.contains(" {folder.path}/"))
+
+  counts = lines[lines.size - 1].words().filter_map(word => word.trim_suffix(";").to_int())
+  expect counts.sum() == files().count((path, _) => path.starts_with("mail/{folder.path}/cur/"))
+}
+
 // Does each kind of run, and compares them, the archive and the audit log with the model.
-fn Firm.check_night(edit self) {
+fn Firm.check_night(edit self, only: Folder? = none) {
   write_policy(@holds, @matters)
   known = @known()
   lines = @matters.flatten()
@@ -1434,14 +1511,20 @@ fn Firm.check_night(edit self) {
     if is_refused or not @has(number) { continue }
     @was_read.push(number)
     if lines.any(line => line.matches(letter)) { @matched.push(number) }
+    if only is some(folder) and letter.folder != folder { continue }
     if should_go(letter, known, held, @days_passed) { going.push(number) }
   }
 
-  listing = run_command(dry_run)
-  result = run_command(real_run)
+  option = only.map(folder => " --only {folder.path}") else ""
+  listing = run_command(dry_run + option)
+  if only is some(folder) and not is_refused { expect_share_of_whole(folder, listing.stdout) }
+  result = run_command(real_run + option)
   expect listing.exit_code == result.exit_code
     and result.exit_code == if is_refused { 2 } else { 0 }
-  if not is_refused { expect result.stderr.lines().size == @torn_lines }
+  if not is_refused {
+    expect result.stderr.lines().size == @torn_lines
+    expect listing.stdout.ends_with(result.stdout.replace("deleted", "would delete"))
+  }
 
   @deleted.extend(going)
   @logged.extend(going)
@@ -1510,6 +1593,29 @@ test "with person holds too, runs match the model" (first: [Letter; 4], days: [L
 
       firm.check_night()
       firm.wait(legal.day.pause.days)
+    }
+  })
+}
+
+// A night's run may be for one folder. The line is added if it matches anything.
+data MailboxDay { day: Day, line: PersonLine?, only: Folder? }
+
+test "a folder at a time, runs match the model" (first: [Letter; 4], days: [MailboxDay; 4])
+    with scenarios {
+  scenarios.run(main, autostart: false, () => {
+    var firm = Firm { matters: [[]] }
+    for folder in Folder.all { write_file("mail/{folder.path}/new/.keep", "") }
+    for letter in first { firm.deliver(letter) }
+    for MailboxDay { day, line, only } in days {
+      if day.lifts_holds { firm.holds.clear() }
+      for letter in day.mail.filter_map(letter => letter) { firm.deliver(letter) }
+      for loss in day.losses.filter_map(loss => loss) { firm.suffer(loss) }
+      if line is some(added) and not firm.matched_by([added]).is_empty() {
+        firm.matters[0].push(added)
+      }
+
+      firm.check_night(only)
+      firm.wait(day.pause.days)
     }
   })
 }

@@ -84,6 +84,13 @@ for make in mkdir mkfifo 'ln -s ../links'; do
 done
 mv links mail/purger-links
 
+# --only takes a folder's name byte for byte, and an empty maildir will do.
+odd=$(printf 'not utf8 \377')
+mkdir -p "mail/$odd/new"
+expect_exit 0 "$PROGRAM" mail --policy policy --audit audit --only "$odd"
+expect_text out 'deleted 0; kept 0 on hold, 0 not expired'
+expect_exit 2 "$PROGRAM" mail --policy policy --audit audit --only "$PWD/mail/News"
+
 expect_exit 0 "$PROGRAM" --help
 expect_text out usage
 expect_text out '--only FOLDER'
