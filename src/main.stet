@@ -16,7 +16,7 @@ claim before io.Folder.remove(_, path, _) {
 }
 
 // Only `purge` removes files, and the claims in its module say what that verdict rests on. It's
-// given the paths on the command line and the clock's time.
+// given the paths and the --only on the command line, and the clock's time.
 claim never uses io.Folder.remove except [purge.purge]
 
 claim before purge.purge(paths, now) {
@@ -26,8 +26,13 @@ claim before purge.purge(paths, now) {
     and paths.archive == options.archive.path()
     and paths.policy == options.policy.path()
     and paths.audit == options.audit.path()
+    and paths.scope.is_for(options.only)
     and last Clock.now returned time
     and time == now
+}
+
+claim before purge.dry_run(paths, _) {
+  last cli.read<Options> returned options and paths.scope.is_for(options.only)
 }
 
 // Only the file of links is ever replaced, and there's no other way to lose a file.

@@ -9,16 +9,23 @@ import ./links
 import ./policy
 import ./report { Tally }
 import ./scan { Paths, Scan }
+import ./scope { Scope }
 
 // Returns a line for each message that would go, or that is kept for a reason other than its age,
 // and then a summary.
 pub fn dry_run(paths: Paths, now: Moment) -> List<Text> {
   claim never uses files except [files.read, io.Folder.lock]
 
+  // Nothing outside the scope is listed or counted.
+  claim before report.explain(message, _) { paths.scope.has_below(message.path) }
+  claim before Tally.count(_, _) { last_judged_is_in(paths.scope) }
+
   top = io.Folder.open_to_read(paths.archive)
   _lock = top.lock(shared: true)
   var mail = Scan.start(top, paths), lines = List<Text>(), tally = Tally {}
   for id in mail.archive.messages.by_id.ids() {
+    invariant mail.paths == paths
+
     verdict = mail.verdict(id, now) else continue
     tally.count(verdict)
     if report.explain(mail.archive.messages.at(id), verdict) is some(line) { lines.push(line) }
@@ -63,6 +70,10 @@ pub fn purge(paths: Paths, now: Moment) -> Tally {
     audit_path.check(paths.audit, paths.archive, _) returned _ and is_on_disk(mail.saved)
   }
 
+  // Nothing outside the scope is removed or counted.
+  claim before io.Folder.remove(_, path, _) { paths.scope.has_below(path) }
+  claim before Tally.count(_, _) { last_judged_is_in(paths.scope) }
+
   // A run that finishes has remembered every link that it read.
   claim if succeeds {
     links.recall returned _ and last links.save(_, kept) returned _ and has_every_link(kept)
@@ -91,6 +102,12 @@ spec fn has_every_link(archive: Archive) -> Bool {
   scan.has_all_mail(archive) and audit.has_all_deleted(archive) and links.has_all_recalled(archive)
 }
 
+spec fn last_judged_is_in(scope: Scope) -> Bool {
+  last Archive.verdict(judge, id, _) returned _
+    and judge.messages.get(id) is some(message)
+    and scope.has_below(message.path)
+}
+
 spec fn is_on_disk(headers: [Header]) -> Bool {
   every header in headers { links.has_saved(header) }
 }
@@ -112,6 +129,9 @@ fn delete_if_due(edit mail: Scan, id: Id<Message>, now: Moment) -> Outcome {
       and judge.messages.get(id) == expired.message
       and expired.message.path == path
   }
+
+  claim before io.Folder.remove(_, path, _) { (old mail.paths.scope).has_below(path) }
+  claim if succeeds and result is :carried_out(_) { last_judged_is_in(mail.paths.scope) }
 
   // It has the holds and the categories that were last read from the policy file.
   claim before io.Folder.remove(_, _, _) {

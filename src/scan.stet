@@ -43,6 +43,11 @@ pub unique type Scan {
   claim every id: Id<Message> {
     if @archive.messages.get(id) is some(message) { @unsaved.has(id) or @saved.has(message.header) }
   }
+  claim every id: Id<Message> {
+    if @archive.messages.get(id) is some(message) {
+      maildir.folder_of(message.path) == message.folder
+    }
+  }
 
 // Fails if anything can't be read, since any message may be the link between a hold and a thread.
 pub fn Scan.start(take top: io.Folder, paths: Paths) -> Scan {
@@ -109,19 +114,37 @@ pub fn Scan.verdict(edit self, id: Id<Message>, now: Moment) -> Verdict? {
   }
 
   claim if succeeds and result is some(verdict) {
-    last Archive.verdict(judge, _, time) returned answer
+    last Archive.verdict(judge, judged, time) returned answer
       and identical(judge, @archive)
+      and judged == id
       and time == now
       and answer == verdict
   }
 
-  if not @paths.scope.covers(@archive.messages.at(id).folder) { return none }
-  verdict = @archive.verdict(id, now)
+  // Nothing outside the scope gets a verdict, and all that's in it does unless it has gone.
+  claim if succeeds and result is not none {
+    @archive.messages.get(id) is some(message) and @paths.scope.has_below(message.path)
+  }
+
+  claim if succeeds and result is none {
+    @archive.messages.get(id) is some(message)
+      and (not @paths.scope.covers(message.folder)
+        or io.Folder.exists(_, message.path) returned false)
+  }
+
+  verdict = try @verdict_so_far(id, now)
   if verdict is not :delete(_) { return verdict }
 
   @catch_up()
   @check_policy()
   if not @top.exists(@archive.messages.at(id).path) { return none }
+  @verdict_so_far(id, now)
+}
+
+fn Scan.verdict_so_far(self, id: Id<Message>, now: Moment) -> Verdict? {
+  message = @archive.messages.at(id)
+  if not @paths.scope.covers(message.folder) { return none }
+  proof scope.covered_mail_is_below(@paths.scope, message.path, message.folder)
   @archive.verdict(id, now)
 }
 

@@ -13,6 +13,8 @@ pub data NoMaildir { folder: Text }
 
 // Returns the scope for a command line's --only, if it has one.
 pub fn parse(only: Str?) -> Scope {
+  claim if succeeds { result.is_for(only) }
+
   folder = only else return :whole_archive
   if folder.is_empty() or folder.starts_with("/") or folder.split('/').has("..") {
     fail InvalidFolder { folder }
@@ -21,12 +23,34 @@ pub fn parse(only: Str?) -> Scope {
   :only(folder)
 }
 
+pub spec fn Scope.is_for(self, only: Str?) -> Bool {
+  match self {
+    :whole_archive => only is none
+    :only(folder) => only is some(given) and given == folder
+  }
+}
+
 // `path` is a maildir's, as in a `folder` line.
 pub fn Scope.covers(self, path: Str) -> Bool {
+  claim result == @has_below(path + "/")
+
   :only(folder) = self else return true
   top = folder.trim_suffix("/")
   top == "."
     or (path.strip_prefix(top) is some(rest) and (rest.is_empty() or rest.starts_with("/")))
+}
+
+// The path begins with the folder's whole name, unless that's the archive's top.
+pub spec fn Scope.has_below(self, path: [u8]) -> Bool {
+  :only(folder) = self else return true
+  folder is "." | "./"
+    or path.starts_with(if folder.ends_with("/") { folder } else { folder + "/" })
+}
+
+// So no message of a maildir that's covered is outside the folder.
+pub proof fn covered_mail_is_below(scope: Scope, path: Str, folder: Str) {
+  require maildir.folder_of(path) == folder
+  claim if scope.covers(folder) { scope.has_below(path) }
 }
 
 // Fails if the scope is a folder with no maildir at or below it. `entries` is all that's in the
