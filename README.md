@@ -36,6 +36,18 @@ Each deletion first adds a line to the audit log:
 
     {"event":"delete","time":"2027-01-07T03:00:00.120Z","path":".Newsletters/cur/1","id":"77@shop.example","links":[],"date":"2026-10-01T10:00:00.000Z","category":"newsletters","retention":"1 month"}
 
+To purge one mailbox at a time, add `--only FOLDER` to a dry run or a real one. It then deletes, lists and
+counts just the messages in that folder and below it. Paths are still given from the archive's top.
+
+    purger mail --policy policy --audit audit.log --only ann --dry-run
+
+FOLDER is spelled as in a `folder` line, and may end in one slash. `ann` covers `ann/.Sent` but not `anna`,
+`.Clients` doesn't cover `.Clients.Smith`, and `.` is the whole archive. The run exits with 2 and changes
+nothing if there's no maildir (a folder with `cur` or `new` in it) at or below FOLDER. So it does for an
+empty or absolute FOLDER, a `..` part, a second `--only`, or `--only` with `--holds`. The whole archive is
+still read, since a hold in one mailbox protects its thread in the others. **A nightly run without `--only`
+takes every mailbox,** so don't start that until everyone has signed off.
+
 To list the files that each matter holds, add `--holds`. That changes nothing. A file is `direct` if the
 matter holds its ID or one of its people, and counts once in the total.
 
@@ -104,6 +116,11 @@ for the disk.
 - A matter gets just those whose thread has one of its IDs or matches, and each is in some matter.
 - Leaving out files that have gone, marking them `direct`, and printing and counting them are only tested.
 
+**With `--only`:**
+- No file outside FOLDER is removed, and no message outside it is listed or has its verdict counted.
+- A maildir is covered just if it's FOLDER or below it, going by whole names.
+- What's proved above and below holds all the same, so holds reach in from the other mailboxes.
+
 **When a file is removed:**
 - The latest verdict was to delete the message that was read from that path, as of the time that the
   clock gave when the run began.
@@ -140,7 +157,8 @@ or a file holds, and that an append, a save or a removal did what it reported.
   and that a hold on an unknown ID or person stops both. Whole runs are compared with a plain model of the spec,
   over several nights, with holds and replies that come after part of a thread has gone, and with
   others removing or replacing mail and rotating or damaging the audit log. So is the list of `--holds`,
-  as person holds come and go.
+  as person holds come and go, and so are runs with `--only`, both dry and real.
+- Which uses of `--only` are refused.
 - That `purger-links` joins no unrelated threads, makes its IDs known, and grows only with new links
   or matches. That cutting it short, or flipping any one bit, stops the run.
 - That an audit log is refused just if it is, or would be, a message or `purger-links`. Tests try each
