@@ -38,16 +38,6 @@ outcome="$((count / 20 + 1)); kept $((count / 20 + 2)) on hold,"
 "$PROGRAM" mail --policy policy --audit audit --dry-run > out
 grep -q "^would delete $outcome" out
 
-# A small mailbox beside all that. One of its messages is at the other end of the held chain.
-mkdir -p mail/ann/cur
-printf 'Date: 1 Jan 2015 10:00 GMT\nIn-Reply-To: <0@x>\n\n' > mail/ann/cur/held
-printf 'Date: 1 Jan 2015 10:00 GMT\n\n' > mail/ann/cur/expired
-echo 'folder ann: news' >> policy
-"$PROGRAM" mail --policy policy --audit ann-audit --only ann > out
-grep -q "^deleted 1; kept 1 on hold, 0 not expired," out
-test "$(ls mail/ann/cur)" = held
-rm -r mail/ann
-
 "$PROGRAM" mail --policy policy --audit audit > out
 grep -q "^deleted $outcome" out
 test "$(wc -l < audit)" -eq $((count / 20 + 1))
@@ -63,6 +53,16 @@ rm audit "mail/News/cur/$((count / 2))"
 "$PROGRAM" mail --policy policy --audit audit > out
 grep -q "^deleted 0; kept $((count / 20 + 2)) on hold," out
 test "$(wc -c < mail/purger-links)" -eq "$size"
+
+# A small mailbox beside all that. One of its messages is at the other end of the held chain.
+mkdir -p mail/ann/cur
+printf 'Date: 1 Jan 2015 10:00 GMT\nIn-Reply-To: <0@x>\n\n' > mail/ann/cur/held
+printf 'Date: 1 Jan 2015 10:00 GMT\n\n' > mail/ann/cur/expired
+echo 'folder ann: news' >> policy
+"$PROGRAM" mail --policy policy --audit ann-audit --only ann > out
+grep -q "^deleted 1; kept 1 on hold, 0 not expired," out
+test "$(ls mail/ann/cur)" = held
+rm -r mail/ann
 
 # A matter for each of 200 people, and one for a domain that's on every message in the chains and
 # many times over in a huge header.
