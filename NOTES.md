@@ -1,7 +1,9 @@
 # Notes
 
 ## Open questions
-None.
+- **Does a byte or so count as `purger-links` growing?** A night with no new links can save the IDs in
+  another order, and the checksum may then have a digit more or fewer. That never adds up. A checksum of
+  fixed width would end it, but older builds would take some such files for damaged.
 
 ## Rules that must always hold
 1. No message in a thread that contains a held message is ever deleted, whenever that message arrived.

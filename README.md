@@ -160,7 +160,7 @@ or a file holds, and that an append, a save or a removal did what it reported.
   as person holds come and go, and so are runs with `--only`, both dry and real.
 - Which uses of `--only` are refused.
 - That `purger-links` joins no unrelated threads, makes its IDs known, and grows only with new links
-  or matches. That cutting it short, or flipping any one bit, stops the run.
+  or matches, apart from its checksum's digits. That cutting it short, or flipping any one bit, stops the run.
 - That an audit log is refused just if it is, or would be, a message or `purger-links`. Tests try each
   kind of place under each kind of spelling and link.
 - That the audit line and the links are on the disk before the removal, and that later runs go on,
