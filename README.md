@@ -93,52 +93,54 @@ mistake in the command line or the policy. A million messages take about 18 s an
 for the disk.
 
 ## What's proved
-**The verdict on a message,** for any headers and policy, in whatever order the mail was added:
-- It's never to delete if a chain of links, of any length, joins the message to a held ID, or to a
-  match that a person hold covers. The chain may pass through messages that are absent or were deleted.
-  Finding the matches in a header is only tested.
-- It's to delete only if the message's age exceeds the period of its folder's category. A month is
-  never under 28 days, or a year under 365.
-- It is to delete if the message has expired and no hold reaches it, for dates in the years 0 to 9999.
-- IDs share a thread if a chain of links joins them, and unrelated threads stay apart.
+These rules start from what the purger has read: each message's IDs, dates and held addresses, and the
+policy's categories. **Reading those is only tested,** so a link or an address that's missed protects nothing.
+
+**Whether a message is to be deleted,** in whatever order the mail came:
+- It's kept if a chain of links, of any length, joins it to a held ID, or to a message that a person hold
+  matches, present or remembered. The chain may pass through messages that are absent or were deleted.
+- It's kept until its age exceeds the period of its folder's category. A month is never under 28 days, or
+  a year under 365.
+- It's picked for deletion if it has expired and no hold reaches it, for dates in the years 0 to 9999.
+- IDs share a thread just if a chain of links joins them. A message with no Message-ID goes by its file's
+  name, so two of those with the same name share a thread, even if they're unrelated.
 
 **What's remembered:**
 - A real run that finishes has saved every link that it read, from the mail, the audit log or
-  `purger-links`. When the saved bytes are read back, both ends of each link are in one thread.
-- Given those, a later verdict is never to delete a message that any chain of old and new links joins to
-  a held ID or a covered match, even if all the old mail has gone.
-- Such a run has also saved every match that it found or recalled, and they read back unchanged.
+  `purger-links`. A later run that reads that file follows those links, even if all the old mail has gone.
+- It has also saved every match for a person hold, old or new, and they read back unchanged.
 - A person hold's dates run from its first day in UTC+14 to its last in UTC-12, and widening them
-  releases no match.
+  releases no match. That a match still counts once the line's address is changed isn't proved.
 
-**The files that `--holds` picks** from the mail that was read:
+**The files that `--holds` picks:**
 - They're all those that a chain of links joins to a hold, and none from a thread that no hold reaches.
 - A matter gets just those whose thread has one of its IDs or matches, and each is in some matter.
-- Leaving out files that have gone, marking them `direct`, and printing and counting them are only tested.
+- Leaving out files that have gone, marking files `direct`, and printing and counting them are only tested.
 
 **With `--only`:**
-- No file outside FOLDER is removed, and no message outside it is listed or has its verdict counted.
+- No file outside FOLDER is removed, and no message outside it is listed, or counted as kept or deleted.
 - A maildir is covered just if it's FOLDER or below it, going by whole names.
-- What's proved above and below holds all the same, so holds reach in from the other mailboxes.
+- The other rules here still apply, so a hold in one mailbox protects its thread in FOLDER.
 
-**When a file is removed:**
-- The latest verdict was to delete the message that was read from that path, as of the time that the
-  clock gave when the run began.
-- That verdict had the policy as it was last read from the `--policy` file. Each line there that
-  begins with the word `hold` gave a hold, where lines end in LF or CR LF.
-- It had every message that had been read. Each path in the archive's listing had been looked at, and
-  a message's file was passed over only if it had gone.
-- It had the links from each undamaged line of the `--audit` file, which had been read to its end.
-- It had the links and matches in `purger-links`, unless that file was missing.
-- This run had saved the message's own links there.
+**Before a file is removed:**
+- The message that was read from that path has been picked for deletion, as of the time that the run began.
+- That decision used the `--policy` file as it was last read. No line there that begins with the word
+  `hold` was dropped, where lines end in LF or CR LF.
+- It used every message in the run's listing of the archive, apart from files that had gone. That the
+  listing takes in every folder is only tested.
+- It used the links in every undamaged line of the `--audit` file, and the links and matches in
+  `purger-links`, unless that file was missing.
+- This run has saved the message's own links in `purger-links`.
 - The last line added to the `--audit` file has the message's path, ID, links, date and category. That
   ID and those links read back from the line unchanged.
-- After that line was added, the run looked again for changes to the archive and the policy.
+- After adding that line, the run has looked again for changes to the archive and the policy. That it
+  then reads a reply which has just arrived is only tested.
 
-The program has no other way to remove a file, and replaces none but `purger-links`. Announcing or
-canceling a deletion adds to no file but the `--audit` one. A dry run or `--holds` removes nothing, saves
-nothing and writes no audit line. A message's outcome is "deleted" only if its removal succeeded. Adding
-up the outcomes is only tested.
+**What a run can change:**
+- It has no other way to remove a file, and replaces none but `purger-links`.
+- Announcing or canceling a deletion adds to no file but the `--audit` one.
+- A dry run or `--holds` removes nothing, saves nothing and writes no audit line.
+- A real run takes a message as deleted only if its removal succeeded. The summary's sums are only tested.
 
 The proofs take Stet's libraries and the system's answers on trust: the clock's time, what a listing
 or a file holds, and that an append, a save or a removal did what it reported.
