@@ -87,3 +87,86 @@ Mail is kept too long:
 
 Privacy: under the usual umask, `purger-links` and the audit log are created readable by everyone, even if the
 mailboxes aren't. The first shows whose addresses are under a legal hold.
+
+## 2027-01-07, second review, at f0e2d39
+The code is as it was above, so those four bugs stand. This review looked elsewhere, on the built program:
+37,000 spellings of a recent date, dates at the calendar's ends, 39,000 References fields with junk around a
+held ID, 30 ways to write a held address, stray header lines, 1 MB hostile headers, odd file names, folders
+300 deep, and odd command lines and redirections. Also disk errors at one system call after another, signals,
+1,500 random series of folder moves and swaps in mid-run, and a million messages with mail arriving throughout.
+No change in mid-run lost held mail, and nothing panicked. 20,000 maildirs or 500 matters take seconds.
+
+The command, the default Date and the start of the policy are as above.
+
+### Bugs, worst first
+**5. A stray line after a good date hides it, so held mail and new mail are deleted.** Forwarding through an
+mbox can leave a `>From` line in a header. With `hold person ann@client.example from 2015-03-01 to 2015-03-31`,
+another message that matches it, and this as cur/1:
+
+    Received: by mx; Thu, 2 Apr 2015 09:00:00 +0000
+    From: ann@client.example
+    Date: Tue, 31 Mar 2015 22:00:00 +0000
+    >From ann@client.example Tue Mar 31 22:00:00 2015
+
+- Right: it's held, as it is without the last line. Its Date is well formed and in the range, and the last
+  line isn't indented, so it's no part of that field. See rule 10.
+- Seen: `--holds` leaves it out, and a real run deletes it, with exit 0 and no warning.
+
+With no holds, this message came the day before the run:
+
+    Received: by mx.firm.example; Wed, 6 Jan 2027 10:00:00 +0000
+    >From ann@x Wed Jan  6 10:00:00 2027
+    Date: Mon, 02 Mar 2015 10:00:00 +0000
+
+- Right: it's kept, as it is when the `>From` line comes first or after a Message-ID. See rule 2. README.md's
+  limit is for a date that can't be read, and this one is in the standard form.
+- Seen: it's deleted as `dated 2015-03-02`, with exit 0 and no warning.
+
+Both also happen with `X-Größe: 1` as the stray line. A message whose only date is followed by the `>From`
+line is never deleted, and is reported as having `no readable date`.
+
+**6. A run doesn't finish while mail is being imported.** A million messages in 20 maildirs, none expired, and
+one person hold. Another program delivers 300 small messages a second, each by way of `tmp` into `new`, as
+when a mailbox is migrated or restored.
+- Right: about the 19 s that it takes with no import, which adds under 1% to the mail in that time.
+- Seen: no output until the import stopped. A real run took 338 s when that was after 330 s, and a dry run
+  186 s when it was after 180 s. At 100 a second, a dry run finished by itself, in 77 s.
+- `--holds` needs much less. With 20,000 files held, and 10 messages a second arriving from a held person, it
+  printed nothing until they stopped, after 90 s. At 2 a second it took 19 s.
+
+**7. After a disk error, the audit log says that a deleted message wasn't deleted.** With one expired message,
+cur/1, and no audit log yet, fail the `fsync` that follows its removal:
+
+    strace -o /dev/null -e inject=fsync:error=EIO:when=5 purger mail --policy policy --audit audit
+
+- Right: the error is reported, and the `delete` line stands. NOTES.md has a `cancel` line only for a deletion
+  that doesn't happen.
+- Seen: cur/1 is gone, but the log ends with a `cancel` for it, and the summary is
+  `deleted 0; failed to delete 1`, with exit 1. The next run doesn't correct the log.
+
+**8. A message that's marked as read during a run is counted twice.** 20,000 expired messages are in one held
+thread. 0.2 s into a run, rename the first 100 as a mail program would, as from `cur/00001:2,` to `cur/00001:2,S`.
+- Right: `kept 20000 on hold`, since there were never more.
+- Seen: `kept 20100 on hold`, dry or real. The dry run lists both names, though one has gone. No mail is lost.
+
+### For the owner to decide
+Each of these was seen. They're documented or could be meant, but can hurt.
+
+A message escapes `hold person ann@client.example`, and is deleted with no warning, if her address is only:
+- **in `Envelope-To`, `X-Original-To` or `Return-Path`.** For a blind copy, one of the first two may be the only trace.
+- **spelled `ann+x@client.example`, `"ann"@client.example` or `ann(Ann)@client.example`.**
+- **on an unindented line of `To` that looks like a field,** such as `"SMTP:ann@client.example"`.
+- **in an encoded word that's cut short,** as in `To: =?utf-8?q?ann=40client.example=2C_bob=40`. Whoever fixes
+  bug 2 should try this too.
+
+Others:
+- **An impossible year is believed.** Mail whose only date is in the year `0001` or `0127` is deleted at once.
+- **A mailbox named `new` or `cur` has its own files taken for its parent's mail.** With a maildir
+  `Clients/new`, the file `Clients/new/notes` is deleted under the category of `Clients`, if it begins with an old Date.
+- **IDs with brackets inside are cut down,** which can join unrelated threads. `<a(1)@x>` and `<a(2)@x>` are
+  both `<a@x>`, and `<123.<ann@x>@host>` is `<ann@x>`.
+- **A policy from a pipe, as in `--policy <(cat a b)`, doesn't work.** It says that the policy changed and to
+  run it again, which can't help.
+- **A dry run passes when the audit log's folder is missing,** and the real run then stops with exit 1.
+- **Many person holds are slow,** like the ID holds of bug 3. On a million messages, one takes 21 s, 500 with
+  dates take 42 s, and 2,000 with dates take 114 s.
