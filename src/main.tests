@@ -678,6 +678,35 @@ test "a hold on a domain covers its dates in every zone" with scenarios {
   })
 }
 
+test "a stray line doesn't hide the date above it" with scenarios {
+  sent = "Date: Mon, 02 Mar 2015 10:00:00 +0000"
+  received = "Wed, 6 Jan 2016 10:00:00 +0000"
+  stray = ">From shop@news.example Wed Jan  6 10:00:00 2016"
+  headers: List<Text> = [
+    "Received: by mx; Thu, 2 Apr 2015 09:00:00 +0000\nFrom: ann@client.example\n"
+      + "Date: Tue, 31 Mar 2015 22:00:00 +0000\n>From ann@client.example Tue Mar 31 22:00:00 2015",
+    "{sent}\nFrom: ann@client.example",
+    "Received: by mx; {received}\n{stray}\n{sent}",
+    "{sent}\nX-Größe: 1",
+    "Received: by mx;\n{received}\n{sent}",
+    "Received: by mx;\n{received}\n{stray}\n{sent}",
+    "Received: by mx; {yesterday}\n{stray}\n{sent}",
+  ]
+  stdout = """
+    keep cur/1 <a@x>: {on_ann}
+    keep cur/2 <b@x>: {on_ann}
+    delete cur/3 <c@x>: dated 2016-01-06, {too_old}
+    delete cur/4 <d@x>: dated 2015-03-02, {too_old}
+    delete cur/5 <e@x>: dated 2016-01-06, {too_old}
+    delete cur/6 <f@x>: dated 2016-01-06, {too_old}
+    {summary("would delete", 4, 2, 1)}
+    """
+  hold = "hold person ann@client.example from 2015-03-01 to 2015-03-31"
+  with_people(hold, headers.map(header => header[..]), () => {
+    expect run_command(dry_run) == CommandResult { stdout }
+  })
+}
+
 test "a dry run names a held ID, or else the first person hold on the thread" with scenarios {
   (holds, named) = each(
     ("hold person Ann@x\nhold person eve@x", "Ann@x"),
