@@ -372,3 +372,86 @@ test "a match has the message's ID, and its earliest and latest readable dates" 
     == Match { id: "m@x", addresses: ["a@x"], dates: Dates { earliest: 10, latest: 30 } }
   expect match_for("a@x", "To: a@x\n") == Match { id: "file", addresses: ["a@x"], dates: none }
 }
+
+// Unindented lines that aren't fields. None could be the rest of a date that lacks something.
+table Stray  | text: Str {
+  mbox       | ">From bob@x Tue Mar 31 22:00:00 2015"
+  eight_bit  | "X-Größe: 1"
+  words      | "the rest of a subject"
+  bracketed  | "X-Größe: <1>"
+  opening    | "sad (face"
+  closing    | "happy face)"
+  semicolon  | "one; two"
+  other_date | "by mx; 1 Jan 2001 10:00 GMT"
+  encoded    | "=?utf-8?q?Hello?="
+}
+
+// Fields that each say something, and that a careless reading of the next line could spoil.
+table Fragile     | text: Str {
+  sent            | "Date: Tue, 7 Jan 2020 10:00:00 +0100"
+  folded_date     | "Date: Tue, 7 Jan 2020\n 10:00:00\n GMT"
+  zone_in_comment | "Date: 7 Jan 2020 10:00:00 (EST)"
+  no_zone         | "Received: by mx; 7 Jan 2020 10:00:00"
+  received        | "Received: from a (b\n c) by mx;\n Wed, 8 Jan 2020 10:00:00 +0000 (UTC)"
+  bare_id         | "References: <a@x>\n b@x"
+  lone_word       | "In-Reply-To: 12345"
+  open_comment    | "References: <c@x> (oops <d@x>"
+  folded_id       | "References: <e\n @x>"
+  encoded_id      | "References: =?utf-8?q?=3Cf?=\n =?utf-8?q?=40x=3E?="
+  own_id          | "Message-ID: g@x"
+  encoded_address | "To: =?utf-8?q?bo?=\n =?utf-8?q?b=40c.example?="
+}
+
+// Returns all the IDs that a header has or names, the held addresses in it, and its dates.
+fn contents_of(message: Str) -> (Set<Text>, Set<Text>, Dates?) {
+  hold = PersonHold { spelling: "@c.example", address: "@c.example" }
+  header = parse("Message-ID: <own@x>\nFrom: ann@c.example\n{message}", "file", [hold])
+  found = header.matched else panic("Ann is in every header")
+  (Set.of(header.links), Set.of(found.addresses), found.dates)
+}
+
+test "a header says all that it would without its stray lines" (
+  fields: [Fragile; 2],
+  strays: [[Stray?; 2]; 6],
+  end: LineEnd,
+) {
+  var clean = "", littered = ""
+  for at, line in fields.map(field => field.text).join("\n").lines() {
+    clean.add(line + end.text)
+    littered.add(line + end.text)
+    for stray in strays[at].filter_map(stray => stray) { littered.add(stray.text + end.text) }
+  }
+
+  (ids, addresses, dates) = contents_of(clean)
+  (littered_ids, littered_addresses, littered_dates) = contents_of(littered)
+  expect littered_ids.has_all(ids) and littered_addresses.has_all(addresses)
+  if dates is some(span) {
+    expect littered_dates is some(wider)
+      and wider.earliest <= span.earliest
+      and wider.latest >= span.latest
+  }
+}
+
+test "a date is the same however it's wrapped, and whatever lines follow" (
+  is_wrapped: [Bool; 9],
+  strays: List<Stray>,
+) {
+  // A line that began with the time would be a field of its own.
+  date = each("Tue, 7 Jan 2020_10:00:00 +0100 (a; b)", "Jan 7, 2020 at_9:05 p.m.", "7 Jan 2020")
+  field = each("Date: {date}", "Received: by mx; {date}")
+  var wrapped = ""
+  for at, word in field.words().list() {
+    wrapped.add(word + if is_wrapped.get(at) == true { "\n" } else { " " })
+  }
+
+  lines = strays.filter(stray => stray is not :other_date).map(stray => "\n{stray.text}")
+  expect contents_of((wrapped.trim() + lines.join("")).replace("_", " ")).2
+    == contents_of(field.replace("_", " ")).2
+}
+
+test "a line that could alter a date with a zone doesn't displace it" {
+  date = each("7 Jan 2020 10:00:00 GMT", "7 Jan 2020 05:00:00 (EST)")
+  line = each("+0500", "-0500", "DST", "PM", "(JST)", "word")
+  span = contents_of("Date: {date}\n{line}\n").2 else panic("no date was read")
+  expect span.earliest <= seventh_at(10h).seconds() <= span.latest
+}
