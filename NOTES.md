@@ -21,6 +21,7 @@
 12. An address that no hold has matched is never stored.
 13. With `--only`, no message outside FOLDER is deleted, listed or counted.
 14. A dry run with `--only` lists just what the real run with the same FOLDER would delete.
+15. No held message is deleted because of a stray header line.
 
 ## Other rules
 - A message's age begins at the latest date in its Date and Received fields. So a sender whose clock
@@ -54,6 +55,10 @@
   it can be, and stops nothing.
 - A plain ID counts whatever is encoded beside it. If an ID in angle brackets can be read both as it's
   written and decoded, it links under both readings.
+- An unindented line that isn't a field may be stray, or the rest of the field above. That field's IDs,
+  addresses and dates count both with such lines and without. The first piece of a wrapped ID doesn't.
+- A whole date counts whatever unindented lines follow it. One that lacks its time or zone gives way to
+  the date that those lines make of it. A date that's wrapped over more than 16 of them has to end its field.
 - A header with a bare carriage return is read both with that as a line end and without.
 - A message with no Message-ID is held by its file's name up to the colon, as the dry run shows it. A
   copy under another name needs its own hold.

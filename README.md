@@ -148,7 +148,8 @@ or a file holds, and that an append, a save or a removal did what it reported.
 ## What's only tested
 - Which paths count as messages, and of which folder.
 - Reading a message's IDs and date from its header, and the policy's categories and periods from its text.
-  Tests draw damaged brackets, comments, line ends, and dates with a fraction of a second or no time.
+  Tests draw damaged brackets, comments, line ends, stray lines, and dates that are wrapped or have a
+  fraction of a second or no time.
 - Which addresses a person hold matches, and that no others are stored. Which matter a hold is in, and
   which hold a dry run names.
 - That any other line break inside a policy line stops the run, and that a compressed or encrypted

@@ -23,7 +23,8 @@ pub fn parse(message: [u8], fallback_id: Str, person_holds: [PersonHold] = []) -
 
   if opaque.is_opaque(message) { return Header { id: fallback_id, is_opaque: true } }
 
-  fields = read_fields(message)
+  headers = read_fields(message)
+  fields = headers.fields()
   own_ids = ids_in(fields, "message-id")
   id = own_ids.first() else fallback_id
   var links = Set.of(own_ids + ids_in(fields, "references") + ids_in(fields, "in-reply-to"))
@@ -61,14 +62,15 @@ fn read_fields(message: [u8]) -> mime.Headers {
 }
 
 // mime may take a line that isn't a field for the start of the body, which would hide the links
-// after it. So such a line is made to continue the field before it.
+// after it. So such a line is made to continue the field before it. It's indented with a tab, and
+// a line that was already indented gets a space, so that they can still be told apart.
 fn mend_stray_lines(message: [u8]) -> List<u8> {
   var header = List<u8>()
   for line in (message.strip_prefix("\u{feff}") else message).split('\n') {
     if ends_header(line) { break }
     if not starts_field(line) {
       if header.is_empty() { continue }
-      header.push(' ')
+      header.push(if line is [' ' | '\t', ..] { ' ' } else { '\t' })
     }
 
     header.extend(line)
@@ -76,6 +78,33 @@ fn mend_stray_lines(message: [u8]) -> List<u8> {
   }
 
   header
+}
+
+// Returns a field's value in parts, with a new one at each line that wasn't indented. Such a line
+// may be stray, or may be the rest of the field.
+fn parts_of(field: mime.Field) -> List<List<u8>> {
+  field.value.split_bytes("\n\t").map(part => unfold(field, part))
+}
+
+// Returns the value less its unindented lines, if an indented one follows any of them.
+fn value_around_strays(field: mime.Field) -> List<u8>? {
+  if not (try field.value.cut_bytes("\n\t").1).contains("\n ") { return none }
+  (first, rest) = field.value.cut('\n')
+  lines = (try rest).split('\n').filter(line => not line.starts_with("\t"))
+  unfold(field, concat([first, "\n", lines.join("\n")]))
+}
+
+// Returns what the value would be if its unindented lines are stray, or nothing if it has none. An
+// indented line after one may belong to it, or to the field.
+fn values_without_strays(field: mime.Field) -> List<List<u8>> {
+  (first, some(_)) = field.value.cut_bytes("\n\t") else return []
+  var values: List<List<u8>> = [unfold(field, first)]
+  if value_around_strays(field) is some(value) { values.push(value) }
+  values
+}
+
+fn unfold(field: mime.Field, value: [u8]) -> List<u8> {
+  mime.Field { ..field, value }.unfolded_value()
 }
 
 // `line` doesn't include its line feed.
@@ -92,10 +121,11 @@ fn starts_field(line: [u8]) -> Bool {
 }
 
 // Returns the fields in which an address counts, with a line for each way to read each.
-fn address_text(fields: mime.Headers) -> List<u8> {
-  fields.fields()
+fn address_text(fields: [mime.Field]) -> List<u8> {
+  fields
     .filter(field => names_people(field.name.lower_ascii()))
-    .flat_map(field => readings(field.unfolded_value()))
+    .flat_map(field => [field.unfolded_value()] + values_without_strays(field))
+    .flat_map(value => readings(value))
     .join("\n")
 }
 
@@ -116,8 +146,18 @@ fn names_people(field: Str) -> Bool {
     or field.trim_prefix("resent-") is "from" | "sender" | "reply-to" | "to" | "cc" | "bcc"
 }
 
-fn ids_in(fields: mime.Headers, name: Str) -> List<Text> {
-  fields.get_all(name).flat_map(value => ids_in_value(value))
+fn ids_in(fields: [mime.Field], name: Str) -> List<Text> {
+  fields.filter(field => field.name.equals_no_case_ascii(name)).flat_map(field => {
+    ids_in_value(field.unfolded_value())
+      + values_without_strays(field).flat_map(value => ids_before_wrap(value))
+  })
+}
+
+// An ID that's still open may go on in the next line, and its first piece alone names nothing.
+fn ids_before_wrap(value: [u8]) -> List<Text> {
+  text = encoded_words.decode(value) else copy value
+  (before, last) = text.cut_last('<')
+  decoded_ids(if last is some(piece) and not piece.has('>') { before } else { text })
 }
 
 // A value with encoded words is read both as it's written and decoded, so that nothing that they
@@ -181,10 +221,41 @@ fn malformed_ids(value: Str) -> List<Text> {
 
 // The sender chooses Date, so it alone could make new mail look old. Each server that handled the
 // message put its own date at the end of a Received field.
-fn readable_dates(fields: mime.Headers) -> List<Moment> {
-  sent = fields.get_all("date").filter_map(value => parse_date(value))
-  received = fields.get_all("received").filter_map(value => received_date(value))
-  sent + received
+fn readable_dates(fields: [mime.Field]) -> List<Moment> {
+  var dates = List<Moment>()
+  for field in fields {
+    if field.name.equals_no_case_ascii("date") { dates += dates_in(field, parse_date) }
+    if field.name.equals_no_case_ascii("received") { dates += dates_in(field, received_date) }
+  }
+
+  dates
+}
+
+data WrittenDate { moment: Moment, has_zone: Bool }
+
+// A date has fewer words than this, so it can't fill more lines, unless they're comments. Looking
+// no further back from each line keeps a field with very many from taking quadratic time.
+const most_lines_in_date = 16
+
+// Returns each date that ends where an unindented line begins, or where the field ends. One with no
+// zone gives way to the next, unless that stands by itself in the lines after it.
+fn dates_in(field: mime.Field, read: fn([u8]) -> WrittenDate?) -> List<Moment> {
+  unfolded = parts_of(field)
+  parts = unfolded.map(part => part[..])
+  var dates = List<Moment>(), unfinished_at: Size? = none
+  for end in 1..=parts.size {
+    start = if end == parts.size { 0 } else { max(end - most_lines_in_date, 0) }
+    date = read(parts[start..end].join(" ")) else continue
+    if unfinished_at is some(at) and read(parts[at..end].join(" ")) is none { _ = dates.pop() }
+    dates.push(date.moment)
+    unfinished_at = if date.has_zone { none } else { some(end) }
+  }
+
+  if value_around_strays(field) is some(value) and read(value) is some(date) {
+    dates.push(date.moment)
+  }
+
+  dates
 }
 
 fn span_of(dates: [Moment]) -> Dates? {
@@ -192,25 +263,28 @@ fn span_of(dates: [Moment]) -> Dates? {
 }
 
 // The date follows the last semicolon outside a comment, unless stray parentheses enclose it.
-fn received_date(value: [u8]) -> Moment? {
+fn received_date(value: [u8]) -> WrittenDate? {
   date_at_end(comments.remove(value)) else date_at_end(value)
 }
 
-fn date_at_end(value: [u8]) -> Moment? { parse_date(try value.cut_last(';').1) }
+fn date_at_end(value: [u8]) -> WrittenDate? { parse_date(try value.cut_last(';').1) }
 
 // A date with a fraction of a second counts as the next whole second.
-fn parse_date(value: [u8]) -> Moment? {
-  parse_whole_date(value) else ((try parse_whole_date(without_fractions(value))) + 1s)
+fn parse_date(value: [u8]) -> WrittenDate? {
+  if parse_whole_date(value) is some(date) { return date }
+  date = try parse_whole_date(without_fractions(value))
+  WrittenDate { ..date, moment: date.moment + 1s }
 }
 
 // A date counts as the latest that it could be. So one whose zone is missing or unknown is taken in
 // UTC-12, and one with no time at the end of its day.
-fn parse_whole_date(value: [u8]) -> Moment? {
+fn parse_whole_date(value: [u8]) -> WrittenDate? {
   parsed = try zone.parse_email_date(value.utf8_lossy().trim())
-  if parsed.moment() is some(moment) { return moment }
+  if parsed.moment() is some(moment) { return WrittenDate { moment, has_zone: true } }
   local = parsed.local_time()
   has_time = comments.remove(value).has(':')
-  local.date.at(local.time) + 12h + if has_time { 0s } else { 24h - 1s }
+  moment = local.date.at(local.time) + 12h + if has_time { 0s } else { 24h - 1s }
+  WrittenDate { moment, has_zone: false }
 }
 
 const decimal = ascii_set("0123456789")

@@ -62,6 +62,8 @@ test links_in {
   `"ann@x" <a@x>`                                   => ["a@x"]
   "<a@x> @x> <b@"                                   => ["a@x"]
   "<a\n b@x>"                                       => ["ab@x"]
+  "<a\nb@x>"                                        => ["ab@x"]
+  "=?utf-8?q?=3Ca=40x?=\n=?utf-8?q?y=3E?="          => ["a@xy"]
   // An encoded field reads as the same field would if it were plain.
   "=?utf-8?q?a=40x?="                               => ["a@x"]
   "=?utf-8?q?=3Ca=40x=3E_=28from_=3Cno=40x=3E=29?=" => ["a@x"]
@@ -415,9 +417,9 @@ test "a header says all that it would without its stray lines" (
   strays: [[Stray?; 2]; 6],
   end: LineEnd,
 ) {
-  var clean = "", littered = ""
-  for at, line in fields.map(field => field.text).join("\n").lines() {
-    clean.add(line + end.text)
+  clean = fields.map(field => field.text).join("\n")
+  var littered = ""
+  for at, line in clean.lines() {
     littered.add(line + end.text)
     for stray in strays[at].filter_map(stray => stray) { littered.add(stray.text + end.text) }
   }

@@ -1,6 +1,6 @@
 #!/bin/sh
 # Purges a large archive: two threads that are each one long chain, of which one is held at its far
-# end, two messages with huge headers, one plain and one encoded, and one with a huge body.
+# end, messages with huge headers, and one with a huge body.
 #
 # This takes seconds, but over a minute with a development build, which rechecks all of an IdMap at
 # each addition.
@@ -18,7 +18,11 @@ awk -v count="$count" 'BEGIN {
 }'
 
 {
-  printf 'Date: 1 Jan 2015 10:00 GMT\nReferences:\n'
+  printf 'Date: 1 Jan 2015 10:00 GMT\n'
+  seq -f '(stray line %.0f)' 100000
+  printf 'Received: by mx\n'
+  seq -f 'stray line %.0f; 1 Jan 2015' 100000
+  printf 'References:\n'
   seq -f ' <absent-%.0f@x>' 200000
   printf ' <0@x>\n\n'
 } > mail/News/new/long-header
