@@ -1017,6 +1017,16 @@ test "--only is refused twice over, or with --holds" with scenarios {
   })
 }
 
+test "a second --policy is refused, since it would drop the first one's holds" with scenarios {
+  with_people("", [new_year], () => {
+    write_file("holds", "hold <a@x>\n")
+    before = files()
+    result = run_command("mail --policy holds --policy policy --audit audit")
+    expect result.exit_code == 2 and result.stdout == "" and result.stderr.contains("--policy")
+    expect files() == before
+  })
+}
+
 test "nothing else is taken for a second --only" with scenarios {
   with_mailboxes(() => {
     write_file("--only/cur/.keep", "")
