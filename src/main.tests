@@ -1027,6 +1027,34 @@ test "a second --policy is refused, since it would drop the first one's holds" w
   })
 }
 
+// The options come from --help, so that one that's added later is tried too.
+test "no option's value is dropped for a later one" with scenarios {
+  kind = each("", "--dry-run", "--holds")
+  (first, second) = (each(" ", "="), each(" ", "="))
+  with_mailboxes(() => {
+    help = run_command("--help").stdout
+    options = help.lines().filter_map(line => match line.words().list() {
+      [name, value, ..] if name.starts_with("--") and value == value.upper_ascii() => some(name)
+      else => none
+    })
+
+    expect options.size >= 3
+    before = files()
+    for option in options {
+      others = ["--policy", "--audit"].filter(other => other != option)
+      command = "mail {kind} " + others.map(other => "{other} {other[2..]}").join(" ")
+      for value in [option[2..], "ann"] {
+        result = run_command("{option}{first}{value} {command} {option}{second}{option[2..]}")
+        expect result.exit_code == 2 and result.stdout == ""
+        expect result.stderr.starts_with("purger: {option} was given twice")
+          or (option == "--only" and kind == "--holds" and result.stderr.contains("--only"))
+      }
+    }
+
+    expect files() == before
+  })
+}
+
 test "nothing else is taken for a second --only" with scenarios {
   with_mailboxes(() => {
     write_file("--only/cur/.keep", "")
