@@ -21,7 +21,7 @@
 12. An address that no hold has matched is never stored.
 13. With `--only`, no message outside FOLDER is deleted, listed or counted.
 14. A dry run with `--only` lists just what the real run with the same FOLDER would delete.
-15. No held message is deleted because of a stray header line.
+15. No held message is deleted because of a stray header line or a repeated option.
 
 ## Other rules
 - A message's age begins at the latest date in its Date and Received fields. So a sender whose clock

@@ -32,6 +32,9 @@ Then have cron run this nightly. It prints only the summary.
 
     purger mail --policy policy --audit audit.log
 
+A run has one policy and one audit log. With a second `--policy` or `--audit`, even for the same file, it
+exits with 2 and changes nothing.
+
 Each deletion first adds a line to the audit log:
 
     {"event":"delete","time":"2027-01-07T03:00:00.120Z","path":".Newsletters/cur/1","id":"77@shop.example","links":[],"date":"2026-10-01T10:00:00.000Z","category":"newsletters","retention":"1 month"}
@@ -161,7 +164,7 @@ or a file holds, and that an append, a save or a removal did what it reported.
   over several nights, with holds and replies that come after part of a thread has gone, and with
   others removing or replacing mail and rotating or damaging the audit log. So is the list of `--holds`,
   as person holds come and go, and so are runs with `--only`, both dry and real.
-- Which uses of `--only` are refused.
+- Which uses of `--only` are refused, and that a second `--policy` or `--audit` is.
 - That `purger-links` joins no unrelated threads, makes its IDs known, and grows only with new links
   or matches, apart from its checksum's digits. That cutting it short, or flipping any one bit, stops the run.
 - That an audit log is refused just if it is, or would be, a message or `purger-links`. Tests try each

@@ -118,11 +118,11 @@ fn describe(unmatched: scan.UnmatchedHolds) -> Text {
 
 // cli keeps an option's last value, and can only refuse repeats of all options or of none. It never
 // takes an argument that looks like an option for a value, so each of these is one.
-fn is_only_repeated() -> Bool {
+fn is_repeated(option: Str) -> Bool {
   var count = 0
   for argument in Env.args() {
     if argument == "--" { break }
-    if argument.cut('=').0 == "--only" { count += 1 }
+    if argument.cut('=').0 == option { count += 1 }
   }
 
   count > 1
@@ -130,8 +130,10 @@ fn is_only_repeated() -> Bool {
 
 fn main() -> u8 {
   options = cli.read<Options>("purger") catch e { return cli.report(e) }
-  if is_only_repeated() {
-    return cli.report(cli.invalid("purger", "--only was given twice"))
+  for option in ["--policy", "--audit", "--only"] {
+    if is_repeated(option) {
+      return cli.report(cli.invalid("purger", "{system.unquoted_line(option)} was given twice"))
+    }
   }
 
   run(options) catch failure {

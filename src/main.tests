@@ -1055,10 +1055,10 @@ test "no option's value is dropped for a later one" with scenarios {
   })
 }
 
-test "nothing else is taken for a second --only" with scenarios {
+test "nothing else is taken for a repeated option" with scenarios {
   with_mailboxes(() => {
     write_file("--only/cur/.keep", "")
-    expect run_command("--policy missing {dry_run} --dry-run") == run_command(dry_run)
+    expect run_command("{dry_run} --dry-run") == run_command(dry_run)
     expect run_command("--policy policy --audit=--only=log --only . -- --only")
       == CommandResult { stdout: summary("deleted", 0, 0, 0) }
   })
