@@ -867,6 +867,52 @@ test "mail that has gone can't match other dates, or an address that wasn't held
   })
 }
 
+test "narrowing a hold to one person keeps that person's thread" with scenarios {
+  person = each("o'brien", "josé", "ann=list", "obrien")
+  headers: List<Text> = [
+    "{new_year}\nFrom: {person}@client.example",
+    "{new_year}\nIn-Reply-To: <a@x>",
+    "{new_year}\nFrom: bob@client.example",
+    "{new_year}\nIn-Reply-To: <c@x>",
+  ]
+  stdout = """
+    keep cur/2 <b@x>: expired, but the hold on {person}@client.example covers its thread
+    delete cur/4 <d@x>: dated 2015-01-01, {too_old}
+    {summary("would delete", 1, 1, 0)}
+    """
+  with_people("hold person @client.example", headers.map(header => header[..]), () => {
+    expect run_command(real_run) == CommandResult { stdout: summary("deleted", 0, 4, 0) }
+    for path in ["mail/cur/1", "mail/cur/3"] { scenarios.remove_file(path) }
+    write_file("policy", one_year + "hold person {person}@client.example")
+    expect run_command(dry_run) == CommandResult { stdout }
+    expect run_command(real_run) == CommandResult { stdout: summary("deleted", 1, 1, 0) }
+  })
+}
+
+test "a match that an older purger cut short still holds its thread" with scenarios {
+  (person, number) = each(("o'brien", 1), ("josé", 2), ("ann=list", 3), ("bob", 4))
+  remembered = `{"threads":[],"matches":[`
+    + `{"id":"gone1@x","addresses":["brien@client.example"]},`
+    + `{"id":"gone2@x","addresses":["@client.example"]},`
+    + `{"id":"gone3@x","addresses":["list@client.example"]},`
+    + `{"id":"gone4@x","addresses":["bob@client.example"]}]}`
+    + "\n3748479051\n"
+  with_people("hold person {person}@client.example", [], () => {
+    write_file(links_file, remembered)
+    for at in 1..=4 {
+      write_file("mail/cur/{at}", mail("{at}@x", long_ago, "<gone{at}@x>"))
+    }
+
+    expect run_command(list_holds).stdout
+      == "matter (none): 1 held\n  cur/{number} <{number}@x>: by thread\ntotal: 1 held\n"
+    expect run_command(real_run) == CommandResult { stdout: summary("deleted", 3, 1, 0) }
+    expect files().has("mail/cur/{number}")
+
+    // It isn't known to be that person's, so the address isn't stored.
+    expect saved_links().contains("\"{person}@") == (person == "bob")
+  })
+}
+
 test "a run that stops remembers no match, and a match is saved just once" with scenarios {
   // The ends of the calendar are dates too.
   date = each("1 Jan 2015 10:00 GMT", "31 Dec 9999 23:59 -1200", "1 Jan 0000 00:00 +1400", "soon")
