@@ -1,6 +1,7 @@
 import system { Disks, FakeDisk }
 import unix { FileControl }
 import ./archive { Message }
+import ./people { PersonHold }
 import ./policy { Category, Policy }
 
 with Fs, Disk, FileInfo, FileControl, Disks = FakeDisk.new()
@@ -105,4 +106,56 @@ test "a file from before there were matches opens, and is written back as it was
   expect covers(recalled(["a@x"]), "b@x")
   save(open_top(), recalled())
   expect io.read(path).size == contents.size and not io.read(path).contains("matches")
+}
+
+// Pieces of an address, and of what may be next to one.
+table Piece | text: Str | suits_domain: Bool {
+  letter    | "a"       | true
+  capital   | "B"       | true
+  dot       | "."       | true
+  accent    | "é"       | true
+  quote     | "'"       | false
+  equals    | "="       | false
+  comma     | ","       | false
+  double    | "\""      | false
+}
+
+// Returns every `hold person` address that matches a message from this sender.
+fn addresses_matching(name: [Piece], domain: [Piece], message: Str) -> List<PersonHold> {
+  var holds = List<PersonHold>()
+  for start in 0..=name.size {
+    for end in 1..=domain.size {
+      spelling = text_of(name[start..]) + "@" + text_of(domain[..end])
+      hold = PersonHold { spelling, address: spelling.lower_ascii() }
+      if header.parse(message, "", [hold]).matched is not none { holds.push(hold) }
+    }
+  }
+
+  holds
+}
+
+fn text_of(pieces: [Piece]) -> Text { pieces.map(piece => piece.text).join("") }
+
+fn archive_for(hold: PersonHold) -> Archive {
+  Archive.new(Policy { ..archive_with([], []).policy, person_holds: [hold] })
+}
+
+test "a thread stays held under any line that would have matched the address that has gone" (
+  name: [Piece?; 4],
+  domain: [Piece; 3],
+) {
+  left = name.filter_map(piece => piece)
+  right = domain.filter(piece => piece.suits_domain)
+  message = "Message-ID: <gone@x>\nFrom: {text_of(left)}@{text_of(right)}\n"
+  holds = addresses_matching(left, right, message)
+  for earlier in holds {
+    var first_night = archive_for(earlier)
+    first_night.add_links(header.parse(message, "", [earlier]))
+    save(open_top(), first_night)
+    for later in holds {
+      var next_night = archive_for(later)
+      recall(open_top(), edit next_night)
+      expect next_night.unmatched_people.is_empty() and covers(next_night, "gone@x")
+    }
+  }
 }
