@@ -22,6 +22,7 @@
 13. With `--only`, no message outside FOLDER is deleted, listed or counted.
 14. A dry run with `--only` lists just what the real run with the same FOLDER would delete.
 15. No held message is deleted because of a stray header line or a repeated option.
+16. Narrowing a hold releases no thread that the new line still covers.
 
 ## Other rules
 - A message's age begins at the latest date in its Date and Received fields. So a sender whose clock
@@ -87,7 +88,8 @@
   characters beyond ASCII, or is in square brackets. So `<ann@client.example>` is refused.
 - Each `hold person` line needs a match of its own, even if another line has the same address.
 - A match is remembered as the message's ID, its earliest and latest dates, and the addresses that holds
-  matched. Any line that covers those holds the thread, so narrowing a line's dates can release it.
+  matched. Any line that could have matched those holds the thread, so narrowing a line's dates can
+  release it. Such a line has a match, so it doesn't stop the run, but makes no file `direct`.
 - A file is `direct` only by its own header, and not by that of another copy with the same ID.
 - Matter names are compared exactly. `matter (none)` is a repeat if there are holds above the first matter.
 - `--only` narrows what's judged, and not what's read. So holds reach in from other mailboxes, whatever

@@ -1,7 +1,7 @@
 // The messages that have been found, and the decision about each. Nothing here touches a file.
 import idmap { Id, NamedIdMap }
 import ./header { Header }
-import ./people { Match }
+import ./people { Match, PersonHold }
 import ./policy { Category, Matter, Policy }
 import ./retention
 import ./threads { HeldPerson, Thread, Threads }
@@ -38,6 +38,8 @@ pub type Archive {
   // What person holds have matched, and the positions in the policy of those that cover none of it.
   pub readonly matches: Set<Match> = Set(),
   pub readonly unmatched_people: Set<Size>,
+  // The remembered matches that are held for someone whom they only may be.
+  pub readonly doubtful: Set<Match> = Set(),
 }
   // Every hold is in force, and every message is linked with just what it names.
   claim @threads.holds == @policy.holds
@@ -52,7 +54,10 @@ pub type Archive {
     if header.matched is some(found) { @matches.has(found) }
   }
   claim every found in @matches { is_in_force(@threads, @policy, found) }
-  claim every held in @threads.people { has_match(@policy, @matches, held) }
+  claim every found in @doubtful {
+    @matches.has(found) and is_in_force_if_doubtful(@threads, @policy, found)
+  }
+  claim every held in @threads.people { has_match(@policy, @matches, @doubtful, held) }
 
 spec fn is_in_force(threads: Threads, policy: Policy, found: Match) -> Bool {
   every position, hold in policy.person_holds {
@@ -60,10 +65,25 @@ spec fn is_in_force(threads: Threads, policy: Policy, found: Match) -> Bool {
   }
 }
 
-spec fn has_match(policy: Policy, matches: Set<Match>, held: HeldPerson) -> Bool {
-  held.position < policy.person_holds.size and any found in matches {
-    found.id == held.id and policy.person_holds[held.position].covers(found)
+spec fn is_in_force_if_doubtful(threads: Threads, policy: Policy, found: Match) -> Bool {
+  every position, hold in policy.person_holds {
+    if hold.may_cover(found) { threads.people.has(HeldPerson { id: found.id, position }) }
   }
+}
+
+spec fn has_match(
+  policy: Policy,
+  matches: Set<Match>,
+  doubtful: Set<Match>,
+  held: HeldPerson,
+) -> Bool {
+  held.position < policy.person_holds.size and any found in matches {
+    found.id == held.id and counts_for(policy.person_holds[held.position], found, doubtful)
+  }
+}
+
+spec fn counts_for(hold: PersonHold, found: Match, doubtful: Set<Match>) -> Bool {
+  hold.covers(found) or (hold.may_cover(found) and doubtful.has(found))
 }
 
 spec fn has_links(threads: Threads, header: Header) -> Bool {
@@ -89,7 +109,7 @@ pub fn Archive.new(take policy: Policy) -> Archive {
 pub fn Archive.add(edit self, message: Message) -> Id<Message> {
   claim @messages.get(result) == message
   claim @headers == old @headers + [message.header] and identical(@policy, old @policy)
-  claim @matches.has_all(old @matches)
+  claim @matches.has_all(old @matches) and @doubtful == old @doubtful
   claim every id: Id<Message> {
     if id != result { @messages.get(id) == (old self).messages.get(id) }
   }
@@ -105,7 +125,7 @@ pub fn Archive.add(edit self, message: Message) -> Id<Message> {
 pub fn Archive.add_links(edit self, header: Header) {
   claim @headers == old @headers + [header]
   claim every link in old @threads.links { @threads.links.has(link) }
-  claim @matches.has_all(old @matches)
+  claim @matches.has_all(old @matches) and @doubtful == old @doubtful
   claim identical(@messages, old @messages) and identical(@policy, old @policy)
 
   if header.matched is some(found) { @add_match(found) }
@@ -127,7 +147,7 @@ pub fn Archive.add_links(edit self, header: Header) {
 
 // Holds the message's thread under each person hold that covers it.
 pub fn Archive.add_match(edit self, found: Match) {
-  claim @matches.has(found) and @matches.has_all(old @matches)
+  claim @matches.has(found) and @matches.has_all(old @matches) and @doubtful == old @doubtful
   claim @headers == old @headers and @threads.links == old @threads.links
   claim identical(@messages, old @messages) and identical(@policy, old @policy)
 
@@ -144,6 +164,41 @@ pub fn Archive.add_match(edit self, found: Match) {
       _ = @unmatched_people.swap_remove(position)
       @threads.hold_for_person(found.id, position)
     }
+  }
+}
+
+// Does the same for a match from an earlier run. Its message may have gone, so it counts for each
+// person hold that could have matched that message too.
+pub fn Archive.add_remembered(edit self, found: Match) {
+  claim @remembers(found) and @matches.has_all(old @matches) and @doubtful.has_all(old @doubtful)
+  claim @headers == old @headers and @threads.links == old @threads.links
+  claim identical(@messages, old @messages) and identical(@policy, old @policy)
+
+  @add_match(found)
+  if not @policy.person_holds.any(hold => hold.may_cover(found) and not hold.covers(found)) {
+    return
+  }
+
+  _ = @doubtful.add(found)
+  for position, hold in @policy.person_holds {
+    invariant every held in old @threads.people { @threads.people.has(held) }
+    invariant every done in 0..position {
+      if @policy.person_holds[done].may_cover(found) {
+        @threads.people.has(HeldPerson { id: found.id, position: done })
+      }
+    }
+
+    if hold.may_cover(found) {
+      _ = @unmatched_people.swap_remove(position)
+      @threads.hold_for_person(found.id, position)
+    }
+  }
+}
+
+// The match is kept, and counts for each person hold that may cover it.
+pub spec fn Archive.remembers(self, found: Match) -> Bool {
+  @matches.has(found) and every hold in @policy.person_holds {
+    if hold.may_cover(found) { counts_for(hold, found, @doubtful) }
   }
 }
 
@@ -231,16 +286,22 @@ pub fn Archive.held_for(self, matter: Matter, files: [HeldFile]) -> List<HeldFil
 
     invariant every done in @matches {
       if not _rest.has(done)
-          and matter.covers(done)
+          and @is_match_for(matter, done)
           and @threads.thread_of(done.id) is some(thread) {
         reached.has(thread)
       }
     }
 
-    if matter.covers(found) and @threads.thread_of(found.id) is some(thread) { reached.add(thread) }
+    if @is_match_for(matter, found) and @threads.thread_of(found.id) is some(thread) {
+      reached.add(thread)
+    }
   }
 
   files.filter(file => reached.has(file.thread))
+}
+
+pub fn Archive.is_match_for(self, matter: Matter, found: Match) -> Bool {
+  matter.covers(found) or (matter.may_cover(found) and @doubtful.has(found))
 }
 
 // A hold covers the message's thread.
@@ -255,7 +316,7 @@ pub spec fn Archive.is_in_its_thread(self, file: HeldFile) -> Bool {
 // The thread has one of the matter's IDs, or a match for one of its person holds.
 pub spec fn Archive.reaches(self, matter: Matter, thread: Id<Thread>) -> Bool {
   (any id in matter.holds { @threads.thread_of(id) == thread }) or any found in @matches {
-    matter.covers(found) and @threads.thread_of(found.id) == thread
+    @is_match_for(matter, found) and @threads.thread_of(found.id) == thread
   }
 }
 
@@ -269,7 +330,7 @@ pub proof fn matters_cover_what_is_protected(archive: Archive, file: HeldFile) {
 // The policy holds this ID, or a person hold covers a match for it, whether present or remembered.
 pub spec fn Archive.has_hold_for(self, id: Str) -> Bool {
   @policy.holds.has(id) or any found in @matches {
-    found.id == id and any hold in @policy.person_holds { hold.covers(found) }
+    found.id == id and any hold in @policy.person_holds { counts_for(hold, found, @doubtful) }
   }
 }
 

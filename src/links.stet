@@ -55,7 +55,7 @@ pub spec fn has_all_recalled(archive: Archive) -> Bool {
 }
 
 spec fn has_matches(archive: Archive, matches: [Match]) -> Bool {
-  every found in matches { archive.matches.has(found) }
+  every found in matches { archive.remembers(found) }
 }
 
 // Adds the links and matches in the file, which needn't exist yet.
@@ -78,7 +78,7 @@ pub fn recall(top: io.Folder, edit archive: Archive) {
   for at, found in saved.matches {
     invariant has_matches(archive, saved.matches[..at])
 
-    archive.add_match(found)
+    archive.add_remembered(found)
   }
 
   for at, ids in saved.threads {

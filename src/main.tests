@@ -913,6 +913,17 @@ test "a match that an older purger cut short still holds its thread" with scenar
   })
 }
 
+test "mail that no run has remembered counts only for the people who are in it" with scenarios {
+  holds = "matter All\nhold person @c\nmatter One\nhold person o'brien@c\n"
+  with_people(holds, ["From: brien@c"], () => {
+    expect_refusal(2, "no message matches these person holds, so nothing can be deleted: o'brien@c")
+
+    write_file("mail/cur/2", "Message-ID: <b@x>\nFrom: o'brien@c\n")
+    expect run_command(list_holds).stdout
+      .ends_with("matter One: 1 held\n  cur/2 <b@x>: direct\ntotal: 2 held\n")
+  })
+}
+
 test "a run that stops remembers no match, and a match is saved just once" with scenarios {
   // The ends of the calendar are dates too.
   date = each("1 Jan 2015 10:00 GMT", "31 Dec 9999 23:59 -1200", "1 Jan 0000 00:00 +1400", "soon")

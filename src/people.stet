@@ -52,6 +52,29 @@ pub fn PersonHold.covers(self, found: Match) -> Bool {
   @includes(found.dates) and found.addresses.any(address => @names(address))
 }
 
+// Returns true if this hold could have matched the message, going by `found` alone. That has only
+// as much of an address as some hold needed, and brien@ matches o'brien@ too.
+pub fn PersonHold.may_cover(self, found: Match) -> Bool {
+  found.addresses.any(address => @may_name(address)) and @includes(found.dates)
+}
+
+// The two addresses could both stand whole around one @.
+fn PersonHold.may_name(self, address: Str) -> Bool {
+  (name, some(domain)) = @address.cut('@') else return false
+  (other_name, some(other_domain)) = address.cut('@') else return false
+  (@is_domain() or ends_whole(name, other_name) or ends_whole(other_name, name))
+    and (begins_whole(domain, other_domain) or begins_whole(other_domain, domain))
+}
+
+fn ends_whole(text: [u8], end: [u8]) -> Bool {
+  text.strip_suffix(end) is some(rest) and not (rest.last() is some(byte) and extends_address(byte))
+}
+
+fn begins_whole(text: [u8], start: [u8]) -> Bool {
+  text.strip_prefix(start) is some(rest)
+    and not (rest.first() is some(byte) and extends_address(byte))
+}
+
 fn PersonHold.is_domain(self) -> Bool { @address.starts_with("@") }
 
 fn PersonHold.names(self, address: Str) -> Bool {

@@ -18,6 +18,10 @@ pub data Matter { name: Text, holds: Set<Text> = Set(), person_holds: List<Perso
 
 pub fn Matter.covers(self, found: Match) -> Bool { @person_holds.any(hold => hold.covers(found)) }
 
+pub fn Matter.may_cover(self, found: Match) -> Bool {
+  @person_holds.any(hold => hold.may_cover(found))
+}
+
 // Returns true if the matter would hold this message even if it had no thread.
 pub fn Matter.holds_directly(self, header: Header) -> Bool {
   @holds.has(header.id) or (header.matched is some(found) and @covers(found))

@@ -267,6 +267,8 @@ pub spec fn adds_what_was_read(before: Archive, after: Archive) -> Bool {
   has_all_mail(after)
     and (every header in before.headers { after.headers.has(header) })
     and after.matches.has_all(before.matches)
+    and after.doubtful == before.doubtful
+    and identical(after.policy, before.policy)
     and every id: Id<Message> {
       if after.messages.get(id) is some(message) {
         before.messages.get(id) == message or was_read(message)
