@@ -872,7 +872,7 @@ test "narrowing a hold to one person keeps that person's thread" with scenarios 
   headers: List<Text> = [
     "{new_year}\nFrom: {person}@client.example",
     "{new_year}\nIn-Reply-To: <a@x>",
-    "{new_year}\nFrom: bob@client.example",
+    "{new_year}\nFrom: {each("bob", "d'brien", "rené", "bob=list")}@client.example",
     "{new_year}\nIn-Reply-To: <c@x>",
   ]
   stdout = """

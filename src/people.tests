@@ -15,6 +15,9 @@ test found_in {
   "xa@a@a", "a@a"                                     => ["a@a"]
   "Carl@c.example, jo.b@c.example", "@c.example"      => ["carl@c.example", "jo.b@c.example"]
   `"Ann Smith"@c.example`, "@c.example"               => ["@c.example"]
+  "O'Brien@c.example,<josé@c.example>", "@c.example"  => ["josé@c.example", "o'brien@c.example"]
+  "'ann=list@c.example'", "@c.example"                => ["ann=list@c.example"]
+  "bob@d.example/ann@c.example", "@c.example"         => ["ann@c.example"]
   "a@mail.c.example a@c.example.org", "@c.example"    => []
 }
 
@@ -49,7 +52,7 @@ test "an address is found just where it stands whole" (pieces: List<Piece>) {
   for (address, is_there) in [("a@b", has_address), ("@b", has_domain)] {
     expect found_in(text, address).is_empty() != is_there
     found = find_match([hold_on("@b"), hold_on(each("a@b", "c@d"))], "id", text, none)
-    expect (found is some(kept) and hold_on(address).covers(kept)) == is_there
+    expect (found is some(kept) and hold_on(address).may_cover(kept)) == is_there
   }
 }
 
