@@ -108,6 +108,18 @@ test "a file from before there were matches opens, and is written back as it was
   expect io.read(path).size == contents.size and not io.read(path).contains("matches")
 }
 
+test "a word that was cut short, and remembered undecoded, still joins its thread" {
+  word = "=?utf-8?q?=3Ca=40x=3E?"
+  var earlier = archive_with([], [Header { id: "b@x", links: [word] }])
+  earlier.add_match(Match { id: "=?utf-8?b?PGNAeD4", addresses: ["ann@x"], dates: none })
+  save(open_top(), earlier)
+  expect covers(recalled([each("a@x", word)]), "b@x")
+
+  var later = archive_for(PersonHold { spelling: "ann@x", address: "ann@x" })
+  recall(open_top(), edit later)
+  expect covers(later, "c@x")
+}
+
 // Pieces of an address, and of what may be next to one.
 table Piece | text: Str | suits_domain: Bool {
   letter    | "a"       | true

@@ -326,6 +326,7 @@ test "an audit line whose IDs were logged undecoded still joins its thread" with
     ("middle@x", "=?utf-8?b?PGZpcnN0QHg+?="),
     ("middle@x", "fi?==?utf-8?q?rst@x"),  // The field was =?utf-8?q?<fi?= =?utf-8?q?rst@x>?=
     ("=?utf-8?q?=3Cmiddle=40x=3E?=", "first@x"),
+    ("middle@x", "=?utf-8?q?=3Cfirst=40x=3E_=3Cb=40"),
   )
   headers = [
     "Message-ID: <first@x>",
@@ -703,6 +704,34 @@ test "a stray line doesn't hide the date above it" with scenarios {
     """
   hold = "hold person ann@client.example from 2015-03-01 to 2015-03-31"
   with_people(hold, headers.map(header => header[..]), () => {
+    expect run_command(dry_run) == CommandResult { stdout }
+  })
+}
+
+test "an encoded word that's cut short is read as far as it goes" with scenarios {
+  headers: List<Text> = [
+    new_year,
+    "{new_year}\nReferences: =?utf-8?q?=3Ca=40x=3E_=3Cb=40",
+    "{new_year}\nReferences: =?utf-8?b?PGFAeD4gPGJA",
+    "{new_year}\nIn-Reply-To: =?utf-8?q?=3Ca=40x=3E?",
+    "{new_year}\nTo: =?utf-8?q?ann=40client.example=2C_bob=40",
+    "{new_year}\nFrom: ann@client.example",
+    "{new_year}\nReferences: =?utf-8?q?=3Cz=40x=3E_=3Cy=4\n"
+      + "To: =?utf-8?q?joann=40client.example=2C_bob=40",
+  ]
+  on_a = "expired, but the hold on <a@x> covers its thread"
+  stdout = """
+    keep cur/1 <a@x>: {on_a}
+    keep cur/2 <b@x>: {on_a}
+    keep cur/3 <c@x>: {on_a}
+    keep cur/4 <d@x>: {on_a}
+    keep cur/5 <e@x>: {on_ann}
+    keep cur/6 <f@x>: {on_ann}
+    delete cur/7 <g@x>: dated 2015-01-01, {too_old}
+    {summary("would delete", 1, 6, 0)}
+    """
+  holds = "hold <a@x>\nhold person ann@client.example"
+  with_people(holds, headers.map(header => header[..]), () => {
     expect run_command(dry_run) == CommandResult { stdout }
   })
 }
