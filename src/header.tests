@@ -457,3 +457,49 @@ test "a line that could alter a date with a zone doesn't displace it" {
   span = contents_of("Date: {date}\n{line}\n").2 else panic("no date was read")
   expect span.earliest <= seventh_at(10h).seconds() <= span.latest
 }
+
+// Returns as much of a text as the first `size` bytes of its encoded words carry.
+fn carried(text: Str, styles: Styles, size: Int) -> Str {
+  var done = 0, count = 0
+  while done < text.size {
+    style = styles[count % styles.size]
+    for more in 1..=min(style.size, text.size - done) {
+      // Less its padding and its end, this is how far the word has to go to carry one more byte.
+      needed = spell(text[..done + more], styles).trim_suffix("?=").trim_end_chars("=")
+      if needed.size > size { return text[..done + more - 1] }
+    }
+
+    done += style.size
+    count += 1
+  }
+
+  text
+}
+
+table Sequel | text: Str {
+  nothing    | ""
+  plain      | " <next@x>, next@d.example"
+  stray      | "\n>From next@x Tue Mar 31 22:00:00 2015"
+  word       | " =?utf-8?q?next?="
+}
+
+test "wherever encoded words are cut, they name all that the same cut would if plain" (
+  styles: Styles,
+  sequel: Sequel,
+  place: u16,
+) {
+  (field, text) =
+    each(("References", "<a@x> <b@x.example> <c@x>"), ("To", "bob@c.example, Eve <eve@c.example>"))
+  words = spell(text, styles)
+  size = Int(place) % (words.size + 1)
+  plain = carried(text, styles, size)
+  if not plain.has('@') { return }  // A lone word is an ID only if nothing follows it.
+
+  // Whole words may go on in the next word, so then there's no cut to see.
+  cut = words[..size].trim_end()
+  if sequel is :word and cut.ends_with("?=") { return }
+
+  (ids, addresses, _) = contents_of("{field}: {plain}{sequel.text}\n")
+  (cut_ids, cut_addresses, _) = contents_of("{field}: {cut}{sequel.text}\n")
+  expect cut_ids.has_all(ids) and cut_addresses.has_all(addresses)
+}
