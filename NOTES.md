@@ -21,7 +21,7 @@
 12. An address that no hold has matched is never stored.
 13. With `--only`, no message outside FOLDER is deleted, listed or counted.
 14. A dry run with `--only` lists just what the real run with the same FOLDER would delete.
-15. No held message is deleted because of a stray header line or a repeated option.
+15. No held message is deleted because of a stray header line, a word that's cut short or a repeated option.
 16. Narrowing a hold releases no thread that the new line still covers.
 
 ## Other rules
@@ -54,6 +54,9 @@
   Holds, the dry run and the audit log use the decoded ID, so a hold has to name that one.
 - A field with encoded words names all that it would if it were plain. A broken word is read as far as
   it can be, and stops nothing.
+- A word that lacks its end is read as far as it goes, less any part of an escape. It counts both as
+  stopping at a space and as running on, into the next word too, and also as it's written. If an older
+  purger took one for an ID, it's decoded as the audit log or `purger-links` is read.
 - A plain ID counts whatever is encoded beside it. If an ID in angle brackets can be read both as it's
   written and decoded, it links under both readings.
 - An unindented line that isn't a field may be stray, or the rest of the field above. That field's IDs,

@@ -166,7 +166,7 @@ or a file holds, and that an append, a save or a removal did what it reported.
 - That any other line break inside a policy line stops the run, and that a compressed or encrypted
   message does while anything is held.
 - That an ID in MIME encoded words counts as the plain one does, in a header or an old audit line.
-  Tests draw the ways of spelling it.
+  Tests draw the ways of spelling it, and of cutting an encoded ID or address short.
 - That a run judges every message and acts on each verdict, that a dry run lists just what would go,
   and that a hold on an unknown ID or person stops both. Whole runs are compared with a plain model of the spec,
   over several nights, with holds and replies that come after part of a thread has gone, and with

@@ -49,13 +49,24 @@ fn rewrite(value: [u8], replacement: fn([u8], [u8]) -> List<u8>) -> List<u8>? {
 
 // Reads LABEL?FORM?PAYLOAD?= and returns the payload's bytes, and what follows the word.
 fn read_word(text: [u8]) -> (List<u8>, [u8])? {
-  (_, some(after_label)) = text.cut('?') else return none
-  ([form], some(after_form)) = after_label.cut('?') else return none
+  (form, after_form) = try read_head(text)
   (payload, some(after_payload)) = after_form.cut('?') else return none
   rest = try after_payload.strip_prefix("=")
   match form {
-    'b' | 'B' => (decode_payload(:base64, payload), rest)
-    'q' | 'Q' => (decode_payload(:quoted_printable, payload.replace("_", "=20")), rest)
+    :b => (decode_payload(:base64, payload), rest)
+    :q => (decode_payload(:quoted_printable, payload.replace("_", "=20")), rest)
+  }
+}
+
+pub type Form = b | q
+
+// Reads LABEL?FORM? and returns what follows it.
+pub fn read_head(text: [u8]) -> (Form, [u8])? {
+  (_, some(after_label)) = text.cut('?') else return none
+  ([form], some(rest)) = after_label.cut('?') else return none
+  match form {
+    'b' | 'B' => (:b, rest)
+    'q' | 'Q' => (:q, rest)
     else => none
   }
 }

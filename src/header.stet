@@ -2,6 +2,7 @@
 import zone
 import extra/mime
 import ./comments
+import ./cut_words
 import ./damaged_ids
 import ./encoded_words
 import ./opaque
@@ -49,7 +50,7 @@ pub fn from_audit_line(id: Str, links: [Text]) -> Header {
 
 fn ids_behind(logged: Str) -> List<Text> {
   words = if begins_inside_word(logged) { "=?us-ascii?q?<{logged}>?=" } else { logged }
-  decoded_ids(encoded_words.decode(words) else return [])
+  (encoded_words.decode(words).map(text => decoded_ids(text)) else []) + ids_in_cut_words(words)
 }
 
 // Mail programs differ on whether a bare carriage return ends a line. A header that has one is read
@@ -133,11 +134,16 @@ fn address_text(fields: [mime.Field]) -> List<u8> {
 // it. No reading has a run of words half decoded, since part of an address could pass for another.
 fn readings(value: [u8]) -> List<List<u8>> {
   plain = encoded_words.remove(value) else copy value
+  var texts = decodings(value) + cut_words.mend(value).flat_map(mended => decodings(mended))
+  if plain.utf8() is none { texts.push(mime.decode_header_text(plain).into_bytes()) }
+  texts.push(plain)
+  texts
+}
+
+fn decodings(value: [u8]) -> List<List<u8>> {
   var texts = List<List<u8>>()
   if encoded_words.decode(value) is some(text) { texts.push(text) }
   if encoded_words.decode_by_label(value) is some(text) { texts.push(text) }
-  if plain.utf8() is none { texts.push(mime.decode_header_text(plain).into_bytes()) }
-  texts.push(plain)
   texts
 }
 
@@ -149,7 +155,9 @@ fn names_people(field: Str) -> Bool {
 fn ids_in(fields: [mime.Field], name: Str) -> List<Text> {
   fields.filter(field => field.name.equals_no_case_ascii(name)).flat_map(field => {
     ids_in_value(field.unfolded_value())
-      + values_without_strays(field).flat_map(value => ids_before_wrap(value))
+      + values_without_strays(field)
+        .flat_map(value => [value] + cut_words.mend(value))
+        .flat_map(value => ids_before_wrap(value))
   })
 }
 
@@ -160,9 +168,23 @@ fn ids_before_wrap(value: [u8]) -> List<Text> {
   decoded_ids(if last is some(piece) and not piece.has('>') { before } else { text })
 }
 
-// A value with encoded words is read both as it's written and decoded, so that nothing that they
-// decode to can hide or alter a plain ID. The first ID is the one that a message goes by.
+// A word that's cut short may really be plain text, so it only adds to what a value names. The
+// first ID is the one that a message goes by.
 fn ids_in_value(value: [u8]) -> List<Text> {
+  (ids, mended) = (ids_unmended(value), ids_in_cut_words(value))
+  if value.starts_with("=?") { mended + ids } else { ids + mended }
+}
+
+// Returns what a value names once its words are given their ends, or nothing if none lacks one.
+pub fn ids_in_cut_words(value: [u8]) -> List<Text> {
+  cut_words.mend(value).flat_map(mended => {
+    non_ascii_ids(mended) + decoded_ids(encoded_words.decode(mended) else mended)
+  })
+}
+
+// A value with encoded words is read both as it's written and decoded, so that nothing that they
+// decode to can hide or alter a plain ID.
+fn ids_unmended(value: [u8]) -> List<Text> {
   decoded = encoded_words.decode(value) else return plain_ids(value)
   written = ids_beside_words(value)
   revealed = non_ascii_ids(value) + decoded_ids(decoded)

@@ -80,6 +80,14 @@ test links_in {
   "=?utf-8?q?=28?= <a@x> =?utf-8?q?=29?= <b@x>"     => ["a@x", "b@x"]
   "=?utf-8?q?oops <a_b@x> ?="                       => ["a_b@x", "ab@x"]
   "=?utf-8?q?<a_b@x>?="                             => ["a_b@x", "ab@x"]
+  // A word that lacks its end is read as far as it goes, and alters no plain ID after it.
+  "<a@x> =?utf-8?q?=3Cb=40x=3"                      => ["a@x", "b@x"]
+  "=?utf-8?q?=3Ca=40x=3E\n =3Cb=40x=3E"             => ["a@x", "b@x"]
+  "=?utf-8?b?PGFAeD4gPG\n JAeD4"                    => ["a@x", "b@x"]
+  "<c@x> =?utf-8?q?=3Ca=40 =?utf-8?q?x=3E?="        => ["a@x", "c@x"]
+  "=?utf-8?q?=3Ca=40x=3E <b_c=3D@x> d_e@x"          => ["a@x", "b_c=3D@x", "d_e@x"]
+  "=?utf-8?b?PGFAeD4 (from <no@x>) <b@x>"           => ["a@x", "b@x"]
+  "<a@x> =?iso-8859-1?q?=3C=FC=40x=3E"              => ["a@x", "ü@x", "\u{fffd}@x"]
   // Beyond ASCII, both the characters and the bytes count.
   "=?utf-8?q?=3C=C3?= =?utf-8?q?=BC=40x=3E?="       => ["ü@x"]
   "=?iso-8859-1?q?=3C=FC=40x=3E?="                  => ["ü@x", "\u{fffd}@x"]
@@ -89,6 +97,11 @@ test links_in {
 test "a plain ID that looks like an encoded word is still the message's own" {
   expect parsed("Message-ID: <=?utf-8?q?a?=@x>\n")
     == Header { id: "=?utf-8?q?a?=@x", links: ["a@x"] }
+}
+
+test "a message whose own ID is cut short goes by what that decodes to, and links it as written" {
+  expect parsed("Message-ID: =?utf-8?q?=3Ca=40x=3E\n")
+    == Header { id: "a@x", links: ["=?utf-8?q?=3Ca=40x=3E"] }
 }
 
 test date_in {
@@ -338,6 +351,12 @@ test names_ann {
   "To: =?utf-8?q?jo?= =?utf-8?q?ann@c.example?=\n"                    => false
   "To: =?x-made-up?b?am8=?= =?utf-8?q?ann@c?= =?utf-8?q?.example?=\n" => false
   "To: =?utf-8?q?ann@c.example=2Eorg?=\n"                             => false
+  "To: =?utf-8?q?Ann ann@c=2Eexample\n"                               => true
+  "To: =?utf-8?q?Smith, Ann =3Cann=40c.example=3E\n"                  => true
+  "To: =?utf-8?b?YW5uQGMuZXhhbXBsZQ Bob <bob@x>\n"                    => true
+  "To: =?utf-8?q?ann=40c =?utf-8?q?.example?=\n"                      => true
+  "To: =?utf-8?q?jo?= =?utf-8?q?ann=40c.example\n"                    => false
+  "To: =?utf-8?q?Jo jo_ann@c.example\n"                               => false
   "To: ann@c\nCc: .example\n"                                         => false
   "Subject: ann@c.example\nReturn-Path: <ann@c.example>\n"            => false
   "Message-ID: <ann@c.example>\nIn-Reply-To: <ann@c.example>\n"       => false
@@ -400,6 +419,7 @@ table Fragile     | text: Str {
   open_comment    | "References: <c@x> (oops <d@x>"
   folded_id       | "References: <e\n @x>"
   encoded_id      | "References: =?utf-8?q?=3Cf?=\n =?utf-8?q?=40x=3E?="
+  cut_word        | "References: =?utf-8?q?=3Ch=40x=3E_i=40x"
   own_id          | "Message-ID: g@x"
   encoded_address | "To: =?utf-8?q?bo?=\n =?utf-8?q?b=40c.example?="
 }
@@ -502,4 +522,20 @@ test "wherever encoded words are cut, they name all that the same cut would if p
   (ids, addresses, _) = contents_of("{field}: {plain}{sequel.text}\n")
   (cut_ids, cut_addresses, _) = contents_of("{field}: {cut}{sequel.text}\n")
   expect cut_ids.has_all(ids) and cut_addresses.has_all(addresses)
+}
+
+table Scrap | text: Str {
+  start     | "=?"
+  q_head    | "=?utf-8?q?"
+  b_head    | "=?utf-8?b?"
+  mark      | "?"
+  equals    | "="
+  bracket   | "=3C"
+  letter    | "q"
+  space     | " "
+}
+
+test "no scraps of words hide a plain ID" (scraps: List<Scrap>) {
+  links = links_in("<a@x> {scraps.map(scrap => scrap.text).join("")} <b_c@x>")
+  expect links.has("a@x") and links.has("b_c@x")
 }

@@ -79,13 +79,21 @@ pub fn recall(top: io.Folder, edit archive: Archive) {
     invariant has_matches(archive, saved.matches[..at])
 
     archive.add_remembered(found)
+    link_decoded(edit archive, found.id)
   }
 
   for at, ids in saved.threads {
     invariant archive.links_each(saved.threads[..at]) and has_matches(archive, saved.matches)
 
     if ids.first() is some(id) { archive.add_links(Header { id, links: ids }) }
+    for id in ids { link_decoded(edit archive, id) }
   }
+}
+
+// An older purger took an encoded word that was cut short for an ID.
+fn link_decoded(edit archive: Archive, id: Str) {
+  links = header.ids_in_cut_words(id)
+  if not links.is_empty() { archive.add_links(Header { id, links }) }
 }
 
 fn contents_for(saved: Saved) -> Text {

@@ -30,7 +30,7 @@ awk -v count="$count" 'BEGIN {
 {
   printf 'Date: 1 Jan 2015 10:00 GMT\nReferences:\n'
   seq -f ' =?utf-8?q?<absent-%.0f?= =?utf-8?b?QHg+?= =?utf-8?q?=28?= =?utf-8?q?broken =?' 100000
-  printf ' =?utf-8?q?=3C0=40x=3E?=\n\n'
+  printf ' =?utf-8?q?=3C0=40x=3E\n\n'
 } > mail/News/new/long-encoded-header
 
 printf 'Date: 1 Jan 2015 10:00 GMT\n\n' > mail/News/new/long-body
