@@ -566,6 +566,21 @@ test "an audit log is refused in a maildir that hasn't been made yet" with scena
   with_archive(() => expect_audit_refusal("mail --policy policy --audit {log}"))
 }
 
+test "a missing folder for the audit log stops both runs, even if nothing is due" with scenarios {
+  period = each("1 month", "forever")
+  command = "mail --policy policy --audit no/audit"
+  scenarios.run(main, autostart: false, () => {
+    write_file("policy", "category g: {period}\nfolder .: g\n")
+    write_old("cur/1", "old")
+    before = files()
+    stderr = "purger: stopped: \"no/audit\": no such file or folder\n"
+    expect run_command("{command} --dry-run") == CommandResult { exit_code: 1, stderr }
+    expect run_command(command) == CommandResult { exit_code: 1, stderr }
+    expect run_command("{command} --holds") == CommandResult { stdout: "total: 0 held\n" }
+    expect files() == before
+  })
+}
+
 test "a hold isn't lost in a comment that ends in a bare carriage return" with scenarios {
   with_archive(() => {
     write_file("policy", categories + "# Smith v. Jones\rhold <held@x>\n")
