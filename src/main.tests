@@ -581,6 +581,42 @@ test "a missing folder for the audit log stops both runs, even if nothing is due
   })
 }
 
+// Appending to the log is what says whether it can be used.
+test "wherever the audit log is, both runs stop just if it can't be added to" with scenarios {
+  run_as_written()
+  folder = each("logs", "no", "logs/no/such", "mail/no", "policy", "to-logs", "to-nothing", "no/..")
+  path = folder + each("/log", "//./log", "/log/", "/", "/.")
+  is_linked = each(false, true)
+  options = each("", " --only .")
+  scenarios.run(main, autostart: false, () => {
+    write_file("policy", two_periods)
+    write_old(each("cur/1", "Kept/cur/1"), "old")
+    write_file("logs/.keep", "")
+    main_host().run_function(() => {
+      file_details.make_symlink("logs", "to-logs")
+      file_details.make_symlink("nothing", "to-nothing")
+      file_details.make_symlink(system.any_path(path), "alias")
+    })
+
+    log = if is_linked { "alias" } else { path[..] }
+    command = "mail --policy policy --audit {log}{options}"
+    before = files()
+    (dry, real) = (run_command("{command} --dry-run"), run_command(command))
+    is_unchanged = files() == before
+    can_append = main_host().run_function(() => {
+      io.append_lines(system.any_path(log), "\n") catch _ { return false }
+      true
+    })
+
+    if can_append {
+      expect dry.exit_code == 0 and real.exit_code == 0
+    } else {
+      expect dry == real and real.exit_code == 1 and real.stdout == "" and is_unchanged
+      expect real.stderr.contains("\"{log}\"")
+    }
+  })
+}
+
 test "a hold isn't lost in a comment that ends in a bare carriage return" with scenarios {
   with_archive(() => {
     write_file("policy", categories + "# Smith v. Jones\rhold <held@x>\n")
