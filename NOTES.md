@@ -81,6 +81,8 @@
 - An audit log that is a message or `purger-links`, by any name or link, or would be once created, is
   refused with exit 2. Elsewhere in the archive it's allowed. If its path can't be followed far enough
   to tell, as with `missing/../log`, the run stops with exit 1.
+- A missing folder for the audit log is reported after those refusals and a FOLDER with no maildir, but
+  before any mail is read, and so before a hold that matches nothing.
 - A second run on the same archive waits for the first.
 - An address in encoded words has to stand whole once they're decoded. A plain one counts whatever is
   encoded beside it, and even inside a broken word.

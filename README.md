@@ -90,7 +90,9 @@ file is missing, the run takes itself for the first. If it's damaged, or can't b
 run stops and names it.
 
 The audit log may be rotated between runs, once a real run has finished and written `purger-links`.
-It can't be that file, or a message in the archive.
+It can't be that file, or a message in the archive. If its folder is missing, a dry run and a real run both
+stop with exit 1, even when nothing is due. A dry run needs no right to write, so **it can't foresee a
+write being refused,** whether to the audit log, to `purger-links` or to remove a message.
 
 Compressed or encrypted mail isn't opened. One such file stops every run while anything is held.
 
@@ -176,7 +178,7 @@ or a file holds, and that an append, a save or a removal did what it reported.
 - That `purger-links` joins no unrelated threads, makes its IDs known, and grows only with new links
   or matches, apart from its checksum's digits. That cutting it short, or flipping any one bit, stops the run.
 - That an audit log is refused just if it is, or would be, a message or `purger-links`. Tests try each
-  kind of place under each kind of spelling and link.
+  kind of place under each kind of spelling and link. That a missing folder for it stops both runs.
 - That the audit line and the links are on the disk before the removal, and that later runs go on,
   through kills, power cuts and disk errors.
 - That a reply, a held person's mail, a move or a replaced file in the middle of a run is noticed, that a

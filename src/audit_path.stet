@@ -1,7 +1,8 @@
 // Where the audit log mustn't be. A message would be altered by its lines, or deleted along with
-// them, and so would the file of links.
+// them, and so would the file of links. And it can't be made in a folder that's missing.
 import file_details
 import io
+import unix { FileInfo }
 import ./links
 import ./maildir
 
@@ -20,6 +21,16 @@ pub fn check(log: Path, archive: Path, entries: [io.Entry]) {
   if is_taken { fail Reserved {} }
 }
 
+// Fails if the log has no folder to be in. That takes no right to write.
+pub fn check_folder(log: Path) {
+  if io.stat(log) is not none { return }
+  target = file_details.resolve_link(log)
+  if target.display().cut_last('/').1 is some("" | ".") { fail io.error(log, :missing) }
+
+  // The program's limits list the log but not its folder, so that can't be looked up by its name.
+  if FileInfo.open_parent(target, :read) is :failed(reason) { fail io.error(log, reason) }
+}
+
 fn is_reserved(place: Str) -> Bool {
   place == links.file_name or maildir.folder_of(place) is not none
 }
@@ -27,7 +38,8 @@ fn is_reserved(place: Str) -> Bool {
 // Returns where in the archive a missing log would be, or none if it would be outside.
 fn place_once_created(log: Path, archive: Path, entries: [io.Entry]) -> Text? {
   target = file_details.resolve_link(log)  // It may be a symbolic link to nothing.
-  if not io.is_within(target, archive) { return none }
+  is_inside = io.is_within(target, archive) catch error { fail io.error(log, error.reason) }
+  if not is_inside { return none }
 
   names = target.display().split('/').filter(name => not name.is_empty()).map(name => copy name)
   name = try names.last()

@@ -612,8 +612,18 @@ test "wherever the audit log is, both runs stop just if it can't be added to" wi
       expect dry.exit_code == 0 and real.exit_code == 0
     } else {
       expect dry == real and real.exit_code == 1 and real.stdout == "" and is_unchanged
-      expect real.stderr.contains("\"{log}\"")
+      expect real.stderr.contains("\"{system.any_path(log).display()}\"")
     }
+  })
+}
+
+test "a dry run needs no right to write, or to list the audit log's folder" with scenarios {
+  with_archive(() => {
+    expected = run_command(dry_run)
+    write_file("logs/.keep", "")
+    set_mode("logs", each(0o500, 0o100))
+    set_mode("mail", 0o500)
+    expect run_command("mail --policy policy --audit logs/audit --dry-run") == expected
   })
 }
 

@@ -22,7 +22,7 @@ pub fn dry_run(paths: Paths, now: Moment) -> List<Text> {
 
   top = io.Folder.open_to_read(paths.archive)
   _lock = top.lock(shared: true)
-  var mail = Scan.start(top, paths), lines = List<Text>(), tally = Tally {}
+  var mail = Scan.start(top, paths, needs_log: true), lines = List<Text>(), tally = Tally {}
   for id in mail.archive.messages.by_id.ids() {
     invariant mail.paths == paths
 
@@ -41,7 +41,7 @@ pub fn list_holds(paths: Paths) -> List<Text> {
 
   top = io.Folder.open_to_read(paths.archive)
   _lock = top.lock(shared: true)
-  var mail = Scan.start(top, paths)
+  var mail = Scan.start(top, paths, needs_log: false)
   files = mail.held_files()
   report.list_matters(mail.archive, files)
 }
@@ -50,7 +50,7 @@ pub fn list_holds(paths: Paths) -> List<Text> {
 pub fn purge(paths: Paths, now: Moment) -> Tally {
   // No other folder is opened to be changed, and this one is locked before anything is read.
   claim before io.Folder.open_to_edit(path) { path == paths.archive }
-  claim before Scan.start(_, _) { io.Folder.lock(shared: false) returned _ }
+  claim before Scan.start(_, _, _) { io.Folder.lock(shared: false) returned _ }
 
   // Only `delete_if_due` removes files. It's given these paths, this time, and an archive of just
   // the mail that has been read, with the links of what the audit log says earlier runs deleted,
@@ -81,7 +81,7 @@ pub fn purge(paths: Paths, now: Moment) -> Tally {
 
   top = io.Folder.open_to_edit(paths.archive)
   _lock = top.lock()
-  var mail = Scan.start(top, paths), tally = Tally {}
+  var mail = Scan.start(top, paths, needs_log: true), tally = Tally {}
   for id in mail.archive.messages.by_id.ids() {
     invariant mail.paths == paths and is_on_disk(mail.saved)
     invariant has_every_link(mail.archive) and scan.has_only_read_mail(mail.archive)

@@ -50,7 +50,8 @@ pub unique type Scan {
   }
 
 // Fails if anything can't be read, since any message may be the link between a hold and a thread.
-pub fn Scan.start(take top: io.Folder, paths: Paths) -> Scan {
+// With `needs_log`, it also fails if the audit log's folder is missing.
+pub fn Scan.start(take top: io.Folder, paths: Paths, needs_log: Bool) -> Scan {
   claim if succeeds { result.paths == paths and result.saved.is_empty() }
   claim if succeeds {
     has_all_mail(result.archive) and has_only_read_mail(result.archive)
@@ -66,6 +67,7 @@ pub fn Scan.start(take top: io.Folder, paths: Paths) -> Scan {
   }
 
   claim if succeeds { audit_path.check(paths.audit, paths.archive, _) returned _ }
+  claim if succeeds and needs_log { audit_path.check_folder(paths.audit) returned _ }
 
   // The whole tree is read once the watch has begun, and no failure to read it is passed over.
   claim before maildir.list(_) { file_watch.watch_tree(paths.archive) returned _ }
@@ -81,6 +83,7 @@ pub fn Scan.start(take top: io.Folder, paths: Paths) -> Scan {
   entries = maildir.list(top)
   audit_path.check(paths.audit, paths.archive, entries)
   paths.scope.check(entries)
+  if needs_log { audit_path.check_folder(paths.audit) }
   audit.link_deleted(paths.audit, edit archive)
 
   var scan = Scan { paths, top, archive, watch, policy_text }

@@ -53,6 +53,23 @@ rm mail/Linked
 expect_exit 1 "$PROGRAM" mail --policy policy --audit /dev/null
 test -e mail/News/cur/old
 
+# Both runs stop if that record has no folder, though the program's limits don't list the folder.
+ln -s no/log link-outside
+ln -s mail/no/log link-inside
+for log in no/log mail/no/log policy/log no/ link-outside link-inside; do
+  for kind in --dry-run ''; do
+    expect_exit 1 "$PROGRAM" mail --policy policy --audit "$log" $kind
+    expect_text err "\"$log\""
+    test ! -s out
+    test ! -e mail/purger-links
+  done
+done
+
+mkdir logs
+expect_exit 0 "$PROGRAM" mail --policy policy --audit logs/log --dry-run
+test ! -s err
+test ! -e logs/log
+
 # Nor may that record be a message or the links, by any name.
 ln mail/News/cur/held hard-link
 ln -s mail/News/new/log dangling-link
