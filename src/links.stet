@@ -58,7 +58,8 @@ spec fn has_matches(archive: Archive, matches: [Match]) -> Bool {
   every found in matches { archive.remembers(found) }
 }
 
-// Adds the links and matches in the file, which needn't exist yet.
+// Adds the links and matches in the file, which needn't exist yet. An older purger took an encoded
+// word that was cut short for an ID, so each such ID is linked with what it decodes to.
 pub fn recall(top: io.Folder, edit archive: Archive) {
   // Only a missing file is passed over.
   claim if succeeds {
@@ -79,21 +80,16 @@ pub fn recall(top: io.Folder, edit archive: Archive) {
     invariant has_matches(archive, saved.matches[..at])
 
     archive.add_remembered(found)
-    link_decoded(edit archive, found.id)
+    decoded = header.ids_in_cut_words(found.id)
+    if not decoded.is_empty() { archive.add_links(Header { id: found.id, links: decoded }) }
   }
 
   for at, ids in saved.threads {
     invariant archive.links_each(saved.threads[..at]) and has_matches(archive, saved.matches)
 
-    if ids.first() is some(id) { archive.add_links(Header { id, links: ids }) }
-    for id in ids { link_decoded(edit archive, id) }
+    decoded = ids.flat_map(id => header.ids_in_cut_words(id))
+    if ids.first() is some(id) { archive.add_links(Header { id, links: ids + decoded }) }
   }
-}
-
-// An older purger took an encoded word that was cut short for an ID.
-fn link_decoded(edit archive: Archive, id: Str) {
-  links = header.ids_in_cut_words(id)
-  if not links.is_empty() { archive.add_links(Header { id, links }) }
 }
 
 fn contents_for(saved: Saved) -> Text {
