@@ -1,9 +1,7 @@
 # Notes
 
 ## Open questions
-- **Does a byte or so count as `purger-links` growing?** A night with no new links can save the IDs in
-  another order, and the checksum may then have a digit more or fewer. That never adds up. A checksum of
-  fixed width would end it, but older builds would take some such files for damaged.
+None.
 
 ## Rules that must always hold
 1. No message in a thread that contains a held message is ever deleted, whenever that message arrived.
@@ -33,7 +31,8 @@
   of a remembered link, is known. A message with no links leaves no known ID in `purger-links`.
 - A run that stops before it has begun to delete remembers nothing, neither links nor matches.
 - Every real run writes `purger-links` afresh before it deletes anything, so it needs room for a second
-  copy. A night with no new links or matches doesn't make it grow. An empty file is a damaged one.
+  copy. A night with no new links or matches doesn't make it grow, though its checksum's length may vary
+  by a byte or so. An empty file is a damaged one.
 - A message that has been deleted still links its thread. If its audit line has encoded words in place
   of IDs, they're decoded as the log is read. A link that the line lacks, or has only part of, is lost.
 - A message is a regular file in a folder named cur or new, unless its name begins with a dot.

@@ -469,20 +469,25 @@ test "nothing is deleted while the links can't be written" with scenarios {
   })
 }
 
+// This leaves out the checksum's digits, whose number varies with the order of the IDs.
+fn links_size() -> Int { saved_links().trim_end().trim_end_chars(digits).size }
+
+const digits = ascii_set("0123456789")
+
 test "only a real run with new links adds to their file" with scenarios {
   with_archive(() => {
     expect run_command(real_run).exit_code == 0
-    size = saved_links().size
+    size = links_size()
     write_file("mail/News/cur/copy", mail("reply@x", yesterday, "<held@x>"))
     write_file("mail/News/cur/alone", mail("alone@x", long_ago))
     for _ in 0..2 {
-      expect run_command(real_run).exit_code == 0 and saved_links().size == size
+      expect run_command(real_run).exit_code == 0 and links_size() == size
     }
 
     write_file("mail/News/cur/answer", mail("answer@x", yesterday, "<alone@x>"))
     before = files()
     expect run_command(dry_run).exit_code == 0 and files() == before
-    expect run_command(real_run).exit_code == 0 and saved_links().size > size
+    expect run_command(real_run).exit_code == 0 and links_size() > size
   })
 }
 

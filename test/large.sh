@@ -52,11 +52,12 @@ test ! -e mail/News/cur/1
 test ! -e mail/News/new/long-body
 
 # The next night, the held chain has lost its middle, and the audit log has been rotated.
-size=$(wc -c < mail/purger-links)
+links_size() { sed '2s/^[0-9]\{1,10\}$//' mail/purger-links | wc -c; }  # less the checksum's digits
+size=$(links_size)
 rm audit "mail/News/cur/$((count / 2))"
 "$PROGRAM" mail --policy policy --audit audit > out
 grep -q "^deleted 0; kept $((count / 20 + 2)) on hold," out
-test "$(wc -c < mail/purger-links)" -eq "$size"
+test "$(links_size)" -eq "$size"
 
 # A small mailbox beside all that. One of its messages is at the other end of the held chain.
 mkdir -p mail/ann/cur
