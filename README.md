@@ -123,7 +123,9 @@ policy's categories. **Reading those is only tested,** so a link or an address t
   `purger-links`. A later run that reads that file follows those links, even if all the old mail has gone.
 - It has also saved every match for a person hold, old or new, and they read back unchanged.
 - A person hold's dates run from its first day in UTC+14 to its last in UTC-12, and widening them
-  releases no match. That a match still counts once the line's address is changed isn't proved.
+  releases no match.
+- A remembered match holds its thread under each line that's judged able to have made it. That this takes
+  in every line that would have matched the address is only tested.
 
 **The files that `--holds` picks:**
 - They're all those that a chain of links joins to a hold, and none from a thread that no hold reaches.

@@ -101,9 +101,9 @@ spec fn is_within_days(span: Dates, from: Date?, to: Date?) -> Bool {
     })
 }
 
-// A hold still covers all that it did once its dates are widened.
+// A hold still covers all that it did, and may cover all that it might, once its dates are widened.
 pub proof fn widening_releases_nothing(narrow: PersonHold, wide: PersonHold, found: Match) {
-  require narrow.covers(found) and wide.address == narrow.address
+  require wide.address == narrow.address
   require if wide.from is some(day) {
     narrow.from is some(was) and day.day_number() <= was.day_number()
   }
@@ -112,7 +112,8 @@ pub proof fn widening_releases_nothing(narrow: PersonHold, wide: PersonHold, fou
     narrow.to is some(was) and day.day_number() >= was.day_number()
   }
 
-  claim wide.covers(found)
+  claim if narrow.covers(found) { wide.covers(found) }
+  claim if narrow.may_cover(found) { wide.may_cover(found) }
 }
 
 // Returns each address in `text` that stands whole and that this hold names.
