@@ -205,8 +205,6 @@ fn Scan.catch_up(edit self) {
     invariant adds_what_was_read(old @archive, @archive) and has_missed_nothing()
 
     for change in changes {
-      invariant adds_what_was_read(old @archive, @archive) and has_missed_nothing()
-
       path = system.decode_file_name(change.name)
       match change.kind {
         :created | :moved_here | :written | :closed_after_write => @read(path)
