@@ -77,8 +77,8 @@ always tell two addresses apart, and then the mail is kept,** even if the messag
 so if one is the other with more joined on by a character such as `'`, `=` or `é`. A line for
 `o'brien@client.example` keeps what was remembered for `brien@client.example`. Under a domain hold,
 older purgers remembered only what follows such a character. For their matches, that line keeps `d'brien@`
-too, and one for `josé@` keeps `rené@`. It also keeps any quoted name, such as `"Ann Smith"@client.example`,
-whichever purger remembered it.
+too, and one for `josé@` keeps `rené@`. A line for `josé@` also keeps any quoted name, such as
+`"Ann Smith"@client.example`, whichever purger remembered it.
 
 A match stays remembered after its `hold person` line is removed. The mail is released, and putting the
 line back holds all that's left of it again. So a matched address is stored for good.
