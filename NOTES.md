@@ -4,23 +4,22 @@
 None.
 
 ## Rules that must always hold
-1. No message in a thread that contains a held message is ever deleted, whenever that message arrived.
+1. No message in a thread that contains a held message is ever deleted, whenever that message arrived. A
+   message is held if a hold names its ID or a person hold matches it, whether it's present or remembered.
+   A stray header line, a word that's cut short or a repeated option makes no exception.
 2. A message is deleted only when its age exceeds its category's retention period.
 3. Two messages share a thread whenever one names the other in In-Reply-To or References, directly or
    through a chain of such links, and whether the ID is written plainly or in encoded words.
-4. The audit line for every deleted message is written before its file is removed.
-5. A dry run changes nothing, and lists just what a real run would delete.
-6. Mail that has expired and isn't protected by a hold does get deleted, encoded or not.
-7. Once a real run has finished, no hold loses its reach because a message or the audit log goes.
-8. A message's links are on the disk, in `purger-links`, before its file is removed.
-9. No run alters a message that it keeps.
-10. No message is deleted from a thread in which a person hold matches a message, present or remembered.
-11. `--holds` lists exactly the files that holds protect, and changes nothing.
-12. An address that no hold has matched is never stored.
-13. With `--only`, no message outside FOLDER is deleted, listed or counted.
-14. A dry run with `--only` lists just what the real run with the same FOLDER would delete.
-15. No held message is deleted because of a stray header line, a word that's cut short or a repeated option.
-16. Narrowing a hold releases no thread that the new line still covers.
+4. Before a message's file is removed, its audit line is written, and its links are on the disk in
+   `purger-links`.
+5. A dry run changes nothing, and lists just what a real run with the same options would delete.
+6. Mail that has expired and isn't protected by a hold does get deleted.
+7. Once a real run has finished, no hold loses its reach because a message or the audit log goes, and
+   narrowing a hold releases no thread that the new line still covers.
+8. No run alters a message that it keeps.
+9. `--holds` lists exactly the files that holds protect, and changes nothing.
+10. An address that no hold has matched is never stored.
+11. With `--only`, no message outside FOLDER is deleted, listed or counted.
 
 ## Other rules
 - A message's age begins at the latest date in its Date and Received fields. So a sender whose clock
@@ -33,8 +32,6 @@ None.
 - Every real run writes `purger-links` afresh before it deletes anything, so it needs room for a second
   copy. A night with no new links or matches doesn't make it grow, though its checksum's length may vary
   by a byte or so. An empty file is a damaged one.
-- A message that has been deleted still links its thread. If its audit line has encoded words in place
-  of IDs, they're decoded as the log is read. A link that the line lacks, or has only part of, is lost.
 - A message is a regular file in a folder named cur or new, unless its name begins with a dot.
 - A `folder` line covers just that maildir, and not those below it. It comes after its category's line.
 - Each copy of a message follows its own folder's category, and a hold covers every copy.
@@ -48,16 +45,15 @@ None.
   a list of IDs, or has no brackets at all. An ID in a comment counts only if a comment is left open, or
   the field has no well-formed ID.
 - An address in a phrase beside an ID is no link: `<a@x>; from ann@x on Monday` names only a@x.
-- An ID counts when it's in encoded words (RFC 2047), in Message-ID, In-Reply-To or References: in the Q
-  or B form, in either case, under any label that spells ASCII as ASCII, and split over words and lines.
-  Holds, the dry run and the audit log use the decoded ID, so a hold has to name that one.
-- A field with encoded words names all that it would if it were plain. A broken word is read as far as
-  it can be, and stops nothing.
-- A word that lacks its end is read as far as it goes, less any part of an escape. It counts both as
-  stopping at a space and as running on, into the next word too, and also as it's written. If an older
-  purger took one for an ID, it's decoded as the audit log or `purger-links` is read.
-- A plain ID counts whatever is encoded beside it. If an ID in angle brackets can be read both as it's
-  written and decoded, it links under both readings.
+- A field with encoded words (RFC 2047) names every ID and address that it would if it were plain: in the
+  Q or B form, in either case, under any label that spells ASCII as ASCII, and split over words and lines.
+  An address has to stand whole once it's decoded. Holds, the dry run and the audit log use the decoded ID.
+  A plain ID or address counts whatever is encoded beside it, and even inside a broken word. An ID in
+  angle brackets that can be read both as it's written and decoded links under both readings.
+- A broken word is read as far as it goes, less any part of an escape, and stops nothing. One that lacks its
+  end counts as stopping at a space, as running on, into the next word too, and as it's written.
+- If an older purger took an encoded word for an ID, it's decoded as the audit log or `purger-links` is read.
+  A link that an audit line lacks, or has only part of, is lost.
 - An unindented line that isn't a field may be stray, or the rest of the field above. That field's IDs,
   addresses and dates count both with such lines and without. The first piece of a wrapped ID doesn't.
 - A whole date counts whatever unindented lines follow it. One that lacks its time or zone gives way to
@@ -80,11 +76,9 @@ None.
 - An audit log that is a message or `purger-links`, by any name or link, or would be once created, is
   refused with exit 2. Elsewhere in the archive it's allowed. If its path can't be followed far enough
   to tell, as with `missing/../log`, the run stops with exit 1.
-- A missing folder for the audit log is reported after those refusals and a FOLDER with no maildir, but
-  before any mail is read, and so before a hold that matches nothing.
+- A run reports the first of these that it has: a mistake in the policy, an audit log that's refused, a FOLDER
+  with no maildir, a missing folder for the log, a message that can't be read, and a hold that matches nothing.
 - A second run on the same archive waits for the first.
-- An address in encoded words has to stand whole once they're decoded. A plain one counts whatever is
-  encoded beside it, and even inside a broken word.
 - A hold on a domain also matches `@client.example` with nothing before it.
 - A person hold's dates are compared with a message's as they count above. So a date with no zone is
   taken in UTC-12, and a fraction in the range's last second falls outside it.
@@ -102,4 +96,3 @@ None.
   doesn't take in the new mail of `Clients`. A plain file named `cur` or `new` makes no maildir.
 - FOLDER is compared exactly, as a `folder` line's is. So `./ann`, `ann//` and `Ann` don't name `ann`.
 - `--only .` is refused if the archive has no maildir, though a run without `--only` isn't.
-- A FOLDER with no maildir is reported before any mail is read, and so before a hold that matches nothing.
