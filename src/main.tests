@@ -202,17 +202,8 @@ test "a name or an ID can't forge a line or control the terminal" with scenarios
   })
 }
 
-// Runs a scene on an archive whose top folder has an expired message for each of these headers.
-fn with_expired_mail(held: Str, headers: [Str], scene: fn()) {
-  scenarios.run(main, autostart: false, () => {
-    write_file("policy", "category c: 7 years\nfolder .: c\nhold <{held}>\n")
-    for index, header in headers {
-      write_file("mail/cur/{index + 1}", "{header}\nDate: {long_ago}\n\nHello.\n")
-    }
-
-    scene()
-  })
-}
+// Gives each header a date that has expired.
+fn expired(headers: [Str]) -> List<Text> { headers.map(header => "{header}\n{new_year}") }
 
 // Checks that a dry run lists the held messages, the first of which has the hold, and then the
 // rest.
@@ -224,12 +215,10 @@ fn expect_listing(held: [Str], deleted: [Str] = []) {
   }
 
   for index, id in deleted {
-    stdout.add("delete cur/{held.size + index + 1} <{id}>: ")
-    stdout.add("dated 2015-01-01, and category c is kept for 7 years\n")
+    stdout.add("delete cur/{held.size + index + 1} <{id}>: dated 2015-01-01, {too_old}\n")
   }
 
-  stdout.add("would delete {deleted.size}; kept {held.size} on hold, ")
-  stdout.add("0 not expired, 0 with a bad date, 0 with no category\n")
+  stdout.add(summary("would delete", deleted.size, held.size, 0))
   expect run_command(dry_run) == CommandResult { stdout }
 }
 
@@ -240,7 +229,7 @@ test "a hold covers a reply that names its message in encoded words" with scenar
     In-Reply-To: =?utf-8?q?=3CAM0PR07MB4099C1D2E3F4A5B6C7D8E9F0A1B2C3D4E=40AM0PR?=
      =?utf-8?q?07MB4099=2Eeurprd07=2Eprod=2Eoutlook=2Ecom=3E?=
     """
-  with_expired_mail(held, ["Message-ID: <{held}>", reply], () => {
+  with_messages("hold <{held}>", expired(["Message-ID: <{held}>", reply]), () => {
     expect_listing([held, "r@firm.example"])
   })
 }
@@ -253,7 +242,7 @@ test "a field may mix plain and encoded IDs" with scenarios {
     "Message-ID: <r@x.example>\nReferences: <a@x.example> =?ISO-8859-1?B?PGhlbGRAeC4=?=\n\t=?ISO-8859-1?b?ZXhhbXBsZT4=?= <b@x.example>",
     "Message-ID: <other@x.example>\nReferences: =?utf-8?q?=3Cabsent=40x=2Eexample=3E?=",
   ]
-  with_expired_mail("held@x.example", headers, () => {
+  with_messages("hold <held@x.example>", expired(headers), () => {
     held = ["held@x.example", "a@x.example", "b@x.example", "r@x.example"]
     expect_listing(held, deleted: ["other@x.example"])
   })
@@ -265,7 +254,7 @@ test "a message whose own ID is encoded goes by the decoded one" with scenarios 
     "Message-ID: <r@x.example>\nIn-Reply-To: <held@x.example>",
     "Message-ID: =?utf-8?q?=3Cother=40x=2Eexample=3E?=",
   ]
-  with_expired_mail("held@x.example", headers, () => {
+  with_messages("hold <held@x.example>", expired(headers), () => {
     expect_listing(["held@x.example", "r@x.example"], deleted: ["other@x.example"])
     expect run_command(real_run).exit_code == 0
     expect audit_log().contains(`"id":"other@x.example","links":[],`)
@@ -279,7 +268,7 @@ test "an odd or broken encoded word hides no link" with scenarios {
     "Message-ID: <b@x.example>\nReferences: =?utf-8?B?!!!?= <held@x.example> =?utf-8?q?=3",
     "Message-ID: <c@x.example>\nReferences: =?unknown-8bit?Q?<absent@x.example>_<he?=\n =?unknown-8bit?Q?ld@x.example>?=",
   ]
-  with_expired_mail("held@x.example", headers, () => {
+  with_messages("hold <held@x.example>", expired(headers), () => {
     expect_listing(["held@x.example", "a@x.example", "b@x.example", "c@x.example"])
   })
 }
@@ -287,13 +276,13 @@ test "an odd or broken encoded word hides no link" with scenarios {
 test "a hold covers a reply that names its message badly, beside a well-formed ID" with scenarios {
   references = each("<a@x> <held@x", "<held@x <a@x>", "<a@x> (oops <held@x>", "<a@x> held@x")
   headers = ["Message-ID: <held@x>", "Message-ID: <reply@x>\nReferences: {references}"]
-  with_expired_mail("held@x", headers, () => expect_listing(["held@x", "reply@x"]))
+  with_messages("hold <held@x>", expired(headers), () => expect_listing(["held@x", "reply@x"]))
 }
 
 test "a hold covers a reply whose header's lines are broken oddly" with scenarios {
   fields = each("Subject: Re\rIn-Reply-To: <held@x>", "References: <a@x>\n<urn:b@x> <held@x>")
   headers = ["Message-ID: <held@x>", "Message-ID: <reply@x>\n{fields}"]
-  with_expired_mail("held@x", headers, () => expect_listing(["held@x", "reply@x"]))
+  with_messages("hold <held@x>", expired(headers), () => expect_listing(["held@x", "reply@x"]))
 }
 
 test "a deleted message still joins its thread by its encoded links" with scenarios {
@@ -333,7 +322,7 @@ test "an audit line whose IDs were logged undecoded still joins its thread" with
     "Message-ID: <last@x>\nIn-Reply-To: <middle@x>",
     "Message-ID: <other@x>",
   ]
-  with_expired_mail("first@x", headers, () => {
+  with_messages("hold <first@x>", expired(headers), () => {
     write_file(
       "audit",
       `{"event":"delete","time":"2027-01-01T03:00:00.000Z","path":"cur/0",`
@@ -648,27 +637,35 @@ test "mail that can't be read stops the run, since it may be in a held thread" w
 }
 
 test "a hold isn't cut off by a compressed message" with scenarios {
-  with_expired_mail("held@x", ["Message-ID: <held@x>", "Message-ID: <victim@x>"], () => {
-    write_file("mail/cur/link", StoredLink.gzip.bytes())
-    expect_refusal(
-      1,
-      `stopped: "cur/link" is compressed, encrypted or in UTF-16, and may be part of a held thread`,
-    )
-  })
+  with_messages(
+    "hold <held@x>",
+    expired(["Message-ID: <held@x>", "Message-ID: <victim@x>"]),
+    () => {
+      write_file("mail/cur/link", StoredLink.gzip.bytes())
+      expect_refusal(
+        1,
+        `stopped: "cur/link" is compressed, encrypted or in UTF-16, and may be part of a held thread`,
+      )
+    },
+  )
 }
 
 test "however a link is stored, a hold reaches past it, and unheld mail goes" with scenarios {
   link = each(StoredLink.all)
-  with_expired_mail("held@x", ["Message-ID: <held@x>", "Message-ID: <victim@x>"], () => {
-    write_file("mail/cur/link", link.bytes())
-    _ = run_command(real_run)
-    expect files().has("mail/cur/1") and files().has("mail/cur/2")
+  with_messages(
+    "hold <held@x>",
+    expired(["Message-ID: <held@x>", "Message-ID: <victim@x>"]),
+    () => {
+      write_file("mail/cur/link", link.bytes())
+      _ = run_command(real_run)
+      expect files().has("mail/cur/1") and files().has("mail/cur/2")
 
-    write_file("policy", "category c: 7 years\nfolder .: c\n")
-    expect run_command(real_run) == CommandResult {
-      stdout: "deleted 2; kept 0 on hold, 0 not expired, 1 with a bad date, 0 with no category\n",
-    }
-  })
+      write_file("policy", one_year)
+      expect run_command(real_run) == CommandResult {
+        stdout: "deleted 2; kept 0 on hold, 0 not expired, 1 with a bad date, 0 with no category\n",
+      }
+    },
+  )
 }
 
 const one_year = "category general: 1 year\nfolder .: general\n"
@@ -676,14 +673,16 @@ const new_year = "Date: Thu, 1 Jan 2015 10:00:00 +0000"
 const on_ann = "expired, but the hold on ann@client.example covers its thread"
 const too_old = "and category general is kept for 1 year"
 
-// Runs a scene on an archive with these policy lines and headers. The first is cur/1, whose ID is
-// a@x, the second is cur/2, with b@x, and so on.
-fn with_people(holds: Str, headers: [Str], scene: fn()) {
+// Runs a scene on an archive whose top folder is kept for a year, with more lines for its policy
+// and a message for each header. The first is cur/1, the second is cur/2, and so on. Unless they
+// begin with a Message-ID, theirs are a@x, b@x and so on.
+fn with_messages(policy_lines: Str, headers: [Text], scene: fn()) {
   scenarios.run(main, autostart: false, () => {
-    write_file("policy", one_year + holds)
+    write_file("policy", one_year + policy_lines)
     for index, header in headers {
-      id = "{Char(u8('a' + index))}@x"
-      write_file("mail/cur/{index + 1}", "Message-ID: <{id}>\n{header}\n\nbody\n")
+      has_id = header.starts_with("Message-ID:")
+      id_field = if has_id { "" } else { "Message-ID: <{Char(u8('a' + index))}@x>\n" }
+      write_file("mail/cur/{index + 1}", "{id_field}{header}\n\nbody\n")
     }
 
     scene()
@@ -711,13 +710,13 @@ test "a person hold covers the thread of each message that has the address" with
     keep cur/7 <g@x>: {on_ann}
     {summary("would delete", 1, 6, 0)}
     """
-  with_people("hold person ann@client.example", headers.map(header => header[..]), () => {
+  with_messages("hold person ann@client.example", headers, () => {
     expect run_command(dry_run) == CommandResult { stdout }
   })
 }
 
 test "a hold on a domain covers its dates in every zone" with scenarios {
-  headers = [
+  headers: List<Text> = [
     "Date: Sat, 28 Feb 2015 09:59:59 +0000\nFrom: carl@client.example",
     "Date: Sat, 28 Feb 2015 10:00:00 +0000\nFrom: carl@client.example",
     "Date: Wed, 1 Apr 2015 11:59:59 +0000\nFrom: carl@client.example",
@@ -740,7 +739,7 @@ test "a hold on a domain covers its dates in every zone" with scenarios {
     would delete 3; kept 4 on hold, 0 not expired, 1 with a bad date, 0 with no category
 
     """
-  with_people("hold person @client.example from 2015-03-01 to 2015-03-31", headers, () => {
+  with_messages("hold person @client.example from 2015-03-01 to 2015-03-31", headers, () => {
     expect run_command(dry_run) == CommandResult { stdout }
   })
 }
@@ -769,9 +768,7 @@ test "a stray line doesn't hide the date above it" with scenarios {
     {summary("would delete", 4, 2, 1)}
     """
   hold = "hold person ann@client.example from 2015-03-01 to 2015-03-31"
-  with_people(hold, headers.map(header => header[..]), () => {
-    expect run_command(dry_run) == CommandResult { stdout }
-  })
+  with_messages(hold, headers, () => { expect run_command(dry_run) == CommandResult { stdout } })
 }
 
 test "an encoded word that's cut short is read as far as it goes" with scenarios {
@@ -797,9 +794,7 @@ test "an encoded word that's cut short is read as far as it goes" with scenarios
     {summary("would delete", 1, 6, 0)}
     """
   holds = "hold <a@x>\nhold person ann@client.example"
-  with_people(holds, headers.map(header => header[..]), () => {
-    expect run_command(dry_run) == CommandResult { stdout }
-  })
+  with_messages(holds, headers, () => { expect run_command(dry_run) == CommandResult { stdout } })
 }
 
 test "a dry run names a held ID, or else the first person hold on the thread" with scenarios {
@@ -808,7 +803,7 @@ test "a dry run names a held ID, or else the first person hold on the thread" wi
     ("hold person EVE@x\nhold person ann@x", "EVE@x"),
     ("hold person ann@x\nhold <b@x>", "<b@x>"),
   )
-  with_people(holds, ["{new_year}\nTo: ann@x", "To: eve@x\nIn-Reply-To: <a@x>"], () => {
+  with_messages(holds, ["{new_year}\nTo: ann@x", "To: eve@x\nIn-Reply-To: <a@x>"], () => {
     expect run_command(dry_run).stdout.lines()[0]
       == "keep cur/1 <a@x>: expired, but the hold on {named} covers its thread"
   })
@@ -818,7 +813,7 @@ test "a person hold that matches nothing stops the run" with scenarios {
   hold = each("anne@client.example", "ann@client.example from 2051-01-01")
   holds = "hold person ann@client.example\nhold person {hold}\n"
   problem = "no message matches these person holds, so nothing can be deleted: {hold}"
-  with_people(holds, ["{new_year}\nFrom: ann@client.example", new_year], () => {
+  with_messages(holds, ["{new_year}\nFrom: ann@client.example", new_year], () => {
     expect_refusal(2, problem)
 
     write_file("policy", one_year + holds + "hold <typo@x>")
@@ -830,7 +825,7 @@ test "a person hold that matches nothing stops the run" with scenarios {
 }
 
 test "a compressed message stops the run while a person is held" with scenarios {
-  with_people("hold person ann@x", ["To: ann@x", new_year], () => {
+  with_messages("hold person ann@x", ["To: ann@x", new_year], () => {
     write_file("mail/cur/link", StoredLink.gzip.bytes())
     expect_refusal(
       1,
@@ -841,7 +836,7 @@ test "a compressed message stops the run while a person is held" with scenarios 
 
 test "a mistake in a person hold is reported with its line" with scenarios {
   hold = "hold person ann@client.example from 2015-01-01 to 2015-02-30"
-  with_people(hold, ["{new_year}\nFrom: ann@client.example"], () => {
+  with_messages(hold, ["{new_year}\nFrom: ann@client.example"], () => {
     expect_refusal(2, "policy line 3: expected a date that exists, such as 2015-03-31")
   })
 }
@@ -884,7 +879,7 @@ test "--holds lists what each matter holds, and changes nothing" with scenarios 
     would delete 1; kept 3 on hold, 1 not expired, 0 with a bad date, 1 with no category
 
     """
-  with_people(holds, [], () => {
+  with_messages(holds, [], () => {
     write_file("mail/Deeds/cur/1", "From: ann@client.example\n" + mail("a@x", long_ago))
     write_file("mail/Misc/cur/2", "From: eve@tax.example\n" + mail("b@x", long_ago, "<a@x>"))
     write_file("mail/cur/3", "In-Reply-To: <b@x>\n" + mail("c@x", long_ago))
@@ -899,7 +894,7 @@ test "--holds lists what each matter holds, and changes nothing" with scenarios 
 }
 
 test "with no holds, --holds has no matter to list" with scenarios {
-  with_people("", [new_year], () => {
+  with_messages("", [new_year], () => {
     expect run_command(list_holds) == CommandResult { stdout: "total: 0 held\n" }
   })
 }
@@ -916,16 +911,12 @@ fn with_ann_remembered(scene: fn()) {
     "{new_year}\nFrom: eve@tax.example",
     "{new_year}\nFrom: bob@firm.example",
   ]
-  with_people(
-    ann_in_january + "hold person eve@tax.example",
-    headers.map(header => header[..]),
-    () => {
-      expect run_command(real_run) == CommandResult { stdout: summary("deleted", 1, 3, 0) }
-      write_file("audit", "")
-      write_file("mail/cur/1", "Message-ID: <z@x>\n{new_year}\nFrom: bob@firm.example\n\nbody\n")
-      scene()
-    },
-  )
+  with_messages(ann_in_january + "hold person eve@tax.example", headers, () => {
+    expect run_command(real_run) == CommandResult { stdout: summary("deleted", 1, 3, 0) }
+    write_file("audit", "")
+    write_file("mail/cur/1", "Message-ID: <z@x>\n{new_year}\nFrom: bob@firm.example\n\nbody\n")
+    scene()
+  })
 }
 
 test "a thread stays held after its matching message goes" with scenarios {
@@ -975,7 +966,7 @@ test "narrowing a hold to one person keeps that person's thread" with scenarios 
     delete cur/4 <d@x>: dated 2015-01-01, {too_old}
     {summary("would delete", 1, 1, 0)}
     """
-  with_people("hold person @client.example", headers.map(header => header[..]), () => {
+  with_messages("hold person @client.example", headers, () => {
     expect run_command(real_run) == CommandResult { stdout: summary("deleted", 0, 4, 0) }
     for path in ["mail/cur/1", "mail/cur/3"] { scenarios.remove_file(path) }
     write_file("policy", one_year + "hold person {person}@client.example")
@@ -992,7 +983,7 @@ test "a match that an older purger cut short still holds its thread" with scenar
     + `{"id":"gone3@x","addresses":["list@client.example"]},`
     + `{"id":"gone4@x","addresses":["bob@client.example"]}]}`
     + "\n3748479051\n"
-  with_people("hold person {person}@client.example", [], () => {
+  with_messages("hold person {person}@client.example", [], () => {
     write_file(links_file, remembered)
     for at in 1..=4 {
       write_file("mail/cur/{at}", mail("{at}@x", long_ago, "<gone{at}@x>"))
@@ -1010,7 +1001,7 @@ test "a match that an older purger cut short still holds its thread" with scenar
 
 test "mail that no run has remembered counts only for the people who are in it" with scenarios {
   holds = "matter All\nhold person @c\nmatter One\nhold person o'brien@c\n"
-  with_people(holds, ["From: brien@c"], () => {
+  with_messages(holds, ["From: brien@c"], () => {
     expect_refusal(2, "no message matches these person holds, so nothing can be deleted: o'brien@c")
 
     write_file("mail/cur/2", "Message-ID: <b@x>\nFrom: o'brien@c\n")
@@ -1022,7 +1013,7 @@ test "mail that no run has remembered counts only for the people who are in it" 
 test "a run that stops remembers no match, and a match is saved just once" with scenarios {
   // The ends of the calendar are dates too.
   date = each("1 Jan 2015 10:00 GMT", "31 Dec 9999 23:59 -1200", "1 Jan 0000 00:00 +1400", "soon")
-  with_people("hold person ann@x\nhold <typo@x>", ["Date: {date}\nTo: ann@x"], () => {
+  with_messages("hold person ann@x\nhold <typo@x>", ["Date: {date}\nTo: ann@x"], () => {
     expect run_command(real_run).exit_code == 2 and not files().has(links_file)
 
     write_file("policy", one_year + "hold person ann@x")
@@ -1097,7 +1088,7 @@ test "--only lists, deletes and counts just one mailbox" with scenarios {
 test "only a slash makes a level for --only" with scenarios {
   stdout =
     "delete .Clients/cur/2 <b@x>: dated 2015-01-01, {too_old}\n" + summary("would delete", 1, 0, 0)
-  with_people("folder .Clients: general\nfolder .Clients.Smith: general", [new_year], () => {
+  with_messages("folder .Clients: general\nfolder .Clients.Smith: general", [new_year], () => {
     write_file("mail/.Clients/cur/2", mail("b@x", long_ago))
     write_file("mail/.Clients.Smith/cur/3", mail("c@x", long_ago))
     expect run_command("{dry_run} --only .Clients") == CommandResult { stdout }
@@ -1112,7 +1103,7 @@ test "--only may name a folder that isn't a maildir itself" with scenarios {
     delete staff/bob/cur/3 <c@x>: dated 2015-01-01, {too_old}
     {summary("would delete", 1, 2, 0)}
     """
-  with_people(lines, [], () => {
+  with_messages(lines, [], () => {
     write_file("mail/staff/ann/cur/1", mail("a@x", long_ago))
     write_file("mail/staff/ann/cur/2", mail("b@x", long_ago, "<a@x>"))
     write_file("mail/staff/bob/cur/3", mail("c@x", long_ago))
@@ -1146,7 +1137,7 @@ test "--only is refused for a folder with no maildir" with scenarios {
 }
 
 test "an archive with no maildir is refused only with --only" with scenarios {
-  with_people("", [], () => {
+  with_messages("", [], () => {
     write_file("mail/index", "")
     expect_no_maildir(".")
     expect run_command(real_run) == CommandResult { stdout: summary("deleted", 0, 0, 0) }
@@ -1170,7 +1161,7 @@ test "--only is refused twice over, or with --holds" with scenarios {
 }
 
 test "a second --policy is refused, since it would drop the first one's holds" with scenarios {
-  with_people("", [new_year], () => {
+  with_messages("", [new_year], () => {
     write_file("holds", "hold <a@x>\n")
     before = files()
     result = run_command("mail --policy holds --policy policy --audit audit")
@@ -1249,7 +1240,7 @@ test "mail that can't be read in another mailbox stops a run with --only" with s
 }
 
 test "--only goes by a message's maildir, and not by its path" with scenarios {
-  with_people("folder Clients: general\nfolder Clients/new: general", [], () => {
+  with_messages("folder Clients: general\nfolder Clients/new: general", [], () => {
     write_file("mail/Clients/new/1", mail("a@x", long_ago))
     write_file("mail/Clients/new/cur/2", mail("b@x", long_ago))
     expect run_command("{real_run} --only Clients/new")
