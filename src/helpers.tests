@@ -13,9 +13,10 @@ pub const categories = """
 
   """
 
-// `references` is the value of that field, such as "<a@x> <b@x>".
-pub fn mail(id: Str, date: Str, references: Str = "") -> Text {
-  "Message-ID: <{id}>\nDate: {date}\nReferences: {references}\n\nHello.\n"
+// `references` and `in_reply_to` are the values of those fields, such as "<a@x> <b@x>".
+pub fn mail(id: Str, date: Str, references: Str = "", in_reply_to: Str? = none) -> Text {
+  reply_field = in_reply_to.map(value => "In-Reply-To: {value}\n") else ""
+  "Message-ID: <{id}>\nDate: {date}\nReferences: {references}\n{reply_field}\nHello.\n"
 }
 
 // The ways in which a mail library may write one encoded word (RFC 2047).

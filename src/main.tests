@@ -337,12 +337,6 @@ test "an audit line whose IDs were logged undecoded still joins its thread" with
 const two_periods = "category c: 7 years\ncategory k: forever\nfolder .: c\nfolder Kept: k\n"
 const one_period = "category c: 7 years\nfolder .: c\nfolder Kept: c\n"
 
-// Writes an old message from x.example, which may answer another by In-Reply-To alone.
-fn write_old(path: Str, name: Str, answers: Str? = none) {
-  link = answers.map(parent => "In-Reply-To: <{parent}@x.example>\n") else ""
-  write_file("mail/{path}", "Message-ID: <{name}@x.example>\nDate: {long_ago}\n{link}\nHello.\n")
-}
-
 fn summary(verb: Str, deleted: Int, held: Int, not_expired: Int) -> Text {
   "{verb} {deleted}; kept {held} on hold, {not_expired} not expired, "
     + "0 with a bad date, 0 with no category\n"
@@ -353,27 +347,27 @@ test "a hold reaches across deleted mail after the audit log is rotated" with sc
     write_file("policy", two_periods)
     write_file(
       "audit",
-      `{"event":"delete","time":"2022-01-07T03:00:00.120Z","path":"cur/0","id":"b@x.example",`
-        + `"links":["a@x.example"],"date":"2015-01-01T10:00:00.000Z","category":"c",`
+      `{"event":"delete","time":"2022-01-07T03:00:00.120Z","path":"cur/0","id":"b@x",`
+        + `"links":["a@x"],"date":"2015-01-01T10:00:00.000Z","category":"c",`
         + `"retention":"7 years"}`
         + "\n",
     )
-    write_old("Kept/cur/1", "first")
-    write_old("cur/2", "middle", answers: "first")
-    write_old("Kept/cur/3", "last", answers: "middle")
-    write_old("Kept/cur/4", "a")
-    write_old("Kept/cur/5", "c", answers: "b")
-    write_old("Kept/cur/6", "other")
+    write_file("mail/Kept/cur/1", mail("first@x", long_ago))
+    write_file("mail/cur/2", mail("middle@x", long_ago, in_reply_to: "<first@x>"))
+    write_file("mail/Kept/cur/3", mail("last@x", long_ago, in_reply_to: "<middle@x>"))
+    write_file("mail/Kept/cur/4", mail("a@x", long_ago))
+    write_file("mail/Kept/cur/5", mail("c@x", long_ago, in_reply_to: "<b@x>"))
+    write_file("mail/Kept/cur/6", mail("other@x", long_ago))
     expect run_command(real_run) == CommandResult { stdout: summary("deleted", 1, 0, 5) }
 
     write_file("audit", "")
-    write_file("policy", one_period + "hold <first@x.example>\nhold <a@x.example>\n")
+    write_file("policy", one_period + "hold <first@x>\nhold <a@x>\n")
     stdout = """
-      keep Kept/cur/1 <first@x.example>: expired, but the hold on <first@x.example> covers its thread
-      keep Kept/cur/3 <last@x.example>: expired, but the hold on <first@x.example> covers its thread
-      keep Kept/cur/4 <a@x.example>: expired, but the hold on <a@x.example> covers its thread
-      keep Kept/cur/5 <c@x.example>: expired, but the hold on <a@x.example> covers its thread
-      delete Kept/cur/6 <other@x.example>: dated 2015-01-01, and category c is kept for 7 years
+      keep Kept/cur/1 <first@x>: expired, but the hold on <first@x> covers its thread
+      keep Kept/cur/3 <last@x>: expired, but the hold on <first@x> covers its thread
+      keep Kept/cur/4 <a@x>: expired, but the hold on <a@x> covers its thread
+      keep Kept/cur/5 <c@x>: expired, but the hold on <a@x> covers its thread
+      delete Kept/cur/6 <other@x>: dated 2015-01-01, and category c is kept for 7 years
       {summary("would delete", 1, 4, 0)}
       """
     expect run_command(dry_run) == CommandResult { stdout }
@@ -382,24 +376,24 @@ test "a hold reaches across deleted mail after the audit log is rotated" with sc
 
 test "a hold reaches across mail that someone else has replaced" with scenarios {
   scenarios.run(main, autostart: false, () => {
-    write_file("policy", two_periods + "hold <first@x.example>\n")
-    write_old("cur/1", "first")
-    write_old("cur/2", "middle", answers: "first")
-    write_old("cur/3", "last", answers: "middle")
-    write_old("Kept/cur/4", "p")
-    write_old("Kept/cur/5", "q", answers: "p")
+    write_file("policy", two_periods + "hold <first@x>\n")
+    write_file("mail/cur/1", mail("first@x", long_ago))
+    write_file("mail/cur/2", mail("middle@x", long_ago, in_reply_to: "<first@x>"))
+    write_file("mail/cur/3", mail("last@x", long_ago, in_reply_to: "<middle@x>"))
+    write_file("mail/Kept/cur/4", mail("p@x", long_ago))
+    write_file("mail/Kept/cur/5", mail("q@x", long_ago, in_reply_to: "<p@x>"))
     expect run_command(real_run) == CommandResult { stdout: summary("deleted", 0, 3, 2) }
 
-    write_old("cur/2", "other")
-    write_old("Kept/cur/5", "another")
+    write_file("mail/cur/2", mail("other@x", long_ago))
+    write_file("mail/Kept/cur/5", mail("another@x", long_ago))
     expect run_command(real_run) == CommandResult { stdout: summary("deleted", 1, 2, 2) }
 
-    write_file("policy", one_period + "hold <first@x.example>\nhold <q@x.example>\n")
+    write_file("policy", one_period + "hold <first@x>\nhold <q@x>\n")
     stdout = """
-      keep Kept/cur/4 <p@x.example>: expired, but the hold on <q@x.example> covers its thread
-      delete Kept/cur/5 <another@x.example>: dated 2015-01-01, and category c is kept for 7 years
-      keep cur/1 <first@x.example>: expired, but the hold on <first@x.example> covers its thread
-      keep cur/3 <last@x.example>: expired, but the hold on <first@x.example> covers its thread
+      keep Kept/cur/4 <p@x>: expired, but the hold on <q@x> covers its thread
+      delete Kept/cur/5 <another@x>: dated 2015-01-01, and category c is kept for 7 years
+      keep cur/1 <first@x>: expired, but the hold on <first@x> covers its thread
+      keep cur/3 <last@x>: expired, but the hold on <first@x> covers its thread
       {summary("would delete", 1, 3, 0)}
       """
     expect run_command("mail --policy policy --audit new-audit --dry-run")
@@ -407,10 +401,16 @@ test "a hold reaches across mail that someone else has replaced" with scenarios 
   })
 }
 
-// Checks that every kind of run stops with this exit code and message, and changes nothing.
-fn expect_refusal(exit_code: Int, message: Str, command: Str = real_run) {
+// Checks that every kind of run stops with this exit code and message, and changes nothing. With
+// `only`, that's the two kinds that take --only.
+fn expect_refusal(exit_code: Int, message: Str, command: Str = real_run, only: Str? = none) {
   before = files()
-  for line in ["{command} --dry-run", "{command} --holds", command] {
+  lines: List<Text> = match only {
+    none => ["{command} --dry-run", "{command} --holds", command]
+    some(folder) => ["{command} --dry-run --only '{folder}'", "{command} --only '{folder}'"]
+  }
+
+  for line in lines {
     expect run_command(line) == CommandResult { exit_code, stderr: "purger: {message}\n" }
   }
 
@@ -487,10 +487,10 @@ fn expect_audit_refusal(command: Str) {
 test "the audit log can't be a message" with scenarios {
   log = each("mail/Kept/../cur/1", "mail/cur/2", "mail/cur/audit.log")
   scenarios.run(main, autostart: false, () => {
-    write_file("policy", two_periods + "hold <first@x.example>\n")
-    write_old("cur/1", "first")
-    write_old("cur/2", "other")
-    write_old("Kept/cur/3", "p")
+    write_file("policy", two_periods + "hold <first@x>\n")
+    write_file("mail/cur/1", mail("first@x", long_ago))
+    write_file("mail/cur/2", mail("other@x", long_ago))
+    write_file("mail/Kept/cur/3", mail("p@x", long_ago))
     expect_audit_refusal("mail --policy policy --audit {log}")
   })
 }
@@ -541,7 +541,7 @@ test "however it's spelled, the audit log is refused just where it would do harm
   if spelling is :hard_link and not exists { return }
   scenarios.run(main, autostart: false, () => {
     write_file("policy", two_periods)
-    write_old("cur/1", "expired")
+    write_file("mail/cur/1", mail("expired@x", long_ago))
     for folder in ["mail/A/B/new", "mail/tmp", "logs/cur"] { write_file("{folder}/.keep", "") }
     if exists { write_file(place.path, "") }
 
@@ -565,7 +565,7 @@ test "a missing folder for the audit log stops both runs, even if nothing is due
   command = "mail --policy policy --audit no/audit"
   scenarios.run(main, autostart: false, () => {
     write_file("policy", "category g: {period}\nfolder .: g\n")
-    write_old("cur/1", "old")
+    write_file("mail/cur/1", mail("old@x", long_ago))
     before = files()
     stderr = "purger: stopped: \"no/audit\": no such file or folder\n"
     expect run_command("{command} --dry-run") == CommandResult { exit_code: 1, stderr }
@@ -584,7 +584,7 @@ test "wherever the audit log is, both runs stop just if it can't be added to" wi
   options = each("", " --only .")
   scenarios.run(main, autostart: false, () => {
     write_file("policy", two_periods)
-    write_old(each("cur/1", "Kept/cur/1"), "old")
+    write_file(each("mail/cur/1", "mail/Kept/cur/1"), mail("old@x", long_ago))
     write_file("logs/.keep", "")
     main_host().run_function(() => {
       file_details.make_symlink("logs", "to-logs")
@@ -882,7 +882,7 @@ test "--holds lists what each matter holds, and changes nothing" with scenarios 
   with_messages(holds, [], () => {
     write_file("mail/Deeds/cur/1", "From: ann@client.example\n" + mail("a@x", long_ago))
     write_file("mail/Misc/cur/2", "From: eve@tax.example\n" + mail("b@x", long_ago, "<a@x>"))
-    write_file("mail/cur/3", "In-Reply-To: <b@x>\n" + mail("c@x", long_ago))
+    write_file("mail/cur/3", mail("c@x", long_ago, in_reply_to: "<b@x>"))
     write_file("mail/cur/4", "To: ann@client.example\n" + mail("d@x", long_ago))
     write_file("mail/cur/5", mail("e@x", long_ago))
     write_file("mail/cur/6", "From: eve@tax.example\n" + mail("f@x", "1 Jun 2016 10:00 GMT"))
@@ -1112,19 +1112,8 @@ test "--only may name a folder that isn't a maildir itself" with scenarios {
   })
 }
 
-// Like `expect_refusal`, for the two kinds of run that take --only.
-fn expect_only_refused(folder: Str, exit_code: Int, message: Str) {
-  before = files()
-  for command in [dry_run, real_run] {
-    expect run_command("{command} --only '{folder}'")
-      == CommandResult { exit_code, stderr: "purger: {message}\n" }
-  }
-
-  expect files() == before
-}
-
 fn expect_no_maildir(folder: Str) {
-  expect_only_refused(folder, 2, "--only: the archive has no maildir at or below \"{folder}\"")
+  expect_refusal(2, "--only: the archive has no maildir at or below \"{folder}\"", only: folder)
 }
 
 test "--only is refused for a folder with no maildir" with scenarios {
@@ -1147,7 +1136,7 @@ test "an archive with no maildir is refused only with --only" with scenarios {
 test "--only is refused for an empty or absolute path, or one with .." with scenarios {
   folder = each("", "/", "/ann", "..", "bob/../ann")
   problem = "--only takes a path from the archive's top, with no .. in it, and not \"{folder}\""
-  with_mailboxes(() => expect_only_refused(folder, 2, problem))
+  with_mailboxes(() => expect_refusal(2, problem, only: folder))
 }
 
 test "--only is refused twice over, or with --holds" with scenarios {
@@ -1227,14 +1216,14 @@ test "mail that can't be read in another mailbox stops a run with --only" with s
   with_mailboxes(() => {
     write_file("policy", mailboxes + "hold <g@x>")
     write_file("mail/bob/cur/link", StoredLink.gzip.bytes())
-    expect_only_refused(
-      "ann",
+    expect_refusal(
       1,
       `stopped: "bob/cur/link" is compressed, encrypted or in UTF-16, and may be part of a held thread`,
+      only: "ann",
     )
 
     set_mode("mail/bob/cur/link", 0)
-    expect_only_refused("ann", 1, `stopped: "mail/bob/cur/link": access is denied`)
+    expect_refusal(1, `stopped: "mail/bob/cur/link": access is denied`, only: "ann")
     expect_no_maildir("bo")
   })
 }
