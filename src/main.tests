@@ -1744,77 +1744,86 @@ table Pause | days: Int {
   years     | 2600
 }
 
-// What happens before a night's run. The hold may be on an ID that is deleted, absent or unknown.
-data Day { pause: Pause, lifts_holds: Bool, mail: [Letter?; 3], losses: [Loss?; 3], hold: Number? }
+// What happens before a night's run, and how long it is until the next. Holds are lifted before the
+// mail comes, which may bring its own.
+data Day { lifts_id_holds: Bool, mail: [Letter?; 3], losses: [Loss?; 3], pause: Pause }
 
-test "night after night, runs match the model" (first: [Letter; 4], days: [Day; 3]) with scenarios {
+// What the lawyers do to the policy at the end of a day.
+data Amendment {
+  lifts_id_holds: Bool = false,
+  id_hold: Number? = none,  // The ID may be deleted, absent or unknown.
+  // Lines for one matter, which replace its old ones or join them. One that matches nothing is a
+  // mistake.
+  matter: MatterNumber = 0,
+  lines: [PersonLine?; 3] = [none, none, none],
+  replaces_lines: Bool = false,
+  allows_mistakes: Bool = false,
+}
+
+type MatterNumber = Int where 0 <= it < 2
+
+fn Firm.amend(edit self, amendment: Amendment) {
+  if amendment.lifts_id_holds { @holds.clear() }
+  if amendment.id_hold is some(id) { @holds.push(id) }
+  if amendment.replaces_lines { @matters[amendment.matter].clear() }
+  for line in amendment.lines.filter_map(line => line) {
+    if amendment.allows_mistakes or not @matched_by([line]).is_empty() {
+      @matters[amendment.matter].push(line)
+    }
+  }
+}
+
+fn Firm.live_through(edit self, day: Day, amendment: Amendment, only: Folder? = none) {
+  if day.lifts_id_holds { @holds.clear() }
+  for letter in day.mail.filter_map(letter => letter) { @deliver(letter) }
+  for loss in day.losses.filter_map(loss => loss) { @suffer(loss) }
+  @amend(amendment)
+  @check_night(only)
+  @wait(day.pause.days)
+}
+
+test "night after night, runs match the model" (
+  first: [Letter; 4],
+  first_pause: Pause,
+  days: [(Day, Number?); 3],
+) with scenarios {
   scenarios.run(main, autostart: false, () => {
     // Nothing is held on the first night, so that it leaves gaps in the threads.
     var firm = Firm {}
     for letter in first { firm.deliver(Letter { ..letter, is_held: false }) }
     firm.check_night()
+    firm.wait(first_pause.days)
 
-    for day in days {
-      firm.wait(day.pause.days)
-      if day.lifts_holds { firm.holds.clear() }
-      for letter in day.mail.filter_map(letter => letter) { firm.deliver(letter) }
-      for loss in day.losses.filter_map(loss => loss) { firm.suffer(loss) }
-      if day.hold is some(id) { firm.holds.push(id) }
-      firm.check_night()
-    }
+    for (day, id_hold) in days { firm.live_through(day, Amendment { id_hold }) }
   })
 }
 
-// Before a night's run, lines may be added to a matter, which replace its old ones or join them.
-data LegalDay {
-  day: Day,
-  matter: Int where 0 <= it < 2,
-  lines: [PersonLine?; 3],
-  replaces_lines: Bool,
-  allows_mistakes: Bool,
-}
-
-test "with person holds too, runs match the model" (first: [Letter; 4], days: [LegalDay; 4])
+test "with person holds too, runs match the model" (first: [Letter; 4], days: [(Day, Amendment); 4])
     with scenarios {
   scenarios.run(main, autostart: false, () => {
     var firm = Firm { matters: [[], []] }
     for letter in first { firm.deliver(letter) }
-    for legal in days {
-      for letter in legal.day.mail.filter_map(letter => letter) { firm.deliver(letter) }
-      for loss in legal.day.losses.filter_map(loss => loss) { firm.suffer(loss) }
-      if legal.day.lifts_holds { firm.holds.clear() }
-      if legal.replaces_lines { firm.matters[legal.matter].clear() }
-      for line in legal.lines.filter_map(line => line) {
-        if legal.allows_mistakes or not firm.matched_by([line]).is_empty() {
-          firm.matters[legal.matter].push(line)
-        }
-      }
 
-      firm.check_night()
-      firm.wait(legal.day.pause.days)
+    // ID holds come only with the mail and are lifted after it, so person holds often stand alone.
+    for (day, amendment) in days {
+      firm.live_through(
+        Day { ..day, lifts_id_holds: false },
+        Amendment { ..amendment, id_hold: none },
+      )
     }
   })
 }
 
-// A night's run may be for one folder. The line is added if it matches anything.
-data MailboxDay { day: Day, line: PersonLine?, only: Folder? }
-
-test "a folder at a time, runs match the model" (first: [Letter; 4], days: [MailboxDay; 4])
-    with scenarios {
+test "a folder at a time, runs match the model" (
+  first: [Letter; 4],
+  days: [(Day, PersonLine?, Folder?); 4],
+) with scenarios {
   scenarios.run(main, autostart: false, () => {
     var firm = Firm { matters: [[]] }
     for folder in Folder.all { write_file("mail/{folder.path}/new/.keep", "") }
     for letter in first { firm.deliver(letter) }
-    for MailboxDay { day, line, only } in days {
-      if day.lifts_holds { firm.holds.clear() }
-      for letter in day.mail.filter_map(letter => letter) { firm.deliver(letter) }
-      for loss in day.losses.filter_map(loss => loss) { firm.suffer(loss) }
-      if line is some(added) and not firm.matched_by([added]).is_empty() {
-        firm.matters[0].push(added)
-      }
-
-      firm.check_night(only)
-      firm.wait(day.pause.days)
+    for (day, line, only) in days {
+      firm.live_through(day, Amendment { lines: [line, none, none] }, only)
     }
   })
 }
