@@ -1,25 +1,17 @@
 import system { Disks, FakeDisk }
 import unix { FileControl }
-import ./archive { Message }
-import ./header { Header }
-import ./policy { Category, Policy }
+import ./helpers { archive_with, hold_keeping }
 
 with Fs, Disk, FileInfo, FileControl, Disks = FakeDisk.new()
 
-// Returns true if, by the log alone, a hold on `held` covers an expired message whose ID is `id`.
-fn is_covered(id: Str, held: Str) -> Bool {
-  category_by_folder: Map<Text, Category> =
-    Map.of_pairs([(".", Category { name: "all", period: :days(1) })])
-  var archive = Archive.new(Policy { category_by_folder, holds: [held] })
+fn read_log(held: Str) -> Archive {
+  var archive = archive_with([held])
   link_deleted("audit", edit archive)
-
-  header = Header { id, date: Moment.epoch() }
-  added = archive.add(Message { path: "cur/1", folder: ".", header })
-  archive.verdict(added, Clock.now()) == :held(:id(held))
+  archive
 }
 
 test "the log gives back each announced message's ID and links" (messages: [Expired; 3]) {
-  expect not is_covered("a@x", "b@x")
+  expect hold_keeping(read_log("b@x"), "a@x") is none
 
   for expired in messages {
     announce("audit", expired)
@@ -27,6 +19,8 @@ test "the log gives back each announced message's ID and links" (messages: [Expi
   }
 
   for expired in messages {
-    for link in expired.message.header.links { expect is_covered(expired.message.header.id, link) }
+    for link in expired.message.header.links {
+      expect hold_keeping(read_log(link), expired.message.header.id) == some(:id(link))
+    }
   }
 }

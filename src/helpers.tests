@@ -1,5 +1,9 @@
 // What the tests share. Their clock starts on 1 March 2027.
 import codec
+import ./archive { Archive, Hold, Message }
+import ./header { Header }
+import ./people { PersonHold }
+import ./policy { Category, Policy }
 
 pub const long_ago = "1 Jan 2015 10:00 GMT"
 pub const last_year = "1 Jan 2026 10:00 GMT"
@@ -17,6 +21,27 @@ pub const categories = """
 pub fn mail(id: Str, date: Str, references: Str = "", in_reply_to: Str? = none) -> Text {
   reply_field = in_reply_to.map(value => "In-Reply-To: {value}\n") else ""
   "Message-ID: <{id}>\nDate: {date}\nReferences: {references}\n{reply_field}\nHello.\n"
+}
+
+// Returns an archive with these holds and links, and no messages.
+pub fn archive_with(
+  holds: [Text] = [],
+  headers: [Header] = [],
+  person_holds: [PersonHold] = [],
+) -> Archive {
+  category_by_folder: Map<Text, Category> =
+    Map.of_pairs([(".", Category { name: "all", period: :days(1) })])
+  var archive = Archive.new(Policy { category_by_folder, holds, person_holds })
+  for header in headers { archive.add_links(header) }
+  archive
+}
+
+// Returns the hold that would keep an expired message with this ID in such an archive.
+pub fn hold_keeping(take archive: Archive, id: Str) -> Hold? {
+  header = Header { id, date: Moment.epoch() }
+  added = archive.add(Message { path: "cur/1", folder: ".", header })
+  :held(hold) = archive.verdict(added, Clock.now()) else return none
+  hold
 }
 
 // The ways in which a mail library may write one encoded word (RFC 2047).

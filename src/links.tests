@@ -1,8 +1,7 @@
 import system { Disks, FakeDisk }
 import unix { FileControl }
-import ./archive { Message }
+import ./helpers { archive_with, hold_keeping }
 import ./people { PersonHold }
-import ./policy { Category, Policy }
 
 with Fs, Disk, FileInfo, FileControl, Disks = FakeDisk.new()
 
@@ -10,25 +9,10 @@ const path = "mail/purger-links"
 
 fn open_top() -> io.Folder { io.Folder.open_or_create("mail") }
 
-fn archive_with(holds: [Text], headers: [Header]) -> Archive {
-  category_by_folder: Map<Text, Category> =
-    Map.of_pairs([(".", Category { name: "all", period: :days(1) })])
-  var archive = Archive.new(Policy { category_by_folder, holds })
-  for header in headers { archive.add_links(header) }
-  archive
-}
-
-fn recalled(holds: [Text] = []) -> Archive {
-  var archive = archive_with(holds, [])
+fn recalled(holds: [Text] = [], person_holds: [PersonHold] = []) -> Archive {
+  var archive = archive_with(holds, person_holds: person_holds)
   recall(open_top(), edit archive)
   archive
-}
-
-// Returns true if the archive's holds cover an expired message with this ID.
-fn covers(take archive: Archive, id: Str) -> Bool {
-  added =
-    archive.add(Message { path: "cur/1", folder: ".", header: Header { id, date: Moment.epoch() } })
-  archive.verdict(added, Clock.now()) is :held(_)
 }
 
 type Pick = Int where 0 <= it < 6
@@ -38,7 +22,7 @@ test "the file joins just the IDs that were joined" (ids: [Text; 6], pairs: [(Pi
   save(open_top(), archive_with([], headers))
   for held in ids {
     for id in ids {
-      expect covers(recalled([held]), id) == covers(archive_with([held], headers), id)
+      expect hold_keeping(recalled([held]), id) == hold_keeping(archive_with([held], headers), id)
     }
   }
 }
@@ -88,12 +72,12 @@ test "a power cut or a full disk leaves the old links or the new" {
   }
 
   Disk.restart(each(0..10))
-  expect covers(recalled(["a@x"]), "b@x")
-  if was_saved { expect covers(recalled(["c@x"]), "d@x") }
+  expect hold_keeping(recalled(["a@x"]), "b@x") is not none
+  if was_saved { expect hold_keeping(recalled(["c@x"]), "d@x") is not none }
 }
 
 test "any match reads back" (matches: [Match; 2]) {
-  var archive = archive_with([], [])
+  var archive = archive_with()
   for found in matches { archive.add_match(found) }
   save(open_top(), archive)
   expect recalled().matches == Set.of(matches)
@@ -103,7 +87,7 @@ test "a file from before there were matches opens, and is written back as it was
   contents = `{"threads":[["b@x","a@x"]]}` + "\n537743736\n"
   _ = open_top()
   io.save(path, contents)
-  expect covers(recalled(["a@x"]), "b@x")
+  expect hold_keeping(recalled(["a@x"]), "b@x") is not none
   save(open_top(), recalled())
   expect io.read(path).size == contents.size and not io.read(path).contains("matches")
 }
@@ -113,11 +97,10 @@ test "a word that was cut short, and remembered undecoded, still joins its threa
   var earlier = archive_with([], [Header { id: "b@x", links: [word] }])
   earlier.add_match(Match { id: "=?utf-8?b?PGNAeD4", addresses: ["ann@x"], dates: none })
   save(open_top(), earlier)
-  expect covers(recalled([each("a@x", word)]), "b@x")
+  expect hold_keeping(recalled([each("a@x", word)]), "b@x") is not none
 
-  var later = archive_for(PersonHold { spelling: "ann@x", address: "ann@x" })
-  recall(open_top(), edit later)
-  expect covers(later, "c@x")
+  ann = PersonHold { spelling: "ann@x", address: "ann@x" }
+  expect hold_keeping(recalled(person_holds: [ann]), "c@x") is not none
 }
 
 // Pieces of an address, and of what may be next to one.
@@ -148,10 +131,6 @@ fn addresses_matching(name: [Piece], domain: [Piece], message: Str) -> List<Pers
 
 fn text_of(pieces: [Piece]) -> Text { pieces.map(piece => piece.text).join("") }
 
-fn archive_for(hold: PersonHold) -> Archive {
-  Archive.new(Policy { ..archive_with([], []).policy, person_holds: [hold] })
-}
-
 test "a thread stays held under any line that would have matched the address that has gone" (
   name: [Piece?; 4],
   domain: [Piece; 3],
@@ -161,13 +140,13 @@ test "a thread stays held under any line that would have matched the address tha
   message = "Message-ID: <gone@x>\nFrom: {text_of(left)}@{text_of(right)}\n"
   holds = addresses_matching(left, right, message)
   for earlier in holds {
-    var first_night = archive_for(earlier)
+    var first_night = archive_with(person_holds: [earlier])
     first_night.add_links(header.parse(message, "", [earlier]))
     save(open_top(), first_night)
     for later in holds {
-      var next_night = archive_for(later)
-      recall(open_top(), edit next_night)
-      expect next_night.unmatched_people.is_empty() and covers(next_night, "gone@x")
+      next_night = recalled(person_holds: [later])
+      expect next_night.unmatched_people.is_empty()
+      expect hold_keeping(next_night, "gone@x") is not none
     }
   }
 }
