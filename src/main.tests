@@ -6,14 +6,23 @@ import tasks
 import server/scenarios { CommandResult, main_host, read_file, run_command, write_file }
 import ./helpers { StoredLink, Styles, categories, last_year, long_ago, mail, spell, yesterday }
 
-const real_run = "mail --policy policy --audit audit"
-const dry_run = "{real_run} --dry-run"
-const list_holds = "{real_run} --holds"
-const links_file = "mail/purger-links"
+pub const real_run = "mail --policy policy --audit audit"
+pub const dry_run = "{real_run} --dry-run"
+pub const list_holds = "{real_run} --holds"
+pub const links_file = "mail/purger-links"
+
+pub const one_year = "category general: 1 year\nfolder .: general\n"
+pub const two_periods = "category c: 7 years\ncategory k: forever\nfolder .: c\nfolder Kept: k\n"
+pub const new_year = "Date: Thu, 1 Jan 2015 10:00:00 +0000"
+pub const on_ann = "expired, but the hold on ann@client.example covers its thread"
+pub const too_old = "and category general is kept for 1 year"
+
+// Runs a scene on a simulated machine, whose commands run the real main.
+pub fn with_empty_disk(scene: fn()) { scenarios.run(main, autostart: false, scene) }
 
 // Runs a scene on an archive that has a message for each verdict.
-fn with_archive(scene: fn()) {
-  scenarios.run(main, autostart: false, () => {
+pub fn with_archive(scene: fn()) {
+  with_empty_disk(() => {
     write_file("policy", categories + "hold <held@x>\n")
     write_file("mail/Inbox/cur/1", mail("inbox@x", long_ago))
     write_file("mail/Invoices/cur/2", mail("old-invoice@x", long_ago))
@@ -28,14 +37,82 @@ fn with_archive(scene: fn()) {
   })
 }
 
-fn files() -> Map<Text, List<u8>> { main_host().edit_disk(disk => disk.files) }
+// Runs a scene on an archive whose top folder is kept for a year, with more lines for its policy
+// and a message for each header. The first is cur/1, the second is cur/2, and so on. Unless they
+// begin with a Message-ID, theirs are a@x, b@x and so on.
+pub fn with_messages(policy_lines: Str, headers: [Text], scene: fn()) {
+  with_empty_disk(() => {
+    write_file("policy", one_year + policy_lines)
+    for index, header in headers {
+      has_id = header.starts_with("Message-ID:")
+      id_field = if has_id { "" } else { "Message-ID: <{Char(u8('a' + index))}@x>\n" }
+      write_file("mail/cur/{index + 1}", "{id_field}{header}\n\nbody\n")
+    }
 
-fn audit_log() -> Text { read_file("audit") else panic("there is no audit log") }
+    scene()
+  })
+}
 
-fn saved_links() -> Text { read_file(links_file) else "" }
+// Gives each header a date that has expired.
+pub fn expired(headers: [Str]) -> List<Text> { headers.map(header => "{header}\n{new_year}") }
 
-fn set_mode(path: Str, mode: Int) {
+pub const mailboxes = """
+  category general: 1 year
+  category deeds: forever
+  folder ann: general
+  folder ann/.Sent: general
+  folder ann/.Deeds: deeds
+  folder anna: general
+  folder bob: general
+
+  """
+
+// Runs a scene on an archive of four mailboxes. Cy's is empty.
+pub fn with_mailboxes(scene: fn()) {
+  with_empty_disk(() => {
+    write_file("policy", mailboxes)
+    write_file("mail/ann/cur/1", mail("a@x", long_ago))
+    write_file("mail/ann/.Sent/cur/2", mail("b@x", long_ago))
+    write_file("mail/ann/.Deeds/cur/3", mail("c@x", long_ago))
+    write_file("mail/ann/.Misc/cur/4", mail("d@x", long_ago))
+    write_file("mail/ann/new/5", "Message-ID: <e@x>\n\nbody\n")
+    write_file("mail/anna/cur/6", mail("f@x", long_ago))
+    write_file("mail/bob/cur/7", mail("g@x", long_ago))
+    write_file("mail/bob/.Misc/cur/8", mail("h@x", long_ago))
+    write_file("mail/cy/cur/.keep", "")
+    scene()
+  })
+}
+
+pub fn files() -> Map<Text, List<u8>> { main_host().edit_disk(disk => disk.files) }
+
+pub fn audit_log() -> Text { read_file("audit") else panic("there is no audit log") }
+
+pub fn saved_links() -> Text { read_file(links_file) else "" }
+
+pub fn set_mode(path: Str, mode: Int) {
   main_host().run_function(() => file_details.chmod(system.any_path(path), mode))
+}
+
+pub fn summary(verb: Str, deleted: Int, held: Int, not_expired: Int) -> Text {
+  "{verb} {deleted}; kept {held} on hold, {not_expired} not expired, "
+    + "0 with a bad date, 0 with no category\n"
+}
+
+// Checks that every kind of run stops with this exit code and message, and changes nothing. With
+// `only`, that's the two kinds that take --only.
+pub fn expect_refusal(exit_code: Int, message: Str, command: Str = real_run, only: Str? = none) {
+  before = files()
+  lines: List<Text> = match only {
+    none => ["{command} --dry-run", "{command} --holds", command]
+    some(folder) => ["{command} --dry-run --only '{folder}'", "{command} --only '{folder}'"]
+  }
+
+  for line in lines {
+    expect run_command(line) == CommandResult { exit_code, stderr: "purger: {message}\n" }
+  }
+
+  expect files() == before
 }
 
 test "a dry run says what would go and why" with scenarios {
@@ -171,7 +248,7 @@ test "a dry run shows the day in UTC that a date counts as" with scenarios {
     ("Thu, 1 Jan 2015 00:00:00", "2015-01-01"),
     ("{sent}\nReceived: by mx; some time ago", "2015-01-01"),
   )
-  scenarios.run(main, autostart: false, () => {
+  with_empty_disk(() => {
     write_file("policy", "category c: 7 years\nfolder .: c\n")
     write_file("mail/cur/1", mail("a@x.example", date))
     stdout = """
@@ -201,9 +278,6 @@ test "a name or an ID can't forge a line or control the terminal" with scenarios
     expect held.lines().size == 3 and not held.contains("\u{1b}")
   })
 }
-
-// Gives each header a date that has expired.
-fn expired(headers: [Str]) -> List<Text> { headers.map(header => "{header}\n{new_year}") }
 
 // Checks that a dry run lists the held messages, the first of which has the hold, and then the
 // rest.
@@ -287,7 +361,7 @@ test "a hold covers a reply whose header's lines are broken oddly" with scenario
 
 test "a deleted message still joins its thread by its encoded links" with scenarios {
   link = "In-Reply-To: =?utf-8?q?=3Cfirst=40x?=\n =?utf-8?q?=2Eexample=3E?=\n"
-  scenarios.run(main, autostart: false, () => {
+  with_empty_disk(() => {
     write_file("policy", "category c: 7 years\ncategory k: forever\nfolder .: c\nfolder Kept: k\n")
     write_file("mail/Kept/cur/1", mail("first@x.example", long_ago))
     write_file("mail/cur/2", link + mail("middle@x.example", long_ago))
@@ -334,16 +408,10 @@ test "an audit line whose IDs were logged undecoded still joins its thread" with
   })
 }
 
-const two_periods = "category c: 7 years\ncategory k: forever\nfolder .: c\nfolder Kept: k\n"
 const one_period = "category c: 7 years\nfolder .: c\nfolder Kept: c\n"
 
-fn summary(verb: Str, deleted: Int, held: Int, not_expired: Int) -> Text {
-  "{verb} {deleted}; kept {held} on hold, {not_expired} not expired, "
-    + "0 with a bad date, 0 with no category\n"
-}
-
 test "a hold reaches across deleted mail after the audit log is rotated" with scenarios {
-  scenarios.run(main, autostart: false, () => {
+  with_empty_disk(() => {
     write_file("policy", two_periods)
     write_file(
       "audit",
@@ -375,7 +443,7 @@ test "a hold reaches across deleted mail after the audit log is rotated" with sc
 }
 
 test "a hold reaches across mail that someone else has replaced" with scenarios {
-  scenarios.run(main, autostart: false, () => {
+  with_empty_disk(() => {
     write_file("policy", two_periods + "hold <first@x>\n")
     write_file("mail/cur/1", mail("first@x", long_ago))
     write_file("mail/cur/2", mail("middle@x", long_ago, in_reply_to: "<first@x>"))
@@ -399,22 +467,6 @@ test "a hold reaches across mail that someone else has replaced" with scenarios 
     expect run_command("mail --policy policy --audit new-audit --dry-run")
       == CommandResult { stdout }
   })
-}
-
-// Checks that every kind of run stops with this exit code and message, and changes nothing. With
-// `only`, that's the two kinds that take --only.
-fn expect_refusal(exit_code: Int, message: Str, command: Str = real_run, only: Str? = none) {
-  before = files()
-  lines: List<Text> = match only {
-    none => ["{command} --dry-run", "{command} --holds", command]
-    some(folder) => ["{command} --dry-run --only '{folder}'", "{command} --only '{folder}'"]
-  }
-
-  for line in lines {
-    expect run_command(line) == CommandResult { exit_code, stderr: "purger: {message}\n" }
-  }
-
-  expect files() == before
 }
 
 test "a mistake in the policy stops the run" with scenarios {
@@ -486,7 +538,7 @@ fn expect_audit_refusal(command: Str) {
 
 test "the audit log can't be a message" with scenarios {
   log = each("mail/Kept/../cur/1", "mail/cur/2", "mail/cur/audit.log")
-  scenarios.run(main, autostart: false, () => {
+  with_empty_disk(() => {
     write_file("policy", two_periods + "hold <first@x>\n")
     write_file("mail/cur/1", mail("first@x", long_ago))
     write_file("mail/cur/2", mail("other@x", long_ago))
@@ -539,7 +591,7 @@ test "however it's spelled, the audit log is refused just where it would do harm
   run_as_written()
   (place, spelling, exists) = (each(Place.all), each(Spelling.all), each(true, false))
   if spelling is :hard_link and not exists { return }
-  scenarios.run(main, autostart: false, () => {
+  with_empty_disk(() => {
     write_file("policy", two_periods)
     write_file("mail/cur/1", mail("expired@x", long_ago))
     for folder in ["mail/A/B/new", "mail/tmp", "logs/cur"] { write_file("{folder}/.keep", "") }
@@ -563,7 +615,7 @@ test "an audit log is refused in a maildir that hasn't been made yet" with scena
 test "a missing folder for the audit log stops both runs, even if nothing is due" with scenarios {
   period = each("1 month", "forever")
   command = "mail --policy policy --audit no/audit"
-  scenarios.run(main, autostart: false, () => {
+  with_empty_disk(() => {
     write_file("policy", "category g: {period}\nfolder .: g\n")
     write_file("mail/cur/1", mail("old@x", long_ago))
     before = files()
@@ -582,7 +634,7 @@ test "wherever the audit log is, both runs stop just if it can't be added to" wi
   path = folder + each("/log", "//./log", "/log/", "/", "/.")
   is_linked = each(false, true)
   options = each("", " --only .")
-  scenarios.run(main, autostart: false, () => {
+  with_empty_disk(() => {
     write_file("policy", two_periods)
     write_file(each("mail/cur/1", "mail/Kept/cur/1"), mail("old@x", long_ago))
     write_file("logs/.keep", "")
@@ -666,27 +718,6 @@ test "however a link is stored, a hold reaches past it, and unheld mail goes" wi
       }
     },
   )
-}
-
-const one_year = "category general: 1 year\nfolder .: general\n"
-const new_year = "Date: Thu, 1 Jan 2015 10:00:00 +0000"
-const on_ann = "expired, but the hold on ann@client.example covers its thread"
-const too_old = "and category general is kept for 1 year"
-
-// Runs a scene on an archive whose top folder is kept for a year, with more lines for its policy
-// and a message for each header. The first is cur/1, the second is cur/2, and so on. Unless they
-// begin with a Message-ID, theirs are a@x, b@x and so on.
-fn with_messages(policy_lines: Str, headers: [Text], scene: fn()) {
-  scenarios.run(main, autostart: false, () => {
-    write_file("policy", one_year + policy_lines)
-    for index, header in headers {
-      has_id = header.starts_with("Message-ID:")
-      id_field = if has_id { "" } else { "Message-ID: <{Char(u8('a' + index))}@x>\n" }
-      write_file("mail/cur/{index + 1}", "{id_field}{header}\n\nbody\n")
-    }
-
-    scene()
-  })
 }
 
 test "a person hold covers the thread of each message that has the address" with scenarios {
@@ -1026,34 +1057,6 @@ test "a run that stops remembers no match, and a match is saved just once" with 
   })
 }
 
-const mailboxes = """
-  category general: 1 year
-  category deeds: forever
-  folder ann: general
-  folder ann/.Sent: general
-  folder ann/.Deeds: deeds
-  folder anna: general
-  folder bob: general
-
-  """
-
-// Runs a scene on an archive of four mailboxes. Cy's is empty.
-fn with_mailboxes(scene: fn()) {
-  scenarios.run(main, autostart: false, () => {
-    write_file("policy", mailboxes)
-    write_file("mail/ann/cur/1", mail("a@x", long_ago))
-    write_file("mail/ann/.Sent/cur/2", mail("b@x", long_ago))
-    write_file("mail/ann/.Deeds/cur/3", mail("c@x", long_ago))
-    write_file("mail/ann/.Misc/cur/4", mail("d@x", long_ago))
-    write_file("mail/ann/new/5", "Message-ID: <e@x>\n\nbody\n")
-    write_file("mail/anna/cur/6", mail("f@x", long_ago))
-    write_file("mail/bob/cur/7", mail("g@x", long_ago))
-    write_file("mail/bob/.Misc/cur/8", mail("h@x", long_ago))
-    write_file("mail/cy/cur/.keep", "")
-    scene()
-  })
-}
-
 test "--only lists, deletes and counts just one mailbox" with scenarios {
   kept = "kept 0 on hold, 1 not expired, 1 with a bad date, 1 with no category"
   anns = """
@@ -1240,7 +1243,7 @@ test "--only goes by a message's maildir, and not by its path" with scenarios {
 
 test "two mailboxes purged at once act as if one went after the other" with scenarios {
   second = each("{real_run} --only bob", "{dry_run} --only ann", real_run)
-  scenarios.run(main, autostart: false, () => {
+  with_empty_disk(() => {
     write_file("policy", mailboxes)
     write_file("mail/ann/cur/1", mail("a@x", long_ago, "<first@x>"))
     write_file("mail/bob/cur/2", mail("b@x", long_ago, "<second@x>"))
@@ -1289,7 +1292,7 @@ fn is_audit_log_true() -> Bool {
 test "a reply that arrives during a run protects its thread" with scenarios {
   folder = each("Invoices", "Made/Just/Now")
   operation = each(1..=most_file_operations)
-  scenarios.run(main, autostart: false, () => {
+  with_empty_disk(() => {
     reply = mail("late@x", yesterday, "<held@x> <victim@x>")
     (result, was_in_time) =
       run_interrupted(operation, () => write_file("mail/{folder}/new/late", reply))
@@ -1305,7 +1308,7 @@ test "a reply that arrives during a run protects its thread" with scenarios {
 
 test "a reply that arrives in another mailbox during --only protects its thread" with scenarios {
   operation = each(1..=most_file_operations)
-  scenarios.run(main, autostart: false, () => {
+  with_empty_disk(() => {
     reply = mail("late@x", yesterday, "<held@x> <victim@x>")
     (result, was_in_time) = run_interrupted(
       operation,
@@ -1321,7 +1324,7 @@ test "a reply that arrives in another mailbox during --only protects its thread"
 
 test "a held person's mail that arrives during a run protects its thread" with scenarios {
   operation = each(1..=most_file_operations)
-  scenarios.run(main, autostart: false, () => {
+  with_empty_disk(() => {
     write_file("mail/Inbox/cur/first", "To: ann@x\n\n")
     late = "From: ann@x\n" + mail("late@x", yesterday, "<victim@x>")
     (result, was_in_time) = run_interrupted(
@@ -1341,7 +1344,7 @@ test "a held person's mail that arrives during a run protects its thread" with s
 
 test "a compressed reply that arrives during a run stops it" with scenarios {
   operation = each(1..=most_file_operations)
-  scenarios.run(main, autostart: false, () => {
+  with_empty_disk(() => {
     (result, was_in_time) =
       run_interrupted(operation, () => write_file("mail/News/new/late", StoredLink.gzip.bytes()))
     expect is_audit_log_true()
@@ -1351,7 +1354,7 @@ test "a compressed reply that arrives during a run stops it" with scenarios {
 
 test "a hold that is placed during a run protects its thread" with scenarios {
   operation = each(1..=most_file_operations)
-  scenarios.run(main, autostart: false, () => {
+  with_empty_disk(() => {
     (_, was_in_time) =
       run_interrupted(operation, () => write_file("policy", categories + "hold <victim@x>\n"))
     expect is_audit_log_true()
@@ -1363,7 +1366,7 @@ test "a link that is moved during a run isn't missed" with scenarios {
   (from, to): (Path, Path) =
     each(("mail/Old/cur/link", "mail/Invoices/cur/link:2,S"), ("mail/Old", "mail/Archived"))
   operation = each(1..=most_file_operations)
-  scenarios.run(main, autostart: false, () => {
+  with_empty_disk(() => {
     write_file("mail/Old/cur/link", mail("link@x", yesterday, "<held@x> <victim@x>"))
     (result, _) =
       run_interrupted(operation, () => main_host().run_function(() => io.rename(from, to)))
@@ -1373,7 +1376,7 @@ test "a link that is moved during a run isn't missed" with scenarios {
 
 test "a held file that is moved during --holds is listed once" with scenarios {
   operation = each(1..=most_file_operations)
-  scenarios.run(main, autostart: false, () => {
+  with_empty_disk(() => {
     sim.set_max_delay(0ms)  // As in run_interrupted.
     write_file("policy", "hold person ann@x\n")
     write_file("mail/cur/1", "To: ann@x\n" + mail("a@x", yesterday))
@@ -1394,7 +1397,7 @@ test "a held file that is moved during --holds is listed once" with scenarios {
 test "a message that is replaced during a run is judged as it now is" with scenarios {
   replacement = each(mail("young@x", yesterday), mail("victim@x", long_ago, "<held@x>"))
   operation = each(1..=most_file_operations)
-  scenarios.run(main, autostart: false, () => {
+  with_empty_disk(() => {
     (result, was_in_time) = run_interrupted(operation, () => write_file(victim, replacement))
     expect result.exit_code == 0
     if was_in_time {
@@ -1406,7 +1409,7 @@ test "a message that is replaced during a run is judged as it now is" with scena
 test "a message that gains a link during a run stays until that link is saved" with scenarios {
   can_save = each(true, false)
   operation = each(1..=most_file_operations)
-  scenarios.run(main, autostart: false, () => {
+  with_empty_disk(() => {
     (result, was_in_time) = run_interrupted(operation, () => {
       write_file(victim, mail("victim@x", long_ago, "<gained@x>"))
       if not can_save { set_mode("mail", 0o500) }
@@ -1419,7 +1422,7 @@ test "a message that gains a link during a run stays until that link is saved" w
 
 test "a message that is refiled during a run is kept, and isn't counted as deleted" with scenarios {
   operation = each(1..=most_file_operations)
-  scenarios.run(main, autostart: false, () => {
+  with_empty_disk(() => {
     write_file("mail/Inbox/cur/other", mail("other@x", long_ago))
     (result, was_in_time) = run_interrupted(operation, () => {
       if read_file(victim) is none { return }
@@ -1436,7 +1439,7 @@ test "a message that is refiled during a run is kept, and isn't counted as delet
 
 test "a folder that can't be read stops the run, even if it arrives midway" with scenarios {
   operation = each(1..=most_file_operations)
-  scenarios.run(main, autostart: false, () => {
+  with_empty_disk(() => {
     write_file("imported/cur/late", mail("late@x", yesterday, "<held@x> <victim@x>"))
     set_mode("imported/cur", 0)
     (result, was_in_time) = run_interrupted(operation, () => {
@@ -1570,7 +1573,8 @@ fn write_policy(holds: [Int], matters: [List<PersonLine>] = []) {
 test "both kinds of run match a plain model of the spec" (drawn: [Letter?; 10]) with scenarios {
   letters = drawn.filter_map(letter => letter)
   holds: List<Int> = letters.filter(letter => letter.is_held).map(letter => letter.id)
-  scenarios.run(main, autostart: false, files: [("mail/index", "")], () => {
+  with_empty_disk(() => {
+    write_file("mail/index", "")
     write_policy(holds)
     for number, letter in letters { write_file("mail/{letter.path(number)}", letter.contents()) }
 
@@ -1787,7 +1791,7 @@ test "night after night, runs match the model" (
   first_pause: Pause,
   days: [(Day, Number?); 3],
 ) with scenarios {
-  scenarios.run(main, autostart: false, () => {
+  with_empty_disk(() => {
     // Nothing is held on the first night, so that it leaves gaps in the threads.
     var firm = Firm {}
     for letter in first { firm.deliver(Letter { ..letter, is_held: false }) }
@@ -1800,7 +1804,7 @@ test "night after night, runs match the model" (
 
 test "with person holds too, runs match the model" (first: [Letter; 4], days: [(Day, Amendment); 4])
     with scenarios {
-  scenarios.run(main, autostart: false, () => {
+  with_empty_disk(() => {
     var firm = Firm { matters: [[], []] }
     for letter in first { firm.deliver(letter) }
 
@@ -1818,7 +1822,7 @@ test "a folder at a time, runs match the model" (
   first: [Letter; 4],
   days: [(Day, PersonLine?, Folder?); 4],
 ) with scenarios {
-  scenarios.run(main, autostart: false, () => {
+  with_empty_disk(() => {
     var firm = Firm { matters: [[]] }
     for folder in Folder.all { write_file("mail/{folder.path}/new/.keep", "") }
     for letter in first { firm.deliver(letter) }
@@ -1846,7 +1850,7 @@ fn old_letter(id: Number, folder: Folder, parent: Number?) -> Letter {
 test "a late hold and a late reply meet across any gaps in a thread" with scenarios {
   run_as_written()  // The shorter tests above run the same code on damaged input.
   (gaps, held, answered) = (each(0..16), each(0..4), each(0..4))
-  scenarios.run(main, autostart: false, () => {
+  with_empty_disk(() => {
     // Each of four letters answers the one before. Those in `gaps` go on the first night.
     var firm = Firm {}
     for id in 0..4 {
@@ -1872,7 +1876,7 @@ test "a late hold and a late reply meet across any gaps in a thread" with scenar
 test "a late hold reaches across a thread's gaps, whoever made them" with scenarios {
   run_as_written()
   (cause, gaps, held) = (each("purged", "removed", "replaced"), each(1..16), each(0, 3))
-  scenarios.run(main, autostart: false, () => {
+  with_empty_disk(() => {
     var firm = Firm {}
     missing = [0, 1, 2, 3].filter(id => ((gaps >> id) & 1) == 1)
     for id in 0..4 {
