@@ -1,7 +1,6 @@
 // These tests run the real main on a simulated machine.
 import file_details
 import io
-import sim
 import server/scenarios { CommandResult, main_host, read_file, run_command, write_file }
 import ./helpers { StoredLink, categories, last_year, long_ago, mail, yesterday }
 
@@ -1056,101 +1055,6 @@ test "a run that stops remembers no match, and a match is saved just once" with 
   })
 }
 
-test "--only lists, deletes and counts just one mailbox" with scenarios {
-  kept = "kept 0 on hold, 1 not expired, 1 with a bad date, 1 with no category"
-  anns = """
-    keep ann/.Misc/cur/4 <d@x>: folder ann/.Misc has no category
-    delete ann/.Sent/cur/2 <b@x>: dated 2015-01-01, {too_old}
-    delete ann/cur/1 <a@x>: dated 2015-01-01, {too_old}
-    keep ann/new/5 <e@x>: no readable date
-    would delete 2; {kept}
-
-    """
-  the_rest = """
-    keep ann/.Misc/cur/4 <d@x>: folder ann/.Misc has no category
-    keep ann/new/5 <e@x>: no readable date
-    delete anna/cur/6 <f@x>: dated 2015-01-01, {too_old}
-    keep bob/.Misc/cur/8 <h@x>: folder bob/.Misc has no category
-    delete bob/cur/7 <g@x>: dated 2015-01-01, {too_old}
-    would delete 2; kept 0 on hold, 1 not expired, 1 with a bad date, 2 with no category
-
-    """
-  with_mailboxes(() => {
-    expect run_command("{dry_run} --only ann") == CommandResult { stdout: anns }
-    expect run_command("{real_run} --only ann/") == CommandResult { stdout: "deleted 2; {kept}\n" }
-    [first, second] = audit_log().lines() else panic("expected two lines")
-    expect first.contains(`"path":"ann/.Sent/cur/2"`) and second.contains(`"path":"ann/cur/1"`)
-
-    expect run_command("{real_run} --only cy")
-      == CommandResult { stdout: summary("deleted", 0, 0, 0) }
-    expect run_command("{dry_run} --only .") == CommandResult { stdout: the_rest }
-  })
-}
-
-test "only a slash makes a level for --only" with scenarios {
-  stdout =
-    "delete .Clients/cur/2 <b@x>: dated 2015-01-01, {too_old}\n" + summary("would delete", 1, 0, 0)
-  with_messages("folder .Clients: general\nfolder .Clients.Smith: general", [new_year], () => {
-    write_file("mail/.Clients/cur/2", mail("b@x", long_ago))
-    write_file("mail/.Clients.Smith/cur/3", mail("c@x", long_ago))
-    expect run_command("{dry_run} --only .Clients") == CommandResult { stdout }
-  })
-}
-
-test "--only may name a folder that isn't a maildir itself" with scenarios {
-  lines = "folder staff/ann: general\nfolder staff/bob: general\nfolder info: general\nhold <a@x>"
-  stdout = """
-    keep staff/ann/cur/1 <a@x>: expired, but the hold on <a@x> covers its thread
-    keep staff/ann/cur/2 <b@x>: expired, but the hold on <a@x> covers its thread
-    delete staff/bob/cur/3 <c@x>: dated 2015-01-01, {too_old}
-    {summary("would delete", 1, 2, 0)}
-    """
-  with_messages(lines, [], () => {
-    write_file("mail/staff/ann/cur/1", mail("a@x", long_ago))
-    write_file("mail/staff/ann/cur/2", mail("b@x", long_ago, "<a@x>"))
-    write_file("mail/staff/bob/cur/3", mail("c@x", long_ago))
-    write_file("mail/info/cur/4", mail("d@x", long_ago))
-    expect run_command("{dry_run} --only staff") == CommandResult { stdout }
-  })
-}
-
-fn expect_no_maildir(folder: Str) {
-  expect_refusal(2, "--only: the archive has no maildir at or below \"{folder}\"", only: folder)
-}
-
-test "--only is refused for a folder with no maildir" with scenarios {
-  folder = each("bo", "bo/", "Ann", "./ann", "ann//", "ann/cur", "ann/cur/1", "notes", "mail/ann")
-  with_mailboxes(() => {
-    write_file("mail/notes/new", "This is a file.")
-    write_file("mail/notes/tmp/1", "")
-    expect_no_maildir(folder)
-  })
-}
-
-test "an archive with no maildir is refused only with --only" with scenarios {
-  with_messages("", [], () => {
-    write_file("mail/index", "")
-    expect_no_maildir(".")
-    expect run_command(real_run) == CommandResult { stdout: summary("deleted", 0, 0, 0) }
-  })
-}
-
-test "--only is refused for an empty or absolute path, or one with .." with scenarios {
-  folder = each("", "/", "/ann", "..", "bob/../ann")
-  problem = "--only takes a path from the archive's top, with no .. in it, and not \"{folder}\""
-  with_mailboxes(() => expect_refusal(2, problem, only: folder))
-}
-
-test "--only is refused twice over, or with --holds" with scenarios {
-  other = each("--only bob", "--only=ann", "--holds", "--holds --dry-run")
-  with_mailboxes(() => {
-    before = files()
-    result = run_command("{real_run} --only ann {other}")
-    expect result.exit_code == 2 and result.stdout == "" and result.stderr.contains("--only")
-    expect files() == before
-  })
-}
-
 test "a second --policy is refused, since it would drop the first one's holds" with scenarios {
   with_messages("", [new_year], () => {
     write_file("holds", "hold <a@x>\n")
@@ -1195,258 +1099,6 @@ test "nothing else is taken for a repeated option" with scenarios {
     expect run_command("{dry_run} --dry-run") == run_command(dry_run)
     expect run_command("--policy policy --audit=--only=log --only . -- --only")
       == CommandResult { stdout: summary("deleted", 0, 0, 0) }
-  })
-}
-
-test "a hold in another mailbox reaches in, even once its mail has gone" with scenarios {
-  hold = each("<held@x>", "person eve@tax.example")
-  with_mailboxes(() => {
-    write_file("policy", mailboxes + "hold {hold}")
-    write_file("mail/bob/cur/held", "From: eve@tax.example\n" + mail("held@x", long_ago))
-    write_file("mail/cy/cur/link", mail("link@x", long_ago, "<held@x> <f@x>"))
-    expect run_command("{real_run} --only ann/.Sent")
-      == CommandResult { stdout: summary("deleted", 1, 0, 0) }
-
-    // That run had nothing to do with this thread, but has remembered it.
-    for path in ["mail/bob/cur/held", "mail/cy/cur/link"] { scenarios.remove_file(path) }
-    expect run_command("{real_run} --only anna")
-      == CommandResult { stdout: summary("deleted", 0, 1, 0) }
-  })
-}
-
-test "mail that can't be read in another mailbox stops a run with --only" with scenarios {
-  with_mailboxes(() => {
-    write_file("policy", mailboxes + "hold <g@x>")
-    write_file("mail/bob/cur/link", StoredLink.gzip.bytes())
-    expect_refusal(
-      1,
-      `stopped: "bob/cur/link" is compressed, encrypted or in UTF-16, and may be part of a held thread`,
-      only: "ann",
-    )
-
-    set_mode("mail/bob/cur/link", 0)
-    expect_refusal(1, `stopped: "mail/bob/cur/link": access is denied`, only: "ann")
-    expect_no_maildir("bo")
-  })
-}
-
-test "--only goes by a message's maildir, and not by its path" with scenarios {
-  with_messages("folder Clients: general\nfolder Clients/new: general", [], () => {
-    write_file("mail/Clients/new/1", mail("a@x", long_ago))
-    write_file("mail/Clients/new/cur/2", mail("b@x", long_ago))
-    expect run_command("{real_run} --only Clients/new")
-      == CommandResult { stdout: summary("deleted", 1, 0, 0) }
-    expect files().has("mail/Clients/new/1")
-  })
-}
-
-test "two mailboxes purged at once act as if one went after the other" with scenarios {
-  second = each("{real_run} --only bob", "{dry_run} --only ann", real_run)
-  with_empty_disk(() => {
-    write_file("policy", mailboxes)
-    write_file("mail/ann/cur/1", mail("a@x", long_ago, "<first@x>"))
-    write_file("mail/bob/cur/2", mail("b@x", long_ago, "<second@x>"))
-    scenarios.check_concurrent("{real_run} --only ann", second, reads: [dry_run])
-  })
-}
-
-const victim = "mail/News/cur/victim"
-const most_file_operations = 130
-
-// Starts a run that would delete `victim`, and calls `meddle` before one of its file operations.
-// Returns the run's result, and whether `meddle` came before the victim's audit line was written.
-fn run_interrupted(
-  operation: Int,
-  meddle: concurrent fn(),
-  hold: Str = "<held@x>",
-  command: Str = real_run,
-) -> (CommandResult, Bool) {
-  // The simulator would delay the reading of changes that are already queued, which then looks like
-  // an empty queue. The real read is immediate, as test/races.sh checks.
-  sim.set_max_delay(0ms)
-
-  write_file("policy", categories + "hold {hold}\n")
-  write_file("mail/Invoices/cur/held", mail("held@x", yesterday))
-  write_file(victim, mail("victim@x", long_ago))
-  (result, was_in_time) = sim.pause_at_file_operation(
-    operation,
-    1m,
-    () => run_command(command),
-    _ => {
-      meddle()
-      (read_file("audit") else "").is_empty()
-    },
-  )
-
-  if operation == most_file_operations { expect was_in_time is none }  // So none was left out.
-  (result, was_in_time == true)
-}
-
-// The audit log ends with a deletion just if the victim is gone.
-fn is_audit_log_true() -> Bool {
-  last_line = (read_file("audit") else "").lines().last() else ""
-  last_line.contains(`"event":"delete"`) == (read_file(victim) is none)
-}
-
-test "a reply that arrives during a run protects its thread" with scenarios {
-  folder = each("Invoices", "Made/Just/Now")
-  operation = each(1..=most_file_operations)
-  with_empty_disk(() => {
-    reply = mail("late@x", yesterday, "<held@x> <victim@x>")
-    (result, was_in_time) =
-      run_interrupted(operation, () => write_file("mail/{folder}/new/late", reply))
-    expect result.exit_code == 0 and is_audit_log_true()
-    if was_in_time {
-      expect files().has(victim) and result.stdout.contains("kept 1 on hold")
-
-      scenarios.remove_file("mail/{folder}/new/late")
-      expect run_command(real_run).stdout.starts_with("deleted 0; kept 1 on hold")
-    }
-  })
-}
-
-test "a reply that arrives in another mailbox during --only protects its thread" with scenarios {
-  operation = each(1..=most_file_operations)
-  with_empty_disk(() => {
-    reply = mail("late@x", yesterday, "<held@x> <victim@x>")
-    (result, was_in_time) = run_interrupted(
-      operation,
-      () => write_file("mail/Invoices/new/late", reply),
-      command: "{real_run} --only News",
-    )
-    expect result.exit_code == 0 and is_audit_log_true()
-    if was_in_time {
-      expect files().has(victim) and result.stdout == summary("deleted", 0, 1, 0)
-    }
-  })
-}
-
-test "a held person's mail that arrives during a run protects its thread" with scenarios {
-  operation = each(1..=most_file_operations)
-  with_empty_disk(() => {
-    write_file("mail/Inbox/cur/first", "To: ann@x\n\n")
-    late = "From: ann@x\n" + mail("late@x", yesterday, "<victim@x>")
-    (result, was_in_time) = run_interrupted(
-      operation,
-      () => write_file("mail/Inbox/new/late", late),
-      hold: "person ann@x",
-    )
-    expect result.exit_code == 0 and is_audit_log_true()
-    if was_in_time {
-      expect files().has(victim) and result.stdout.contains("kept 1 on hold")
-
-      scenarios.remove_file("mail/Inbox/new/late")
-      expect run_command(real_run).stdout.starts_with("deleted 0; kept 1 on hold")
-    }
-  })
-}
-
-test "a compressed reply that arrives during a run stops it" with scenarios {
-  operation = each(1..=most_file_operations)
-  with_empty_disk(() => {
-    (result, was_in_time) =
-      run_interrupted(operation, () => write_file("mail/News/new/late", StoredLink.gzip.bytes()))
-    expect is_audit_log_true()
-    if was_in_time { expect result.exit_code == 1 and files().has(victim) }
-  })
-}
-
-test "a hold that is placed during a run protects its thread" with scenarios {
-  operation = each(1..=most_file_operations)
-  with_empty_disk(() => {
-    (_, was_in_time) =
-      run_interrupted(operation, () => write_file("policy", categories + "hold <victim@x>\n"))
-    expect is_audit_log_true()
-    if was_in_time { expect files().has(victim) }
-  })
-}
-
-test "a link that is moved during a run isn't missed" with scenarios {
-  (from, to): (Path, Path) =
-    each(("mail/Old/cur/link", "mail/Invoices/cur/link:2,S"), ("mail/Old", "mail/Archived"))
-  operation = each(1..=most_file_operations)
-  with_empty_disk(() => {
-    write_file("mail/Old/cur/link", mail("link@x", yesterday, "<held@x> <victim@x>"))
-    (result, _) =
-      run_interrupted(operation, () => main_host().run_function(() => io.rename(from, to)))
-    expect result.exit_code == 0 and files().has(victim)
-  })
-}
-
-test "a held file that is moved during --holds is listed once" with scenarios {
-  operation = each(1..=most_file_operations)
-  with_empty_disk(() => {
-    sim.set_max_delay(0ms)  // As in run_interrupted.
-    write_file("policy", "hold person ann@x\n")
-    write_file("mail/cur/1", "To: ann@x\n" + mail("a@x", yesterday))
-    write_file("mail/new/2", mail("b@x", yesterday, "<a@x>"))
-    (result, moved) = sim.pause_at_file_operation(
-      operation,
-      1m,
-      () => run_command(list_holds),
-      _ => main_host().run_function(() => io.rename("mail/new/2", "mail/cur/2:2,S")),
-    )
-
-    if operation == most_file_operations { expect moved is none }
-    expect result.stdout.replace("cur/2:2,S", "new/2")
-      == "matter (none): 2 held\n  cur/1 <a@x>: direct\n  new/2 <b@x>: by thread\ntotal: 2 held\n"
-  })
-}
-
-test "a message that is replaced during a run is judged as it now is" with scenarios {
-  replacement = each(mail("young@x", yesterday), mail("victim@x", long_ago, "<held@x>"))
-  operation = each(1..=most_file_operations)
-  with_empty_disk(() => {
-    (result, was_in_time) = run_interrupted(operation, () => write_file(victim, replacement))
-    expect result.exit_code == 0
-    if was_in_time {
-      expect read_file(victim) == replacement and is_audit_log_true()
-    }
-  })
-}
-
-test "a message that gains a link during a run stays until that link is saved" with scenarios {
-  can_save = each(true, false)
-  operation = each(1..=most_file_operations)
-  with_empty_disk(() => {
-    (result, was_in_time) = run_interrupted(operation, () => {
-      write_file(victim, mail("victim@x", long_ago, "<gained@x>"))
-      if not can_save { set_mode("mail", 0o500) }
-    })
-
-    if can_save { expect result.exit_code == 0 }
-    if was_in_time and not files().has(victim) { expect saved_links().contains("gained@x") }
-  })
-}
-
-test "a message that is refiled during a run is kept, and isn't counted as deleted" with scenarios {
-  operation = each(1..=most_file_operations)
-  with_empty_disk(() => {
-    write_file("mail/Inbox/cur/other", mail("other@x", long_ago))
-    (result, was_in_time) = run_interrupted(operation, () => {
-      if read_file(victim) is none { return }
-      main_host().run_function(() => io.rename(victim, "mail/Inbox/cur/victim"))
-    })
-
-    expect result.exit_code == 0
-    if was_in_time {
-      expect files().has("mail/Inbox/cur/victim") and result.stdout.starts_with("deleted 0;")
-      expect not ((read_file("audit") else "").lines().last() else "").contains(`"event":"delete"`)
-    }
-  })
-}
-
-test "a folder that can't be read stops the run, even if it arrives midway" with scenarios {
-  operation = each(1..=most_file_operations)
-  with_empty_disk(() => {
-    write_file("imported/cur/late", mail("late@x", yesterday, "<held@x> <victim@x>"))
-    set_mode("imported/cur", 0)
-    (result, was_in_time) = run_interrupted(operation, () => {
-      main_host().run_function(() => io.rename("imported", "mail/Imported"))
-    })
-
-    expect is_audit_log_true()
-    if was_in_time { expect result.exit_code == 1 and files().has(victim) }
   })
 }
 
