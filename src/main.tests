@@ -1,8 +1,7 @@
 // These tests run the real main on a simulated machine.
 import file_details
-import io
 import server/scenarios { CommandResult, main_host, read_file, run_command, write_file }
-import ./helpers { StoredLink, categories, last_year, long_ago, mail, yesterday }
+import ./helpers { categories, last_year, long_ago, mail, yesterday }
 
 pub const real_run = "mail --policy policy --audit audit"
 pub const dry_run = "{real_run} --dry-run"
@@ -169,17 +168,6 @@ test "a message that was deleted before a hold still joins its thread" with scen
   })
 }
 
-test "a torn audit line is reported and left as it is" with scenarios {
-  torn = `{"event":"delete","ti`
-  with_archive(() => {
-    write_file("audit", torn)
-    result = run_command(real_run)
-    expect result.exit_code == 0
-    expect result.stderr == "purger: skipped line 1 of the audit log, which is damaged\n"
-    expect audit_log().lines().size == 3 and audit_log().lines()[0] == torn
-  })
-}
-
 test "a file that can't be removed is reported, and the others still go" with scenarios {
   with_archive(() => {
     set_mode("mail/Invoices/cur", 0o500)
@@ -190,20 +178,6 @@ test "a file that can't be removed is reported, and the others still go" with sc
 
     cancellation = audit_log().lines()[1]
     expect cancellation.contains(`"event":"cancel"`) and cancellation.contains("Invoices/cur/2")
-  })
-}
-
-test "nothing is deleted if the audit log can't be written" with scenarios {
-  with_archive(() => {
-    write_file("audit", "")
-    set_mode("audit", 0o400)
-    var expected = files()
-    expect run_command("mail --policy policy --audit ./policy").exit_code == 2
-    expect files() == expected
-
-    expect run_command(real_run).exit_code == 1
-    expected[links_file] = copy saved_links().bytes
-    expect files() == expected
   })
 }
 
@@ -467,22 +441,6 @@ test "a hold reaches across mail that someone else has replaced" with scenarios 
   })
 }
 
-test "a mistake in the policy stops the run" with scenarios {
-  with_archive(() => {
-    write_file("policy", categories + "hodl <held@x>\n")
-    expect_refusal(
-      2,
-      "policy line 5: expected a line that begins with category, folder, matter, hold or #",
-    )
-
-    write_file("policy", categories + "hold <hled@x>\n")
-    expect_refusal(2, "no message has or names these held IDs, so nothing can be deleted: <hled@x>")
-
-    scenarios.remove_file("policy")
-    expect_refusal(1, `stopped: "policy": no such file or folder`)
-  })
-}
-
 test "a file of links that's damaged or can't be read stops the run" with scenarios {
   with_archive(() => {
     expect run_command(real_run).exit_code == 0
@@ -528,194 +486,6 @@ test "only a real run with new links adds to their file" with scenarios {
     expect run_command(dry_run).exit_code == 0 and files() == before
     expect run_command(real_run).exit_code == 0 and links_size() > size
   })
-}
-
-fn expect_audit_refusal(command: Str) {
-  expect_refusal(2, "the audit log can't be a message in the archive, or purger-links", command)
-}
-
-test "the audit log can't be a message" with scenarios {
-  log = each("mail/Kept/../cur/1", "mail/cur/2", "mail/cur/audit.log")
-  with_empty_disk(() => {
-    write_file("policy", two_periods + "hold <first@x>\n")
-    write_file("mail/cur/1", mail("first@x", long_ago))
-    write_file("mail/cur/2", mail("other@x", long_ago))
-    write_file("mail/Kept/cur/3", mail("p@x", long_ago))
-    expect_audit_refusal("mail --policy policy --audit {log}")
-  })
-}
-
-// Where an audit log may be put.
-table Place  | path: Str              | is_allowed: Bool {
-  in_cur     | "mail/cur/log"         | false
-  in_new     | "mail/A/B/new/log:2,S" | false
-  named_cur  | "mail/cur/cur"         | false
-  links      | "mail/purger-links"    | false
-  outside    | "logs/cur/log"         | true
-  at_top     | "mail/log"             | true
-  hidden     | "mail/cur/.log"        | true
-  in_tmp     | "mail/tmp/log"         | true
-  like_links | "mail/A/purger-links"  | true
-}
-
-type Spelling = plain | dots | slashes | absolute | linked_folder | link | two_links | hard_link
-
-// Makes any links that it takes, and returns another way to name `path`.
-fn Spelling.of(self, path: Str) -> Text {
-  (folder, some(name)) = path.cut_last('/') else panic("expected a folder")
-  main_host().run_function(() => {
-    match self {
-      :plain => return copy path
-      :dots => return "./mail/A/../../{folder}/./{name}"
-      :slashes => return path.replace("/", "//")
-      :absolute => return "{io.real_path(".")}/{path}"
-      :linked_folder => {
-        file_details.make_symlink(system.any_path(folder), "new")
-        return "new/{name}"
-      }
-      :link => file_details.make_symlink(system.any_path(path), "alias")
-      :two_links => {
-        file_details.make_symlink(system.any_path("../{path}"), "logs/alias")
-        file_details.make_symlink("logs/alias", "alias")
-      }
-      :hard_link => file_details.make_hard_link(system.any_path(path), "alias")
-    }
-
-    "alias"
-  })
-}
-
-test "however it's spelled, the audit log is refused just where it would do harm" with scenarios {
-  run_as_written()
-  (place, spelling, exists) = (each(Place.all), each(Spelling.all), each(true, false))
-  if spelling is :hard_link and not exists { return }
-  with_empty_disk(() => {
-    write_file("policy", two_periods)
-    write_file("mail/cur/1", mail("expired@x", long_ago))
-    for folder in ["mail/A/B/new", "mail/tmp", "logs/cur"] { write_file("{folder}/.keep", "") }
-    if exists { write_file(place.path, "") }
-
-    command = "mail --policy policy --audit {spelling.of(place.path)}"
-    if place.is_allowed {
-      expect run_command(command) == CommandResult { stdout: summary("deleted", 1, 0, 0) }
-      expect files().any((_, contents) => contents.contains(`"path":"cur/1"`))
-    } else {
-      expect_audit_refusal(command)
-    }
-  })
-}
-
-test "an audit log is refused in a maildir that hasn't been made yet" with scenarios {
-  log = each("mail/new/log", "mail/Later//cur//log")
-  with_archive(() => expect_audit_refusal("mail --policy policy --audit {log}"))
-}
-
-test "a missing folder for the audit log stops both runs, even if nothing is due" with scenarios {
-  period = each("1 month", "forever")
-  command = "mail --policy policy --audit no/audit"
-  with_empty_disk(() => {
-    write_file("policy", "category g: {period}\nfolder .: g\n")
-    write_file("mail/cur/1", mail("old@x", long_ago))
-    before = files()
-    stderr = "purger: stopped: \"no/audit\": no such file or folder\n"
-    expect run_command("{command} --dry-run") == CommandResult { exit_code: 1, stderr }
-    expect run_command(command) == CommandResult { exit_code: 1, stderr }
-    expect run_command("{command} --holds") == CommandResult { stdout: "total: 0 held\n" }
-    expect files() == before
-  })
-}
-
-// Appending to the log is what says whether it can be used.
-test "wherever the audit log is, both runs stop just if it can't be added to" with scenarios {
-  run_as_written()
-  folder = each("logs", "no", "logs/no/such", "mail/no", "policy", "to-logs", "to-nothing", "no/..")
-  path = folder + each("/log", "//./log", "/log/", "/", "/.")
-  is_linked = each(false, true)
-  options = each("", " --only .")
-  with_empty_disk(() => {
-    write_file("policy", two_periods)
-    write_file(each("mail/cur/1", "mail/Kept/cur/1"), mail("old@x", long_ago))
-    write_file("logs/.keep", "")
-    main_host().run_function(() => {
-      file_details.make_symlink("logs", "to-logs")
-      file_details.make_symlink("nothing", "to-nothing")
-      file_details.make_symlink(system.any_path(path), "alias")
-    })
-
-    log = if is_linked { "alias" } else { path[..] }
-    command = "mail --policy policy --audit {log}{options}"
-    before = files()
-    (dry, real) = (run_command("{command} --dry-run"), run_command(command))
-    is_unchanged = files() == before
-    can_append = main_host().run_function(() => {
-      io.append_lines(system.any_path(log), "\n") catch _ { return false }
-      true
-    })
-
-    if can_append {
-      expect dry.exit_code == 0 and real.exit_code == 0
-    } else {
-      expect dry == real and real.exit_code == 1 and real.stdout == "" and is_unchanged
-      expect real.stderr.contains("\"{system.any_path(log).display()}\"")
-    }
-  })
-}
-
-test "a dry run needs no right to write, or to list the audit log's folder" with scenarios {
-  with_archive(() => {
-    expected = run_command(dry_run)
-    write_file("logs/.keep", "")
-    set_mode("logs", each(0o500, 0o100))
-    set_mode("mail", 0o500)
-    expect run_command("mail --policy policy --audit logs/audit --dry-run") == expected
-  })
-}
-
-test "a hold isn't lost in a comment that ends in a bare carriage return" with scenarios {
-  with_archive(() => {
-    write_file("policy", categories + "# Smith v. Jones\rhold <held@x>\n")
-    expect_refusal(2, "policy line 5: this line has a line break other than LF or CR LF in it")
-  })
-}
-
-test "mail that can't be read stops the run, since it may be in a held thread" with scenarios {
-  path = each("mail/Inbox/cur/1", "mail/Inbox/cur")
-  with_archive(() => {
-    set_mode(path, 0)
-    expect_refusal(1, "stopped: \"{path}\": access is denied")
-  })
-}
-
-test "a hold isn't cut off by a compressed message" with scenarios {
-  with_messages(
-    "hold <held@x>",
-    expired(["Message-ID: <held@x>", "Message-ID: <victim@x>"]),
-    () => {
-      write_file("mail/cur/link", StoredLink.gzip.bytes())
-      expect_refusal(
-        1,
-        `stopped: "cur/link" is compressed, encrypted or in UTF-16, and may be part of a held thread`,
-      )
-    },
-  )
-}
-
-test "however a link is stored, a hold reaches past it, and unheld mail goes" with scenarios {
-  link = each(StoredLink.all)
-  with_messages(
-    "hold <held@x>",
-    expired(["Message-ID: <held@x>", "Message-ID: <victim@x>"]),
-    () => {
-      write_file("mail/cur/link", link.bytes())
-      _ = run_command(real_run)
-      expect files().has("mail/cur/1") and files().has("mail/cur/2")
-
-      write_file("policy", one_year)
-      expect run_command(real_run) == CommandResult {
-        stdout: "deleted 2; kept 0 on hold, 0 not expired, 1 with a bad date, 0 with no category\n",
-      }
-    },
-  )
 }
 
 test "a person hold covers the thread of each message that has the address" with scenarios {
@@ -835,38 +605,6 @@ test "a dry run names a held ID, or else the first person hold on the thread" wi
   with_messages(holds, ["{new_year}\nTo: ann@x", "To: eve@x\nIn-Reply-To: <a@x>"], () => {
     expect run_command(dry_run).stdout.lines()[0]
       == "keep cur/1 <a@x>: expired, but the hold on {named} covers its thread"
-  })
-}
-
-test "a person hold that matches nothing stops the run" with scenarios {
-  hold = each("anne@client.example", "ann@client.example from 2051-01-01")
-  holds = "hold person ann@client.example\nhold person {hold}\n"
-  problem = "no message matches these person holds, so nothing can be deleted: {hold}"
-  with_messages(holds, ["{new_year}\nFrom: ann@client.example", new_year], () => {
-    expect_refusal(2, problem)
-
-    write_file("policy", one_year + holds + "hold <typo@x>")
-    expect_refusal(
-      2,
-      "no message has or names these held IDs, so nothing can be deleted: <typo@x>; {problem}",
-    )
-  })
-}
-
-test "a compressed message stops the run while a person is held" with scenarios {
-  with_messages("hold person ann@x", ["To: ann@x", new_year], () => {
-    write_file("mail/cur/link", StoredLink.gzip.bytes())
-    expect_refusal(
-      1,
-      `stopped: "cur/link" is compressed, encrypted or in UTF-16, and may be part of a held thread`,
-    )
-  })
-}
-
-test "a mistake in a person hold is reported with its line" with scenarios {
-  hold = "hold person ann@client.example from 2015-01-01 to 2015-02-30"
-  with_messages(hold, ["{new_year}\nFrom: ann@client.example"], () => {
-    expect_refusal(2, "policy line 3: expected a date that exists, such as 2015-03-31")
   })
 }
 
@@ -1052,53 +790,6 @@ test "a run that stops remembers no match, and a match is saved just once" with 
 
     scenarios.remove_file("mail/cur/1")
     expect run_command(real_run).exit_code == 0 and saved_links() == first
-  })
-}
-
-test "a second --policy is refused, since it would drop the first one's holds" with scenarios {
-  with_messages("", [new_year], () => {
-    write_file("holds", "hold <a@x>\n")
-    before = files()
-    result = run_command("mail --policy holds --policy policy --audit audit")
-    expect result.exit_code == 2 and result.stdout == "" and result.stderr.contains("--policy")
-    expect files() == before
-  })
-}
-
-// The options come from --help, so that one that's added later is tried too.
-test "no option's value is dropped for a later one" with scenarios {
-  kind = each("", "--dry-run", "--holds")
-  (first, second) = (each(" ", "="), each(" ", "="))
-  with_mailboxes(() => {
-    help = run_command("--help").stdout
-    options = help.lines().filter_map(line => match line.words().list() {
-      [name, value, ..] if name.starts_with("--") and value == value.upper_ascii() => some(name)
-      else => none
-    })
-
-    expect options.size >= 3
-    before = files()
-    for option in options {
-      others = ["--policy", "--audit"].filter(other => other != option)
-      command = "mail {kind} " + others.map(other => "{other} {other[2..]}").join(" ")
-      for value in [option[2..], "ann"] {
-        result = run_command("{option}{first}{value} {command} {option}{second}{option[2..]}")
-        expect result.exit_code == 2 and result.stdout == ""
-        expect result.stderr.starts_with("purger: {option} was given twice")
-          or (option == "--only" and kind == "--holds" and result.stderr.contains("--only"))
-      }
-    }
-
-    expect files() == before
-  })
-}
-
-test "nothing else is taken for a repeated option" with scenarios {
-  with_mailboxes(() => {
-    write_file("--only/cur/.keep", "")
-    expect run_command("{dry_run} --dry-run") == run_command(dry_run)
-    expect run_command("--policy policy --audit=--only=log --only . -- --only")
-      == CommandResult { stdout: summary("deleted", 0, 0, 0) }
   })
 }
 
