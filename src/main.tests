@@ -96,6 +96,23 @@ pub fn summary(verb: Str, deleted: Int, held: Int, not_expired: Int) -> Text {
     + "0 with a bad date, 0 with no category\n"
 }
 
+// Checks that a dry run lists the held messages, the first of which has the hold, and then the
+// rest.
+pub fn expect_listing(held: [Str], deleted: [Str] = []) {
+  var stdout = ""
+  for index, id in held {
+    stdout.add("keep cur/{index + 1} <{id}>: ")
+    stdout.add("expired, but the hold on <{held[0]}> covers its thread\n")
+  }
+
+  for index, id in deleted {
+    stdout.add("delete cur/{held.size + index + 1} <{id}>: dated 2015-01-01, {too_old}\n")
+  }
+
+  stdout.add(summary("would delete", deleted.size, held.size, 0))
+  expect run_command(dry_run) == CommandResult { stdout }
+}
+
 // Checks that every kind of run stops with this exit code and message, and changes nothing. With
 // `only`, that's the two kinds that take --only.
 pub fn expect_refusal(exit_code: Int, message: Str, command: Str = real_run, only: Str? = none) {
@@ -150,21 +167,6 @@ test "a run deletes just those, and logs each" with scenarios {
         + `"date":"2015-01-01T10:00:00.000Z","category":"invoices","retention":"7 years"}`
     )
     expect newsletter.contains(`"path":"News/new/8:2,S"`)
-  })
-}
-
-test "a message that was deleted before a hold still joins its thread" with scenarios {
-  held = each("first@x", "middle@x")
-  with_archive(() => {
-    write_file("mail/Invoices/cur/first", mail("first@x", last_year))
-    write_file("mail/News/cur/middle", mail("middle@x", last_year, "<first@x>"))
-    write_file("mail/Invoices/cur/last", mail("last@x", last_year, "<middle@x>"))
-    expect run_command(real_run).exit_code == 0 and read_file("mail/News/cur/middle") is none
-
-    write_file("policy", "category all: 1 day\nfolder Invoices: all\nhold <{held}>\n")
-    expect run_command(real_run).exit_code == 0
-    expect read_file("mail/Invoices/cur/3") is none
-    expect files().has("mail/Invoices/cur/first") and files().has("mail/Invoices/cur/last")
   })
 }
 
@@ -251,23 +253,6 @@ test "a name or an ID can't forge a line or control the terminal" with scenarios
   })
 }
 
-// Checks that a dry run lists the held messages, the first of which has the hold, and then the
-// rest.
-fn expect_listing(held: [Str], deleted: [Str] = []) {
-  var stdout = ""
-  for index, id in held {
-    stdout.add("keep cur/{index + 1} <{id}>: ")
-    stdout.add("expired, but the hold on <{held[0]}> covers its thread\n")
-  }
-
-  for index, id in deleted {
-    stdout.add("delete cur/{held.size + index + 1} <{id}>: dated 2015-01-01, {too_old}\n")
-  }
-
-  stdout.add(summary("would delete", deleted.size, held.size, 0))
-  expect run_command(dry_run) == CommandResult { stdout }
-}
-
 test "a hold covers a reply that names its message in encoded words" with scenarios {
   held = "AM0PR07MB4099C1D2E3F4A5B6C7D8E9F0A1B2C3D4E@AM0PR07MB4099.eurprd07.prod.outlook.com"
   reply = """
@@ -329,163 +314,6 @@ test "a hold covers a reply whose header's lines are broken oddly" with scenario
   fields = each("Subject: Re\rIn-Reply-To: <held@x>", "References: <a@x>\n<urn:b@x> <held@x>")
   headers = ["Message-ID: <held@x>", "Message-ID: <reply@x>\n{fields}"]
   with_messages("hold <held@x>", expired(headers), () => expect_listing(["held@x", "reply@x"]))
-}
-
-test "a deleted message still joins its thread by its encoded links" with scenarios {
-  link = "In-Reply-To: =?utf-8?q?=3Cfirst=40x?=\n =?utf-8?q?=2Eexample=3E?=\n"
-  with_empty_disk(() => {
-    write_file("policy", "category c: 7 years\ncategory k: forever\nfolder .: c\nfolder Kept: k\n")
-    write_file("mail/Kept/cur/1", mail("first@x.example", long_ago))
-    write_file("mail/cur/2", link + mail("middle@x.example", long_ago))
-    write_file("mail/Kept/cur/3", mail("last@x.example", long_ago, "<middle@x.example>"))
-    expect run_command(real_run) == CommandResult {
-      stdout: "deleted 1; kept 0 on hold, 2 not expired, 0 with a bad date, 0 with no category\n",
-    }
-
-    expect audit_log().contains(`"id":"middle@x.example","links":["first@x.example"],`)
-
-    write_file("policy", "category c: 7 years\nfolder Kept: c\nhold <first@x.example>\n")
-    stdout = """
-      keep Kept/cur/1 <first@x.example>: expired, but the hold on <first@x.example> covers its thread
-      keep Kept/cur/3 <last@x.example>: expired, but the hold on <first@x.example> covers its thread
-      would delete 0; kept 2 on hold, 0 not expired, 0 with a bad date, 0 with no category
-
-      """
-    expect run_command(dry_run) == CommandResult { stdout }
-  })
-}
-
-test "an audit line whose IDs were logged undecoded still joins its thread" with scenarios {
-  (id, link) = each(
-    ("middle@x", "=?utf-8?q?=3Cfirst=40x=3E?="),
-    ("middle@x", "=?utf-8?b?PGZpcnN0QHg+?="),
-    ("middle@x", "fi?==?utf-8?q?rst@x"),  // The field was =?utf-8?q?<fi?= =?utf-8?q?rst@x>?=
-    ("=?utf-8?q?=3Cmiddle=40x=3E?=", "first@x"),
-    ("middle@x", "=?utf-8?q?=3Cfirst=40x=3E_=3Cb=40"),
-  )
-  headers = [
-    "Message-ID: <first@x>",
-    "Message-ID: <last@x>\nIn-Reply-To: <middle@x>",
-    "Message-ID: <other@x>",
-  ]
-  with_messages("hold <first@x>", expired(headers), () => {
-    write_file(
-      "audit",
-      `{"event":"delete","time":"2027-01-01T03:00:00.000Z","path":"cur/0",`
-        + "\"id\":\"{id}\",\"links\":[\"{link}\"],"
-        + `"date":"2015-01-01T10:00:00.000Z","category":"c","retention":"7 years"}`
-        + "\n",
-    )
-    expect_listing(["first@x", "last@x"], deleted: ["other@x"])
-  })
-}
-
-const one_period = "category c: 7 years\nfolder .: c\nfolder Kept: c\n"
-
-test "a hold reaches across deleted mail after the audit log is rotated" with scenarios {
-  with_empty_disk(() => {
-    write_file("policy", two_periods)
-    write_file(
-      "audit",
-      `{"event":"delete","time":"2022-01-07T03:00:00.120Z","path":"cur/0","id":"b@x",`
-        + `"links":["a@x"],"date":"2015-01-01T10:00:00.000Z","category":"c",`
-        + `"retention":"7 years"}`
-        + "\n",
-    )
-    write_file("mail/Kept/cur/1", mail("first@x", long_ago))
-    write_file("mail/cur/2", mail("middle@x", long_ago, in_reply_to: "<first@x>"))
-    write_file("mail/Kept/cur/3", mail("last@x", long_ago, in_reply_to: "<middle@x>"))
-    write_file("mail/Kept/cur/4", mail("a@x", long_ago))
-    write_file("mail/Kept/cur/5", mail("c@x", long_ago, in_reply_to: "<b@x>"))
-    write_file("mail/Kept/cur/6", mail("other@x", long_ago))
-    expect run_command(real_run) == CommandResult { stdout: summary("deleted", 1, 0, 5) }
-
-    write_file("audit", "")
-    write_file("policy", one_period + "hold <first@x>\nhold <a@x>\n")
-    stdout = """
-      keep Kept/cur/1 <first@x>: expired, but the hold on <first@x> covers its thread
-      keep Kept/cur/3 <last@x>: expired, but the hold on <first@x> covers its thread
-      keep Kept/cur/4 <a@x>: expired, but the hold on <a@x> covers its thread
-      keep Kept/cur/5 <c@x>: expired, but the hold on <a@x> covers its thread
-      delete Kept/cur/6 <other@x>: dated 2015-01-01, and category c is kept for 7 years
-      {summary("would delete", 1, 4, 0)}
-      """
-    expect run_command(dry_run) == CommandResult { stdout }
-  })
-}
-
-test "a hold reaches across mail that someone else has replaced" with scenarios {
-  with_empty_disk(() => {
-    write_file("policy", two_periods + "hold <first@x>\n")
-    write_file("mail/cur/1", mail("first@x", long_ago))
-    write_file("mail/cur/2", mail("middle@x", long_ago, in_reply_to: "<first@x>"))
-    write_file("mail/cur/3", mail("last@x", long_ago, in_reply_to: "<middle@x>"))
-    write_file("mail/Kept/cur/4", mail("p@x", long_ago))
-    write_file("mail/Kept/cur/5", mail("q@x", long_ago, in_reply_to: "<p@x>"))
-    expect run_command(real_run) == CommandResult { stdout: summary("deleted", 0, 3, 2) }
-
-    write_file("mail/cur/2", mail("other@x", long_ago))
-    write_file("mail/Kept/cur/5", mail("another@x", long_ago))
-    expect run_command(real_run) == CommandResult { stdout: summary("deleted", 1, 2, 2) }
-
-    write_file("policy", one_period + "hold <first@x>\nhold <q@x>\n")
-    stdout = """
-      keep Kept/cur/4 <p@x>: expired, but the hold on <q@x> covers its thread
-      delete Kept/cur/5 <another@x>: dated 2015-01-01, and category c is kept for 7 years
-      keep cur/1 <first@x>: expired, but the hold on <first@x> covers its thread
-      keep cur/3 <last@x>: expired, but the hold on <first@x> covers its thread
-      {summary("would delete", 1, 3, 0)}
-      """
-    expect run_command("mail --policy policy --audit new-audit --dry-run")
-      == CommandResult { stdout }
-  })
-}
-
-test "a file of links that's damaged or can't be read stops the run" with scenarios {
-  with_archive(() => {
-    expect run_command(real_run).exit_code == 0
-    write_file("mail/News/cur/expired", mail("expired@x", long_ago))
-    set_mode(links_file, 0)
-    expect_refusal(1, "stopped: \"{links_file}\": access is denied")
-
-    set_mode(links_file, 0o600)
-    write_file(links_file, each("", saved_links().replace("held@x", "hald@x")))
-    expect_refusal(1, "stopped: \"{links_file}\" is damaged, so restore it from a backup")
-  })
-}
-
-test "nothing is deleted while the links can't be written" with scenarios {
-  with_archive(() => {
-    before = files()
-    main_host().edit_disk(disk => { disk.free_bytes = 10 })
-    result = run_command(real_run)
-    expect result.exit_code == 1 and result.stderr.contains(links_file) and files() == before
-
-    main_host().edit_disk(disk => { disk.free_bytes = 1_000_000 })
-    expect run_command(real_run).stdout.starts_with("deleted 2;")
-  })
-}
-
-// This leaves out the checksum's digits, whose number varies with the order of the IDs.
-fn links_size() -> Int { saved_links().trim_end().trim_end_chars(digits).size }
-
-const digits = ascii_set("0123456789")
-
-test "only a real run with new links adds to their file" with scenarios {
-  with_archive(() => {
-    expect run_command(real_run).exit_code == 0
-    size = links_size()
-    write_file("mail/News/cur/copy", mail("reply@x", yesterday, "<held@x>"))
-    write_file("mail/News/cur/alone", mail("alone@x", long_ago))
-    for _ in 0..2 {
-      expect run_command(real_run).exit_code == 0 and links_size() == size
-    }
-
-    write_file("mail/News/cur/answer", mail("answer@x", yesterday, "<alone@x>"))
-    before = files()
-    expect run_command(dry_run).exit_code == 0 and files() == before
-    expect run_command(real_run).exit_code == 0 and links_size() > size
-  })
 }
 
 test "a person hold covers the thread of each message that has the address" with scenarios {
@@ -663,133 +491,6 @@ test "--holds lists what each matter holds, and changes nothing" with scenarios 
 test "with no holds, --holds has no matter to list" with scenarios {
   with_messages("", [new_year], () => {
     expect run_command(list_holds) == CommandResult { stdout: "total: 0 held\n" }
-  })
-}
-
-const ann_in_january =
-  "matter Smith\nhold person ann@client.example from 2015-01-01 to 2015-01-31\n"
-
-// Runs a scene after a night on which Ann's and Eve's mail was held. Ann's has since been replaced,
-// and the audit log rotated.
-fn with_ann_remembered(scene: fn()) {
-  headers: List<Text> = [
-    "{new_year}\nFrom: ann@client.example\nCc: carl@firm.example",
-    "{new_year}\nFrom: bob@firm.example\nIn-Reply-To: <a@x>",
-    "{new_year}\nFrom: eve@tax.example",
-    "{new_year}\nFrom: bob@firm.example",
-  ]
-  with_messages(ann_in_january + "hold person eve@tax.example", headers, () => {
-    expect run_command(real_run) == CommandResult { stdout: summary("deleted", 1, 3, 0) }
-    write_file("audit", "")
-    write_file("mail/cur/1", "Message-ID: <z@x>\n{new_year}\nFrom: bob@firm.example\n\nbody\n")
-    scene()
-  })
-}
-
-test "a thread stays held after its matching message goes" with scenarios {
-  (address, dates) = each(
-    ("ann@client.example", "from 2014-01-01"),
-    ("ANN@client.example", ""),
-    ("@client.example", "to 2015-01-01"),
-  )
-  stdout = """
-    delete cur/1 <z@x>: dated 2015-01-01, {too_old}
-    keep cur/2 <b@x>: expired, but the hold on {address} covers its thread
-    delete cur/3 <c@x>: dated 2015-01-01, {too_old}
-    {summary("would delete", 2, 1, 0)}
-    """
-  with_ann_remembered(() => {
-    write_file("policy", one_year + "matter Smith v. Jones\nhold person {address} {dates}")
-    expect run_command(dry_run) == CommandResult { stdout }
-    expect run_command(real_run) == CommandResult { stdout: summary("deleted", 2, 1, 0) }
-
-    // Eve's message had no links, and a late reply still finds it once her line is put back.
-    write_file("mail/cur/5", mail("late@x", long_ago, "<c@x>"))
-    write_file("policy", one_year + "hold person eve@tax.example")
-    expect run_command(real_run) == CommandResult { stdout: summary("deleted", 1, 1, 0) }
-    expect files().has("mail/cur/5")
-  })
-}
-
-test "mail that has gone can't match other dates, or an address that wasn't held" with scenarios {
-  hold = each("ann@client.example from 2015-01-03", "carl@firm.example")
-  with_ann_remembered(() => {
-    expect not saved_links().contains("firm.example")
-    write_file("policy", one_year + "hold person {hold}")
-    expect_refusal(2, "no message matches these person holds, so nothing can be deleted: {hold}")
-  })
-}
-
-test "narrowing a hold to one person keeps that person's thread" with scenarios {
-  person = each("o'brien", "josé", "ann=list", "obrien")
-  headers: List<Text> = [
-    "{new_year}\nFrom: {person}@client.example",
-    "{new_year}\nIn-Reply-To: <a@x>",
-    "{new_year}\nFrom: {each("bob", "d'brien", "rené", "bob=list")}@client.example",
-    "{new_year}\nIn-Reply-To: <c@x>",
-  ]
-  stdout = """
-    keep cur/2 <b@x>: expired, but the hold on {person}@client.example covers its thread
-    delete cur/4 <d@x>: dated 2015-01-01, {too_old}
-    {summary("would delete", 1, 1, 0)}
-    """
-  with_messages("hold person @client.example", headers, () => {
-    expect run_command(real_run) == CommandResult { stdout: summary("deleted", 0, 4, 0) }
-    for path in ["mail/cur/1", "mail/cur/3"] { scenarios.remove_file(path) }
-    write_file("policy", one_year + "hold person {person}@client.example")
-    expect run_command(dry_run) == CommandResult { stdout }
-    expect run_command(real_run) == CommandResult { stdout: summary("deleted", 1, 1, 0) }
-  })
-}
-
-test "a match that an older purger cut short still holds its thread" with scenarios {
-  (person, number) = each(("o'brien", 1), ("josé", 2), ("ann=list", 3), ("bob", 4))
-  remembered = `{"threads":[],"matches":[`
-    + `{"id":"gone1@x","addresses":["brien@client.example"]},`
-    + `{"id":"gone2@x","addresses":["@client.example"]},`
-    + `{"id":"gone3@x","addresses":["list@client.example"]},`
-    + `{"id":"gone4@x","addresses":["bob@client.example"]}]}`
-    + "\n3748479051\n"
-  with_messages("hold person {person}@client.example", [], () => {
-    write_file(links_file, remembered)
-    for at in 1..=4 {
-      write_file("mail/cur/{at}", mail("{at}@x", long_ago, "<gone{at}@x>"))
-    }
-
-    expect run_command(list_holds).stdout
-      == "matter (none): 1 held\n  cur/{number} <{number}@x>: by thread\ntotal: 1 held\n"
-    expect run_command(real_run) == CommandResult { stdout: summary("deleted", 3, 1, 0) }
-    expect files().has("mail/cur/{number}")
-
-    // It isn't known to be that person's, so the address isn't stored.
-    expect saved_links().contains("\"{person}@") == (person == "bob")
-  })
-}
-
-test "mail that no run has remembered counts only for the people who are in it" with scenarios {
-  holds = "matter All\nhold person @c\nmatter One\nhold person o'brien@c\n"
-  with_messages(holds, ["From: brien@c"], () => {
-    expect_refusal(2, "no message matches these person holds, so nothing can be deleted: o'brien@c")
-
-    write_file("mail/cur/2", "Message-ID: <b@x>\nFrom: o'brien@c\n")
-    expect run_command(list_holds).stdout
-      .ends_with("matter One: 1 held\n  cur/2 <b@x>: direct\ntotal: 2 held\n")
-  })
-}
-
-test "a run that stops remembers no match, and a match is saved just once" with scenarios {
-  // The ends of the calendar are dates too.
-  date = each("1 Jan 2015 10:00 GMT", "31 Dec 9999 23:59 -1200", "1 Jan 0000 00:00 +1400", "soon")
-  with_messages("hold person ann@x\nhold <typo@x>", ["Date: {date}\nTo: ann@x"], () => {
-    expect run_command(real_run).exit_code == 2 and not files().has(links_file)
-
-    write_file("policy", one_year + "hold person ann@x")
-    expect run_command(real_run).exit_code == 0
-    first = saved_links()
-    expect run_command(real_run).exit_code == 0 and saved_links() == first
-
-    scenarios.remove_file("mail/cur/1")
-    expect run_command(real_run).exit_code == 0 and saved_links() == first
   })
 }
 
