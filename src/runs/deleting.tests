@@ -2,7 +2,8 @@
 import server/scenarios { CommandResult, main_host, read_file, run_command, write_file }
 import ../helpers { long_ago, mail }
 import ../main {
-  audit_log, dry_run, files, links_file, list_holds, real_run, saved_links, set_mode, with_archive,
+  audit_log, dry_run, expect_refusal, files, links_file, list_holds, new_year, one_year, real_run,
+  saved_links, set_mode, too_old, with_archive, with_messages,
 }
 
 test "a dry run says what would go and why" with scenarios {
@@ -94,5 +95,27 @@ test "whatever fails, held mail stays and deleted mail is in the audit log" with
 
     expect run_command(real_run).exit_code == 0
     expect run_command(dry_run).stdout.contains("would delete 0; kept 1 on hold, 2 not expired")
+  })
+}
+
+test "hidden and unfinished files aren't mail, and a file's name is held exactly" with scenarios {
+  stdout = """
+    keep cur/1400.M1.mx:2,S <1400.M1.mx>: expired, but the hold on <1400.M1.mx> covers its thread
+    keep cur/2 <b@x>: dated in the future
+    delete new/4 <4>: dated 2015-01-01, {too_old}
+    would delete 1; kept 1 on hold, 0 not expired, 1 with a bad date, 0 with no category
+
+    """
+  with_messages("hold <1400.M1.mx>", [], () => {
+    write_file("mail/cur/1400.M1.mx:2,S", "{new_year}\n\nbody\n")
+    write_file("mail/cur/2", "Received: by mx; {long_ago}\n" + mail("b@x", "1 Jan 2999 10:00 GMT"))
+    write_file("mail/cur/.hidden", mail("c@x", long_ago))
+    write_file("mail/tmp/3", mail("d@x", long_ago))
+    write_file("mail/new/4", "{new_year}\n\nbody\n")
+    expect run_command(dry_run) == CommandResult { stdout }
+
+    typo = "<1400.m1.mx>"
+    write_file("policy", one_year + "hold {typo}")
+    expect_refusal(2, "no message has or names these held IDs, so nothing can be deleted: {typo}")
   })
 }

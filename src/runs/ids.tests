@@ -101,3 +101,18 @@ test "an encoded word that's cut short is read as far as it goes" with scenarios
   holds = "hold <a@x>\nhold person ann@client.example"
   with_messages(holds, headers, () => { expect run_command(dry_run) == CommandResult { stdout } })
 }
+
+test "a damaged ID is a link, but one in a phrase or a closed comment isn't" with scenarios {
+  headers = [
+    "Message-ID: <a@x>",
+    "Message-ID: <b@x>\nReferences: <z@x> <a@x",
+    "Message-ID: c@x\nIn-Reply-To: a@x",
+    "Message-ID: =?utf-8?q?=3Cd=40x=3E\nReferences: <y@x> (oops <a@x>",
+    "Message-ID: <e@x>\nSubject: Re\rIn-Reply-To: <a@x>",
+    "Message-ID: <f@x>\nIn-Reply-To: <w@x>; from a@x on Monday",
+    "Message-ID: <g@x> =?utf-8?q?=3Ch=40x=3E?=\nReferences: <v@x> (see <a@x>)",
+  ]
+  with_messages("hold <a@x>", expired(headers), () => {
+    expect_listing(["a@x", "b@x", "c@x", "d@x", "e@x"], deleted: ["f@x", "g@x"])
+  })
+}

@@ -107,11 +107,12 @@ test "mail that can't be read stops the run, since it may be in a held thread" w
 }
 
 test "a hold isn't cut off by a compressed message" with scenarios {
+  link = each(StoredLink.gzip, :pgp)
   with_messages(
     "hold <held@x>",
     expired(["Message-ID: <held@x>", "Message-ID: <victim@x>"]),
     () => {
-      write_file("mail/cur/link", StoredLink.gzip.bytes())
+      write_file("mail/cur/link", link.bytes())
       expect_refusal(
         1,
         `stopped: "cur/link" is compressed, encrypted or in UTF-16, and may be part of a held thread`,

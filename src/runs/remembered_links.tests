@@ -2,8 +2,19 @@
 import server/scenarios { CommandResult, main_host, read_file, run_command, write_file }
 import ../helpers { last_year, long_ago, mail, yesterday }
 import ../main {
-  audit_log, dry_run, expect_listing, expect_refusal, expired, files, links_file, real_run,
-  saved_links, set_mode, summary, two_periods, with_archive, with_empty_disk, with_messages,
+  audit_log, dry_run, expect_listing, expect_refusal, expired, files, links_file, new_year,
+  real_run, saved_links, set_mode, summary, too_old, two_periods, with_archive, with_empty_disk,
+  with_messages,
+}
+
+const one_period = "category c: 7 years\nfolder .: c\nfolder Kept: c\n"
+
+// Returns the line that an earlier run logged as it deleted a message with one link.
+fn audit_line(id: Str, link: Str) -> Text {
+  `{"event":"delete","time":"2022-01-07T03:00:00.120Z","path":"cur/0",`
+    + "\"id\":\"{id}\",\"links\":[\"{link}\"],"
+    + `"date":"2015-01-01T10:00:00.000Z","category":"c","retention":"7 years"}`
+    + "\n"
 }
 
 test "a message that was deleted before a hold still joins its thread" with scenarios {
@@ -59,29 +70,31 @@ test "an audit line whose IDs were logged undecoded still joins its thread" with
     "Message-ID: <other@x>",
   ]
   with_messages("hold <first@x>", expired(headers), () => {
-    write_file(
-      "audit",
-      `{"event":"delete","time":"2027-01-01T03:00:00.000Z","path":"cur/0",`
-        + "\"id\":\"{id}\",\"links\":[\"{link}\"],"
-        + `"date":"2015-01-01T10:00:00.000Z","category":"c","retention":"7 years"}`
-        + "\n",
-    )
+    write_file("audit", audit_line(id, link))
     expect_listing(["first@x", "last@x"], deleted: ["other@x"])
   })
 }
 
-const one_period = "category c: 7 years\nfolder .: c\nfolder Kept: c\n"
+test "an audit line after a torn one still joins its thread" with scenarios {
+  headers: List<Text> = [new_year, "{new_year}\nIn-Reply-To: <gone@x>", new_year]
+  stdout = """
+    keep cur/1 <a@x>: expired, but the hold on <a@x> covers its thread
+    keep cur/2 <b@x>: expired, but the hold on <a@x> covers its thread
+    delete cur/3 <c@x>: dated 2015-01-01, {too_old}
+    {summary("would delete", 1, 2, 0)}
+    """
+  stderr = "purger: skipped line 1 of the audit log, which is damaged\n"
+  with_messages("hold <a@x>", headers, () => {
+    torn = `{"event":"delete","ti`
+    write_file("audit", "{torn}\n" + audit_line("gone@x", "=?utf-8?q?=3Ca=40x=3E?="))
+    expect run_command(dry_run) == CommandResult { stdout, stderr }
+  })
+}
 
 test "a hold reaches across deleted mail after the audit log is rotated" with scenarios {
   with_empty_disk(() => {
     write_file("policy", two_periods)
-    write_file(
-      "audit",
-      `{"event":"delete","time":"2022-01-07T03:00:00.120Z","path":"cur/0","id":"b@x",`
-        + `"links":["a@x"],"date":"2015-01-01T10:00:00.000Z","category":"c",`
-        + `"retention":"7 years"}`
-        + "\n",
-    )
+    write_file("audit", audit_line("b@x", "a@x"))
     write_file("mail/Kept/cur/1", mail("first@x", long_ago))
     write_file("mail/cur/2", mail("middle@x", long_ago, in_reply_to: "<first@x>"))
     write_file("mail/Kept/cur/3", mail("last@x", long_ago, in_reply_to: "<middle@x>"))

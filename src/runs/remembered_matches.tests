@@ -2,8 +2,8 @@
 import server/scenarios { CommandResult, run_command, write_file }
 import ../helpers { long_ago, mail }
 import ../main {
-  dry_run, expect_refusal, files, links_file, list_holds, new_year, one_year, real_run, saved_links,
-  summary, too_old, with_messages,
+  dry_run, expect_refusal, expired, files, links_file, list_holds, new_year, one_year, real_run,
+  saved_links, summary, too_old, with_messages,
 }
 
 const ann_in_january =
@@ -130,5 +130,34 @@ test "a run that stops remembers no match, and a match is saved just once" with 
 
     scenarios.remove_file("mail/cur/1")
     expect run_command(real_run).exit_code == 0 and saved_links() == first
+  })
+}
+
+test "--holds follows an older purger's links and matches, unless they're altered" with scenarios {
+  remembered = `{"threads":[["b@x","=?utf-8?q?=3Ca=40x=3E?"]],`
+    + `"matches":[{"id":"gone@x","addresses":["brien@client.example"]}]}`
+    + "\n3511294059\n"
+  holds = "matter Lease\nhold <a@x>\nmatter Estate\nhold person o'brien@client.example"
+  headers = [
+    "Message-ID: <a@x>",
+    "Message-ID: <c@x>\nIn-Reply-To: <b@x>",
+    "Message-ID: <d@x>\nIn-Reply-To: <gone@x>",
+    "Message-ID: <e@x>\nFrom: brien@client.example",
+  ]
+  stdout = """
+    matter Lease: 2 held
+      cur/1 <a@x>: direct
+      cur/2 <c@x>: by thread
+    matter Estate: 1 held
+      cur/3 <d@x>: by thread
+    total: 3 held
+
+    """
+  with_messages(holds, expired(headers), () => {
+    write_file(links_file, remembered)
+    expect run_command(list_holds) == CommandResult { stdout }
+
+    write_file(links_file, remembered.replace("gone@x", "gome@x"))
+    expect_refusal(1, "stopped: \"{links_file}\" is damaged, so restore it from a backup")
   })
 }
