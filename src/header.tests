@@ -104,6 +104,18 @@ test "a message whose own ID is cut short goes by what that decodes to, and link
     == Header { id: "a@x", links: ["=?utf-8?q?=3Ca=40x=3E"] }
 }
 
+fn own_id(value: Str) -> Text { parsed("Message-ID: {value}\n").id }
+
+// Of several IDs, it's the one that the field begins with, however each is written.
+test own_id {
+  "<a@x> =?utf-8?q?=3Cb=40x=3E?="     => "a@x"
+  "<a@x> =?utf-8?q?=3Cb=40x=3E"       => "a@x"
+  "=?utf-8?q?=3Ca=40x=3E?= <b@x>"     => "a@x"
+  "=?utf-8?q?=3Ca=40x=3E <b@x>"       => "a@x"
+  "(c) =?utf-8?q?=3Ca=40x=3E?= <b@x>" => "a@x"
+  "a=?utf-8?q?b@x"                    => "a=?utf-8?q?b@x"
+}
+
 test date_in {
   "Date: Tue, 7 Jan 2020 10:00:00 +0100\n"             => "2020-01-07T09:00:00.000Z"
   "Date: Tue, 7 Jan 2020 10:00:00\n"                   => "2020-01-07T22:00:00.000Z"

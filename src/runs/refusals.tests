@@ -2,8 +2,8 @@
 import server/scenarios { CommandResult, run_command, write_file }
 import ../helpers { StoredLink, categories }
 import ../main {
-  dry_run, expect_refusal, expired, files, new_year, one_year, real_run, set_mode, summary,
-  with_archive, with_mailboxes, with_messages,
+  dry_run, expect_refusal, expired, files, links_file, new_year, one_year, real_run, set_mode,
+  summary, with_archive, with_mailboxes, with_messages,
 }
 
 test "a mistake in the policy stops the run" with scenarios {
@@ -147,4 +147,33 @@ test "however a link is stored, a hold reaches past it, and unheld mail goes" wi
       }
     },
   )
+}
+
+// Each step adds a mistake that's reported ahead of all those before it.
+test "a run with several mistakes reports them in a fixed order" with scenarios {
+  no_log_folder = "mail --policy policy --audit no/audit"
+  log_is_mail = "mail --policy policy --audit mail/new/audit"
+  with_messages("hold <typo@x>", [new_year], () => {
+    expect_refusal(2, "no message has or names these held IDs, so nothing can be deleted: <typo@x>")
+
+    write_file(links_file, "")
+    expect_refusal(1, "stopped: \"{links_file}\" is damaged, so restore it from a backup")
+
+    set_mode("mail/cur/1", 0)
+    expect_refusal(1, `stopped: "mail/cur/1": access is denied`)
+
+    write_file("audit", "")
+    set_mode("audit", 0)
+    expect_refusal(1, `stopped: "audit": access is denied`)
+    expect_refusal(1, `stopped: "no/audit": no such file or folder`, no_log_folder, only: ".")
+
+    no_maildir = `--only: the archive has no maildir at or below "bo"`
+    expect_refusal(2, no_maildir, no_log_folder, only: "bo")
+
+    reserved = "the audit log can't be a message in the archive, or purger-links"
+    expect_refusal(2, reserved, log_is_mail, only: "bo")
+
+    write_file("policy", "matter")
+    expect_refusal(2, "policy line 1: expected `matter NAME`", log_is_mail, only: "bo")
+  })
 }

@@ -60,6 +60,14 @@ test "mail that has gone can't match other dates, or an address that wasn't held
   })
 }
 
+test "a remembered match doesn't make its ID known" with scenarios {
+  with_ann_remembered(() => {
+    scenarios.remove_file("mail/cur/3")  // This is Eve's, which has no links.
+    write_file("policy", one_year + "hold <c@x>")
+    expect_refusal(2, "no message has or names these held IDs, so nothing can be deleted: <c@x>")
+  })
+}
+
 test "narrowing a hold to one person keeps that person's thread" with scenarios {
   person = each("o'brien", "josé", "ann=list", "obrien")
   headers: List<Text> = [
