@@ -1,11 +1,11 @@
 // Reads what the purger needs from a message's header: its IDs, its date and any held people.
 import zone
 import extra/mime
-import ./comments
-import ./cut_words
-import ./damaged_ids
-import ./encoded_words
-import ./opaque
+import ./header/comments
+import ./header/cut_words
+import ./header/damaged_ids
+import ./header/encoded_words
+import ./header/opaque
 import ./people { Dates, Match, PersonHold }
 
 pub data Header {
