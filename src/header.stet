@@ -5,6 +5,7 @@ import ./header/comments
 import ./header/cut_words
 import ./header/damaged_ids
 import ./header/encoded_words
+import ./header/lines { Value }
 import ./header/opaque
 import ./people { Dates, Match, PersonHold }
 
@@ -24,7 +25,7 @@ pub fn parse(message: [u8], fallback_id: Str, person_holds: [PersonHold] = []) -
 
   if opaque.is_opaque(message) { return Header { id: fallback_id, is_opaque: true } }
 
-  headers = read_fields(message)
+  headers = lines.read_fields(message)
   fields = headers.fields()
   own_ids = ids_in(fields, "message-id")
   id = own_ids.first() else fallback_id
@@ -53,79 +54,12 @@ fn ids_behind(logged: Str) -> List<Text> {
   (encoded_words.decode(words).map(text => decoded_ids(text)) else []) + ids_in_cut_words(words)
 }
 
-// Mail programs differ on whether a bare carriage return ends a line. A header that has one is read
-// both ways, so that neither way can hide a field.
-fn read_fields(message: [u8]) -> mime.Headers {
-  var header = mend_stray_lines(message)
-  lines = message.replace("\r\n", "\n")
-  if lines.has('\r') { header.append(mend_stray_lines(lines.replace("\r", "\n"))) }
-  mime.Headers.parse(header)
-}
-
-// mime may take a line that isn't a field for the start of the body, which would hide the links
-// after it. So such a line is made to continue the field before it. It's indented with a tab, and
-// a line that was already indented gets a space, so that they can still be told apart.
-fn mend_stray_lines(message: [u8]) -> List<u8> {
-  var header = List<u8>()
-  for line in (message.strip_prefix("\u{feff}") else message).split('\n') {
-    if ends_header(line) { break }
-    if not starts_field(line) {
-      if header.is_empty() { continue }
-      header.push(if line is [' ' | '\t', ..] { ' ' } else { '\t' })
-    }
-
-    header.extend(line)
-    header.push('\n')
-  }
-
-  header
-}
-
-// Returns a field's value in parts, with a new one at each line that wasn't indented. Such a line
-// may be stray, or may be the rest of the field.
-fn parts_of(field: mime.Field) -> List<List<u8>> {
-  field.value.split_bytes("\n\t").map(part => unfold(field, part))
-}
-
-// Returns the value less its unindented lines, if an indented one follows any of them.
-fn value_around_strays(field: mime.Field) -> List<u8>? {
-  if not (try field.value.cut_bytes("\n\t").1).contains("\n ") { return none }
-  (first, rest) = field.value.cut('\n')
-  lines = (try rest).split('\n').filter(line => not line.starts_with("\t"))
-  unfold(field, concat([first, "\n", lines.join("\n")]))
-}
-
-// Returns what the value would be if its unindented lines are stray, or nothing if it has none. An
-// indented line after one may belong to it, or to the field.
-fn values_without_strays(field: mime.Field) -> List<List<u8>> {
-  (first, some(_)) = field.value.cut_bytes("\n\t") else return []
-  var values: List<List<u8>> = [unfold(field, first)]
-  if value_around_strays(field) is some(value) { values.push(value) }
-  values
-}
-
-fn unfold(field: mime.Field, value: [u8]) -> List<u8> {
-  mime.Field { ..field, value }.unfolded_value()
-}
-
-// `line` doesn't include its line feed.
-pub fn ends_header(line: [u8]) -> Bool { line.is_empty() or line == "\r".bytes }
-
-// mime allows no other white space before a field's colon.
-const blanks = ascii_set(" \t")
-
-fn starts_field(line: [u8]) -> Bool {
-  if line.starts_with("<") { return false }  // It's a wrapped ID, which may have a colon.
-  (before_colon, some(_)) = line.cut(':') else return false
-  name = before_colon.trim_end_chars(blanks)
-  not name.is_empty() and name.all(byte => byte is '!'..='~')
-}
-
 // Returns the fields in which an address counts, with a line for each way to read each.
 fn address_text(fields: [mime.Field]) -> List<u8> {
   fields
     .filter(field => names_people(field.name.lower_ascii()))
-    .flat_map(field => [field.unfolded_value()] + values_without_strays(field))
+    .map(field => Value.of(field))
+    .flat_map(value => [value.whole()] + value.readings_if_stray())
     .flat_map(value => readings(value))
     .join("\n")
 }
@@ -154,10 +88,11 @@ fn names_people(field: Str) -> Bool {
 
 fn ids_in(fields: [mime.Field], name: Str) -> List<Text> {
   fields.filter(field => field.name.equals_no_case_ascii(name)).flat_map(field => {
-    ids_in_value(field.unfolded_value())
-      + values_without_strays(field)
-        .flat_map(value => [value] + cut_words.mend(value))
-        .flat_map(value => ids_before_wrap(value))
+    value = Value.of(field)
+    ids_in_value(value.whole())
+      + value.readings_if_stray()
+        .flat_map(text => [text] + cut_words.mend(text))
+        .flat_map(text => ids_before_wrap(text))
   })
 }
 
@@ -246,8 +181,10 @@ fn malformed_ids(value: Str) -> List<Text> {
 fn readable_dates(fields: [mime.Field]) -> List<Moment> {
   var dates = List<Moment>()
   for field in fields {
-    if field.name.equals_no_case_ascii("date") { dates += dates_in(field, parse_date) }
-    if field.name.equals_no_case_ascii("received") { dates += dates_in(field, received_date) }
+    if field.name.equals_no_case_ascii("date") { dates += dates_in(Value.of(field), parse_date) }
+    if field.name.equals_no_case_ascii("received") {
+      dates += dates_in(Value.of(field), received_date)
+    }
   }
 
   dates
@@ -259,10 +196,10 @@ data WrittenDate { moment: Moment, has_zone: Bool }
 // no further back from each line keeps a field with very many from taking quadratic time.
 const most_lines_in_date = 16
 
-// Returns each date that ends where an unindented line begins, or where the field ends. One with no
+// Returns each date that ends where a loose line begins, or where the field ends. One with no
 // zone gives way to the next, unless that stands by itself in the lines after it.
-fn dates_in(field: mime.Field, read: fn([u8]) -> WrittenDate?) -> List<Moment> {
-  unfolded = parts_of(field)
+fn dates_in(value: Value, read: fn([u8]) -> WrittenDate?) -> List<Moment> {
+  unfolded = value.parts()
   parts = unfolded.map(part => part[..])
   var dates = List<Moment>(), unfinished_at: Size? = none
   for end in 1..=parts.size {
@@ -273,9 +210,7 @@ fn dates_in(field: mime.Field, read: fn([u8]) -> WrittenDate?) -> List<Moment> {
     unfinished_at = if date.has_zone { none } else { some(end) }
   }
 
-  if value_around_strays(field) is some(value) and read(value) is some(date) {
-    dates.push(date.moment)
-  }
+  if value.resumed() is some(text) and read(text) is some(date) { dates.push(date.moment) }
 
   dates
 }

@@ -1,4 +1,5 @@
 import time
+import ./header/lines { ends_header }
 import ./helpers { Styles, spell }
 
 fn parsed(message: Str) -> Header { parse(message, "file") }

@@ -2,6 +2,7 @@
 import io
 import ./archive { Message }
 import ./header
+import ./header/lines { ends_header }
 import ./people { PersonHold }
 
 // Returns the maildir that `path` is a message of, or none if it's another file, such as an index
@@ -53,7 +54,7 @@ pub fn read(top: io.Folder, path: Str, person_holds: [PersonHold]) -> Message? {
 // The body may be huge, and isn't needed.
 fn read_header(file: io.File) -> List<u8> {
   var reader = file.reader(), lines = List<u8>()
-  while reader.read_until('\n') is some(line) and not header.ends_header(line) {
+  while reader.read_until('\n') is some(line) and not ends_header(line) {
     lines.extend(line)
     lines.push('\n')
   }
