@@ -9,6 +9,7 @@ import io
 import json { Json }
 import ./archive { Archive }
 import ./header { Header }
+import ./header/ids { read_with_ends_added }
 import ./people { Match }
 
 pub const file_name = "purger-links"
@@ -80,14 +81,14 @@ pub fn recall(top: io.Folder, edit archive: Archive) {
     invariant has_matches(archive, saved.matches[..at])
 
     archive.add_remembered(found)
-    decoded = header.ids_in_cut_words(found.id)
+    decoded = read_with_ends_added(found.id)
     if not decoded.is_empty() { archive.add_links(Header { id: found.id, links: decoded }) }
   }
 
   for at, ids in saved.threads {
     invariant archive.links_each(saved.threads[..at]) and has_matches(archive, saved.matches)
 
-    decoded = ids.flat_map(id => header.ids_in_cut_words(id))
+    decoded = ids.flat_map(id => read_with_ends_added(id))
     if ids.first() is some(id) { archive.add_links(Header { id, links: ids + decoded }) }
   }
 }

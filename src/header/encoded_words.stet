@@ -26,6 +26,11 @@ pub fn remove(value: [u8]) -> List<u8>? {
   })
 }
 
+pub fn has_delimiter(text: Str) -> Bool { text.contains("=?") or text.contains("?=") }
+
+// A word ends before any has begun, as between the brackets of =?utf-8?q?<he?= =?utf-8?q?ld@x>?=.
+pub fn begins_inside_word(text: Str) -> Bool { text.cut_text("=?").0.contains("?=") }
+
 // `replacement` is given each word as it's written, and the bytes that it carries.
 fn rewrite(value: [u8], replacement: fn([u8], [u8]) -> List<u8>) -> List<u8>? {
   var decoded = List<u8>(), copied = 0, at = 0
