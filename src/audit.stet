@@ -1,9 +1,11 @@
-// The audit log, which has a line of JSON for each deletion. The line includes the message's links,
-// so that later runs still know how the rest of its thread is connected.
+// The audit log, which has a line of JSON for each deletion, including the message's links.
+//
+// The lasting memory of links is purger-links (see links.stet), so the log may be rotated. Each run
+// still reads the links in it, since it may go back further than that file does.
 import io
 import json { Json }
 import ./archive { Archive, Expired }
-import ./header
+import ./old_ids
 
 pub type Entry = delete(Deletion) | cancel(Cancellation)
 
@@ -94,7 +96,7 @@ pub fn link_deleted(log: Path, edit archive: Archive) {
     line_number += 1
     match parse_line(line) {
       some(:delete(deletion)) =>
-        archive.add_links(header.from_audit_line(deletion.id, deletion.links))
+        archive.add_links(old_ids.repair(:audit_log, deletion.id, deletion.links))
       some(:cancel(_)) => {}
       // A crash can tear a line, but then its message wasn't removed.
       none => Log.line("purger: skipped line {line_number} of the audit log, which is damaged")

@@ -1,11 +1,9 @@
 // Reads what the purger needs from a message's header: its IDs, its date and any held people.
 import ./header/addresses
 import ./header/dates
-import ./header/encoded_words
 import ./header/ids
 import ./header/lines
 import ./header/opaque
-import ./header/plain_ids
 import ./people { Dates, Match, PersonHold }
 
 pub data Header {
@@ -39,25 +37,6 @@ pub fn parse(message: [u8], fallback_id: Str, person_holds: [PersonHold] = []) -
   }
 
   Header { id, links: links.keys(), date: moments.max(), matched }
-}
-
-// The header of a deleted message, from its audit line. A line from an older purger may have
-// encoded words in place of IDs, and then what they decode to is linked too.
-pub fn from_audit_line(id: Str, links: [Text]) -> Header {
-  claim result.id == id and every link in links { result.links.has(link) }
-
-  Header { id, links: links + ids_behind(id) + links.flat_map(link => ids_behind(link)) }
-}
-
-fn ids_behind(logged: Str) -> List<Text> {
-  words = if encoded_words.begins_inside_word(logged) {
-    "=?us-ascii?q?<{logged}>?="
-  } else {
-    logged
-  }
-
-  (encoded_words.decode(words).map(text => plain_ids.find_in_lines(text)) else [])
-    + ids.read_with_ends_added(words)
 }
 
 fn span_of(moments: [Moment]) -> Dates? {

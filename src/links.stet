@@ -9,7 +9,7 @@ import io
 import json { Json }
 import ./archive { Archive }
 import ./header { Header }
-import ./header/ids { read_with_ends_added }
+import ./old_ids
 import ./people { Match }
 
 pub const file_name = "purger-links"
@@ -59,8 +59,7 @@ spec fn has_matches(archive: Archive, matches: [Match]) -> Bool {
   every found in matches { archive.remembers(found) }
 }
 
-// Adds the links and matches in the file, which needn't exist yet. An older purger took an encoded
-// word that was cut short for an ID, so each such ID is linked with what it decodes to.
+// Adds the links and matches in the file, which needn't exist yet.
 pub fn recall(top: io.Folder, edit archive: Archive) {
   // Only a missing file is passed over.
   claim if succeeds {
@@ -81,15 +80,16 @@ pub fn recall(top: io.Folder, edit archive: Archive) {
     invariant has_matches(archive, saved.matches[..at])
 
     archive.add_remembered(found)
-    decoded = read_with_ends_added(found.id)
-    if not decoded.is_empty() { archive.add_links(Header { id: found.id, links: decoded }) }
+
+    // Adding a header makes its ID known to a hold, which a match alone doesn't.
+    repaired = old_ids.repair(:links_file, found.id, [])
+    if not repaired.links.is_empty() { archive.add_links(repaired) }
   }
 
   for at, ids in saved.threads {
     invariant archive.links_each(saved.threads[..at]) and has_matches(archive, saved.matches)
 
-    decoded = ids.flat_map(id => read_with_ends_added(id))
-    if ids.first() is some(id) { archive.add_links(Header { id, links: ids + decoded }) }
+    if ids.first() is some(id) { archive.add_links(old_ids.repair(:links_file, id, ids)) }
   }
 }
 
