@@ -34,15 +34,15 @@ pub type Archive {
   pub readonly headers: ProofOnly<List<Header>> = proof_only([]),
   threads: Threads,
   // The holds on IDs that no message has or names.
-  pub readonly unmatched_holds: Set<Text>,
+  pub readonly unmatched_id_holds: Set<Text>,
   // What person holds have matched, and the positions in the policy of those that cover none of it.
   pub readonly matches: Set<Match> = Set(),
-  pub readonly unmatched_people: Set<Size>,
+  pub readonly unmatched_person_holds: Set<Size>,
   // The remembered matches that are held for someone whom they only may be.
   pub readonly doubtful: Set<Match> = Set(),
 }
   // Every hold is in force, and every message is linked with just what it names.
-  claim @threads.holds == @policy.holds
+  claim @threads.id_holds == @policy.id_holds
   claim every header in @headers { has_links(@threads, header) }
   claim every link in @threads.links { @names(link.from, link.to) }
   claim every id: Id<Message> {
@@ -57,17 +57,21 @@ pub type Archive {
   claim every found in @doubtful {
     @matches.has(found) and is_in_force_if_doubtful(@threads, @policy, found)
   }
-  claim every held in @threads.people { has_match(@policy, @matches, @doubtful, held) }
+  claim every held in @threads.person_holds { has_match(@policy, @matches, @doubtful, held) }
 
 spec fn is_in_force(threads: Threads, policy: Policy, found: Match) -> Bool {
   every position, hold in policy.person_holds {
-    if hold.covers(found) { threads.people.has(HeldPerson { id: found.id, position }) }
+    if hold.covers(found) {
+      threads.person_holds.has(HeldPerson { id: found.id, position })
+    }
   }
 }
 
 spec fn is_in_force_if_doubtful(threads: Threads, policy: Policy, found: Match) -> Bool {
   every position, hold in policy.person_holds {
-    if hold.may_cover(found) { threads.people.has(HeldPerson { id: found.id, position }) }
+    if hold.may_cover(found) {
+      threads.person_holds.has(HeldPerson { id: found.id, position })
+    }
   }
 }
 
@@ -95,11 +99,13 @@ pub fn Archive.new(take policy: Policy) -> Archive {
   claim every id: Id<Message> { not result.messages.has(id) }
 
   var threads = Threads.new()
-  for id in policy.holds { threads.hold(id) }
+  for id in policy.id_holds { threads.hold_for_id(id) }
 
   Archive {
-    unmatched_holds: Set.of(policy.holds),
-    unmatched_people: Set.of(List.filled_by(policy.person_holds.size, position => Size(position))),
+    unmatched_id_holds: Set.of(policy.id_holds),
+    unmatched_person_holds: Set.of(
+      List.filled_by(policy.person_holds.size, position => Size(position))
+    ),
     policy,
     threads,
   }
@@ -129,7 +135,7 @@ pub fn Archive.add_links(edit self, header: Header) {
   claim identical(@messages, old @messages) and identical(@policy, old @policy)
 
   if header.matched is some(found) { @add_match(found) }
-  _ = @unmatched_holds.swap_remove(header.id)
+  _ = @unmatched_id_holds.swap_remove(header.id)
   for at, named in header.links {
     invariant every earlier in @headers { has_links(@threads, earlier) }
     invariant every link in @threads.links {
@@ -138,7 +144,7 @@ pub fn Archive.add_links(edit self, header: Header) {
 
     invariant every done in header.links[..at] { @threads.has_link(header.id, done) }
 
-    _ = @unmatched_holds.swap_remove(named)
+    _ = @unmatched_id_holds.swap_remove(named)
     @threads.link(header.id, named)
   }
 
@@ -153,15 +159,15 @@ pub fn Archive.add_match(edit self, found: Match) {
 
   if not @matches.add(found) { return }
   for position, hold in @policy.person_holds {
-    invariant every held in old @threads.people { @threads.people.has(held) }
+    invariant every held in old @threads.person_holds { @threads.person_holds.has(held) }
     invariant every done in 0..position {
       if @policy.person_holds[done].covers(found) {
-        @threads.people.has(HeldPerson { id: found.id, position: done })
+        @threads.person_holds.has(HeldPerson { id: found.id, position: done })
       }
     }
 
     if hold.covers(found) {
-      _ = @unmatched_people.swap_remove(position)
+      _ = @unmatched_person_holds.swap_remove(position)
       @threads.hold_for_person(found.id, position)
     }
   }
@@ -181,15 +187,15 @@ pub fn Archive.add_remembered(edit self, found: Match) {
 
   _ = @doubtful.add(found)
   for position, hold in @policy.person_holds {
-    invariant every held in old @threads.people { @threads.people.has(held) }
+    invariant every held in old @threads.person_holds { @threads.person_holds.has(held) }
     invariant every done in 0..position {
       if @policy.person_holds[done].may_cover(found) {
-        @threads.people.has(HeldPerson { id: found.id, position: done })
+        @threads.person_holds.has(HeldPerson { id: found.id, position: done })
       }
     }
 
     if hold.may_cover(found) {
-      _ = @unmatched_people.swap_remove(position)
+      _ = @unmatched_person_holds.swap_remove(position)
       @threads.hold_for_person(found.id, position)
     }
   }
@@ -205,7 +211,7 @@ pub spec fn Archive.remembers(self, found: Match) -> Bool {
 // Returns a hold that covers this ID's thread: one on an ID, or else the policy's first on a
 // person.
 fn Archive.hold_on(self, id: Str) -> Hold? {
-  if @threads.hold_on(id) is some(held) { return :id(held) }
+  if @threads.id_hold_on(id) is some(held) { return :id(held) }
   :person(@policy.person_holds[try @threads.person_hold_on(id)].spelling)
 }
 
@@ -269,9 +275,9 @@ pub fn Archive.held_for(self, matter: Matter, files: [HeldFile]) -> List<HeldFil
   claim every file in files { result.has(file) == @reaches(matter, file.thread) }
 
   var reached = Set<Id<Thread>>()
-  for id in matter.holds {
+  for id in matter.id_holds {
     invariant every thread in reached { @reaches(matter, thread) }
-    invariant every done in matter.holds {
+    invariant every done in matter.id_holds {
       if not _rest.has(done) and @threads.thread_of(done) is some(thread) { reached.has(thread) }
     }
 
@@ -280,7 +286,7 @@ pub fn Archive.held_for(self, matter: Matter, files: [HeldFile]) -> List<HeldFil
 
   for found in @matches {
     invariant every thread in reached { @reaches(matter, thread) }
-    invariant every id in matter.holds {
+    invariant every id in matter.id_holds {
       if @threads.thread_of(id) is some(thread) { reached.has(thread) }
     }
 
@@ -315,7 +321,7 @@ pub spec fn Archive.is_in_its_thread(self, file: HeldFile) -> Bool {
 
 // The thread has one of the matter's IDs, or a match for one of its person holds.
 pub spec fn Archive.reaches(self, matter: Matter, thread: Id<Thread>) -> Bool {
-  (any id in matter.holds { @threads.thread_of(id) == thread }) or any found in @matches {
+  (any id in matter.id_holds { @threads.thread_of(id) == thread }) or any found in @matches {
     @is_match_for(matter, found) and @threads.thread_of(found.id) == thread
   }
 }
@@ -329,7 +335,7 @@ pub proof fn matters_cover_what_is_protected(archive: Archive, file: HeldFile) {
 
 // The policy holds this ID, or a person hold covers a match for it, whether present or remembered.
 pub spec fn Archive.has_hold_for(self, id: Str) -> Bool {
-  @policy.holds.has(id) or any found in @matches {
+  @policy.id_holds.has(id) or any found in @matches {
     found.id == id and any hold in @policy.person_holds { counts_for(hold, found, @doubtful) }
   }
 }

@@ -2,8 +2,8 @@ import time
 
 const now = time.Date { year: 2027, month: 1, day: 7 }.start_of_day()
 
-fn archive_holding(holds: [Text]) -> Archive {
-  hold_lines = holds.map(id => "hold <{id}>\n").join("")
+fn archive_holding(id_holds: [Text]) -> Archive {
+  hold_lines = id_holds.map(id => "hold <{id}>\n").join("")
   Archive.new(policy.parse("category news: 30 days\nfolder News: news\n{hold_lines}"))
 }
 
@@ -54,5 +54,5 @@ test "a hold covers every copy of its message" {
 test "a hold is matched by a message that has its ID or names it" {
   var archive = archive_holding(["a", "b", "typo"])
   _ = archive.add(news("a", 1h, ["b"]))
-  expect archive.unmatched_holds.keys() == ["typo"]
+  expect archive.unmatched_id_holds.keys() == ["typo"]
 }

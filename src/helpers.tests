@@ -25,13 +25,13 @@ pub fn mail(id: Str, date: Str, references: Str = "", in_reply_to: Str? = none) 
 
 // Returns an archive with these holds and links, and no messages.
 pub fn archive_with(
-  holds: [Text] = [],
+  id_holds: [Text] = [],
   headers: [Header] = [],
   person_holds: [PersonHold] = [],
 ) -> Archive {
   category_by_folder: Map<Text, Category> =
     Map.of_pairs([(".", Category { name: "all", period: :days(1) })])
-  var archive = Archive.new(Policy { category_by_folder, holds, person_holds })
+  var archive = Archive.new(Policy { category_by_folder, id_holds: id_holds, person_holds })
   for header in headers { archive.add_links(header) }
   archive
 }

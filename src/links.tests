@@ -9,8 +9,8 @@ const path = "mail/purger-links"
 
 fn open_top() -> io.Folder { io.Folder.open_or_create("mail") }
 
-fn recalled(holds: [Text] = [], person_holds: [PersonHold] = []) -> Archive {
-  var archive = archive_with(holds, person_holds: person_holds)
+fn recalled(id_holds: [Text] = [], person_holds: [PersonHold] = []) -> Archive {
+  var archive = archive_with(id_holds, person_holds: person_holds)
   recall(open_top(), edit archive)
   archive
 }
@@ -29,7 +29,7 @@ test "the file joins just the IDs that were joined" (ids: [Text; 6], pairs: [(Pi
 
 test "either end of a link is a known ID, but a hold alone isn't remembered" {
   save(open_top(), archive_with(["typo@x"], [Header { id: "b@x", links: ["a@x"] }]))
-  expect recalled(["a@x", "b@x", "typo@x"]).unmatched_holds.keys() == ["typo@x"]
+  expect recalled(["a@x", "b@x", "typo@x"]).unmatched_id_holds.keys() == ["typo@x"]
 }
 
 test "a missing file has no links" { expect recalled().linked_ids().is_empty() }
@@ -145,7 +145,7 @@ test "a thread stays held under any line that would have matched the address tha
     save(open_top(), first_night)
     for later in holds {
       next_night = recalled(person_holds: [later])
-      expect next_night.unmatched_people.is_empty()
+      expect next_night.unmatched_person_holds.is_empty()
       expect hold_keeping(next_night, "gone@x") is not none
     }
   }

@@ -14,7 +14,7 @@ import ./retention { Period }
 
 pub data Category { name: Text, period: Period }
 
-pub data Matter { name: Text, holds: Set<Text> = Set(), person_holds: List<PersonHold> = [] }
+pub data Matter { name: Text, id_holds: Set<Text> = Set(), person_holds: List<PersonHold> = [] }
 
 pub fn Matter.covers(self, found: Match) -> Bool { @person_holds.any(hold => hold.covers(found)) }
 
@@ -24,31 +24,33 @@ pub fn Matter.may_cover(self, found: Match) -> Bool {
 
 // Returns true if the matter would hold this message even if it had no thread.
 pub fn Matter.holds_directly(self, header: Header) -> Bool {
-  @holds.has(header.id) or (header.matched is some(found) and @covers(found))
+  @id_holds.has(header.id) or (header.matched is some(found) and @covers(found))
 }
 
 pub data Policy {
   category_by_folder: Map<Text, Category> = Map(),
-  holds: List<Text> = [],  // Message-IDs, without their angle brackets
+  id_holds: List<Text> = [],  // Message-IDs, without their angle brackets
   person_holds: List<PersonHold> = [],
   matters: List<Matter> = [],  // These divide up the same holds.
 }
 
 // Each hold is in a matter, and matters have no others.
 pub spec fn Policy.is_divided_into_matters(self) -> Bool {
-  (every id in @holds {
-    any matter in @matters { matter.holds.has(id) }
+  (every id in @id_holds {
+    any matter in @matters { matter.id_holds.has(id) }
   })
     and (every hold in @person_holds {
       any matter in @matters { matter.person_holds.has(hold) }
     })
     and every matter in @matters {
-      (every id in matter.holds { @holds.has(id) })
+      (every id in matter.id_holds { @id_holds.has(id) })
         and every hold in matter.person_holds { @person_holds.has(hold) }
     }
 }
 
-pub fn Policy.holds_anything(self) -> Bool { not @holds.is_empty() or not @person_holds.is_empty() }
+pub fn Policy.holds_anything(self) -> Bool {
+  not @id_holds.is_empty() or not @person_holds.is_empty()
+}
 
 pub table Problem   | message: Str {
   unknown_keyword   | "expected a line that begins with category, folder, matter, hold or #"
@@ -59,7 +61,7 @@ pub table Problem   | message: Str {
   bad_folder        | "expected `folder PATH: CATEGORY`"
   unknown_category  | "no line above this one defines that category"
   repeated_folder   | "this folder already has a category"
-  bad_hold          | "expected `hold <MESSAGE-ID>`, with one ID and nothing after it"
+  bad_id_hold       | "expected `hold <MESSAGE-ID>`, with one ID and nothing after it"
   bad_person_hold   | "expected `hold person ADDRESS from DATE to DATE`, where either date may be left out"
   bad_address       | "expected an address such as ann@client.example or @client.example"
   bad_date          | "expected a date that exists, such as 2015-03-31"
@@ -97,7 +99,7 @@ pub fn parse(text: Str) -> Policy {
 spec fn has_hold_of(policy: Policy, line: Str) -> Bool {
   if line.words().first() == "hold" {
     rest = line.trim_prefix("hold").trim()
-    (any id in policy.holds { rest == "<{id}>" })
+    (any id in policy.id_holds { rest == "<{id}>" })
       or any hold in policy.person_holds { spells(rest.words().list(), hold) }
   }
 }
@@ -117,7 +119,7 @@ spec fn spells(words: [Str], hold: PersonHold) -> Bool {
 
 fn Parser.read_line(edit self, line: Str) {
   claim if succeeds { has_hold_of(@policy, line) }
-  claim every id in old @policy.holds { @policy.holds.has(id) }
+  claim every id in old @policy.id_holds { @policy.id_holds.has(id) }
   claim every hold in old @policy.person_holds { @policy.person_holds.has(hold) }
 
   if line.chars.any(char => looks_like_line_break(char)) { fail Problem.odd_line_break }
@@ -129,7 +131,7 @@ fn Parser.read_line(edit self, line: Str) {
     "folder" => @add_folder(rest)
     "matter" => @add_matter(rest)
     "hold" if rest.words().first() == "person" => @add_person_hold(rest.words().list())
-    "hold" => @add_hold(rest)
+    "hold" => @add_id_hold(rest)
     else => fail Problem.unknown_keyword
   }
 }
@@ -165,12 +167,12 @@ fn Parser.current_matter(edit self) -> Size {
   @policy.matters.size - 1
 }
 
-fn Parser.add_hold(edit self, text: Str) {
-  id = text.strip_prefix("<")?.strip_suffix(">") else fail Problem.bad_hold
-  if id.is_empty() or id.has('>') { fail Problem.bad_hold }
+fn Parser.add_id_hold(edit self, text: Str) {
+  id = text.strip_prefix("<")?.strip_suffix(">") else fail Problem.bad_id_hold
+  if id.is_empty() or id.has('>') { fail Problem.bad_id_hold }
   matter = @current_matter()
-  @policy.matters[matter].holds.add(id)
-  @policy.holds.push(id)
+  @policy.matters[matter].id_holds.add(id)
+  @policy.id_holds.push(id)
 }
 
 // The first of the words is `person`.

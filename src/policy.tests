@@ -10,7 +10,7 @@ test "a policy gives each folder its category, and lists the holds" {
     hold <b@x>
     """
   policy = parse(each("", "\u{feff}") + text.replace("\n", each("\n", "\r\n")))
-  expect policy.holds == ["a#1@x", "b@x"]
+  expect policy.id_holds == ["a#1@x", "b@x"]
   expect policy.category_by_folder == Map.of_pairs([
     (".", Category { name: "newsletters", period: :months(1) }),
     ("Accounts/Re: 2020 #1", Category { name: "tax records", period: :years(7) }),
@@ -39,11 +39,11 @@ test problem_in {
   "folder Tax"           => some(:bad_folder)
   "folder Tax: tax"      => some(:unknown_category)
   "folder News: news"    => some(:repeated_folder)
-  "hold"                 => some(:bad_hold)
-  "hold <>"              => some(:bad_hold)
-  "hold a@x"             => some(:bad_hold)
-  "hold <a@x"            => some(:bad_hold)
-  "hold <a@x> <b@x>"     => some(:bad_hold)
+  "hold"                 => some(:bad_id_hold)
+  "hold <>"              => some(:bad_id_hold)
+  "hold a@x"             => some(:bad_id_hold)
+  "hold <a@x"            => some(:bad_id_hold)
+  "hold <a@x> <b@x>"     => some(:bad_id_hold)
 }
 
 test "a person hold has an address, and may have either date" {
@@ -92,13 +92,13 @@ test "a hold belongs to the nearest matter above it" {
     """
   ann = PersonHold { spelling: "ann@x", address: "ann@x" }
   named: List<Matter> = [
-    Matter { name: "Smith v. Jones #2", holds: Set.of<Text>(["b@x"]), person_holds: [ann] },
+    Matter { name: "Smith v. Jones #2", id_holds: Set.of<Text>(["b@x"]), person_holds: [ann] },
     Matter { name: "Closed" },
-    Matter { name: "Tax", holds: Set.of<Text>(["b@x"]) },
+    Matter { name: "Tax", id_holds: Set.of<Text>(["b@x"]) },
   ]
   expect parse(text).matters == named
   expect parse("hold <a@x>\nhold person ann@x\n{text}").matters
-    == [Matter { name: "(none)", holds: Set.of<Text>(["a@x"]), person_holds: [ann] }] + named
+    == [Matter { name: "(none)", id_holds: Set.of<Text>(["a@x"]), person_holds: [ann] }] + named
 }
 
 test "a matter needs a name of its own" {
@@ -111,7 +111,7 @@ test "a matter needs a name of its own" {
 
 test "a hold is never dropped, whatever lines are around it" (before: Text, after: Text) {
   policy = parse("{before}\nhold <a@x>\n{after}") catch _ { return }
-  expect policy.holds.has("a@x")
+  expect policy.id_holds.has("a@x")
 }
 
 // Unicode's line breaks, each of which some editor shows as one.
@@ -127,5 +127,5 @@ test "a hold that looks like a line of its own is in force, or the policy is ref
   )
   text = "{before}{each(line_breaks)}hold <a@x>{each(line_breaks)}{after}"
   policy = parse(text) catch _ { return }
-  expect policy.holds.has("a@x")
+  expect policy.id_holds.has("a@x")
 }

@@ -95,10 +95,12 @@ pub fn Scan.start(take top: io.Folder, paths: Paths, needs_log: Bool) -> Scan {
 }
 
 fn check_holds(archive: Archive) {
-  if archive.unmatched_holds.is_empty() and archive.unmatched_people.is_empty() { return }
+  if archive.unmatched_id_holds.is_empty() and archive.unmatched_person_holds.is_empty() { return }
   fail UnmatchedHolds {
-    ids: archive.unmatched_holds.keys().sorted(),
-    people: archive.unmatched_people.keys().sorted().map(at => archive.policy.person_holds[at]),
+    ids: archive.unmatched_id_holds.keys().sorted(),
+    people: archive.unmatched_person_holds.keys()
+      .sorted()
+      .map(at => archive.policy.person_holds[at]),
   }
 }
 

@@ -4,9 +4,9 @@
 // still share one. They only ever grow, so a message can be added at any time.
 import idmap { Groups, Id, IdMap, NamedIdMap }
 
-// `hold` is the ID of one of the thread's held messages, and `person_hold` is the position in the
-// policy of the first person hold that matches one.
-pub type Thread { hold: Text? = none, person_hold: Size? = none }
+// A hold is on an ID or on a person, and either kind protects the thread. `id_hold` is one of its
+// held IDs, and `person_hold` is the position in the policy of the first person hold that matches.
+pub type Thread { id_hold: Text? = none, person_hold: Size? = none }
 type Member {}
 
 pub data Link { from: Text, to: Text }
@@ -14,14 +14,14 @@ pub data HeldPerson { id: Text, position: Size }
 
 pub type Threads {
   sets: Sets = Sets {},
-  // All that `link`, `hold` and `hold_for_person` have been given.
+  // All that `link`, `hold_for_id` and `hold_for_person` have been given.
   pub readonly links: ProofOnly<List<Link>> = proof_only([]),
-  pub readonly holds: List<Text> = [],
-  pub readonly people: ProofOnly<List<HeldPerson>> = proof_only([]),
+  pub readonly id_holds: List<Text> = [],
+  pub readonly person_holds: ProofOnly<List<HeldPerson>> = proof_only([]),
 }
   claim every link in @links { @share_thread(link.from, link.to) }
-  claim every id in @holds { @hold_on(id) is not none }
-  claim every held in @people {
+  claim every id in @id_holds { @id_hold_on(id) is not none }
+  claim every held in @person_holds {
     @person_hold_on(held.id) is some(first) and first <= held.position
   }
 
@@ -30,11 +30,11 @@ pub type Threads {
     if @is_closed(ids) { @sets.splits_no_thread(ids) }
   }
   claim every id: Text {
-    if @hold_on(id) is some(held) { @holds.has(held) and @share_thread(id, held) }
+    if @id_hold_on(id) is some(held) { @id_holds.has(held) and @share_thread(id, held) }
   }
   claim every id: Text {
     if @person_hold_on(id) is some(position) {
-      any held in @people { held.position == position and @share_thread(id, held.id) }
+      any held in @person_holds { held.position == position and @share_thread(id, held.id) }
     }
   }
 
@@ -45,8 +45,8 @@ pub fn Threads.thread_of(self, id: Str) -> Id<Thread>? { @sets.thread_of(id) }
 
 pub fn Threads.share_thread(self, a: Str, b: Str) -> Bool { @sets.share_thread(a, b) }
 
-// Returns the ID of a held message in this ID's thread, if there is one.
-pub fn Threads.hold_on(self, id: Str) -> Text? { @sets.hold_on(id) }
+// Returns a held ID in this ID's thread, if there is one. If not, a person hold may still cover it.
+pub fn Threads.id_hold_on(self, id: Str) -> Text? { @sets.id_hold_on(id) }
 
 // Returns the position of the first person hold on this ID's thread, if there is one.
 pub fn Threads.person_hold_on(self, id: Str) -> Size? { @sets.person_hold_on(id) }
@@ -80,8 +80,8 @@ pub fn Threads.linked_ids(self) -> List<List<Text>> {
 
 // Puts the two IDs, and all that already shares a thread with either, in one thread.
 pub fn Threads.link(edit self, from: Str, to: Str) {
-  claim @links == old @links + [Link { from, to }] and @holds == old @holds
-  claim @people == old @people
+  claim @links == old @links + [Link { from, to }] and @id_holds == old @id_holds
+  claim @person_holds == old @person_holds
 
   first = @sets.find_or_start(from)
   second = @sets.find_or_start(to)
@@ -98,22 +98,24 @@ pub fn Threads.link(edit self, from: Str, to: Str) {
 }
 
 // Holds this ID's thread, along with whatever joins it later.
-pub fn Threads.hold(edit self, id: Str) {
-  claim @holds == old @holds + [id] and @links == old @links and @people == old @people
+pub fn Threads.hold_for_id(edit self, id: Str) {
+  claim @id_holds == old @id_holds + [id]
+    and @links == old @links
+    and @person_holds == old @person_holds
 
   thread = @sets.find_or_start(id)
-  @sets.threads.at(thread).hold = id
-  @holds.push(id)
+  @sets.threads.at(thread).id_hold = id
+  @id_holds.push(id)
 }
 
 // Does the same for the person hold at this position in the policy.
 pub fn Threads.hold_for_person(edit self, id: Str, position: Size) {
-  claim @people == old @people + [HeldPerson { id, position }]
-  claim @links == old @links and @holds == old @holds
+  claim @person_holds == old @person_holds + [HeldPerson { id, position }]
+  claim @links == old @links and @id_holds == old @id_holds
 
   thread = @sets.find_or_start(id)
   @sets.threads.at(thread).add_person_hold(position)
-  @people = proof_only(@people + [HeldPerson { id, position }])
+  @person_holds = proof_only(@person_holds + [HeldPerson { id, position }])
 }
 
 fn Thread.add_person_hold(edit self, position: Size) {
@@ -135,7 +137,7 @@ fn Sets.has(self, id: Str) -> Bool { @thread_of(id) is not none }
 
 fn Sets.share_thread(self, a: Str, b: Str) -> Bool { @has(a) and @thread_of(a) == @thread_of(b) }
 
-fn Sets.hold_on(self, id: Str) -> Text? { @threads.at(try @thread_of(id)).hold }
+fn Sets.id_hold_on(self, id: Str) -> Text? { @threads.at(try @thread_of(id)).id_hold }
 
 fn Sets.person_hold_on(self, id: Str) -> Size? { @threads.at(try @thread_of(id)).person_hold }
 
@@ -158,7 +160,7 @@ fn Sets.find_or_start(edit self, id: Str) -> Id<Thread> {
     if other != id and not (old self).has(id) { @thread_of(other) != result }
   }
 
-  claim every other: Text { @hold_on(other) == (old self).hold_on(other) }
+  claim every other: Text { @id_hold_on(other) == (old self).id_hold_on(other) }
   claim every other: Text { @person_hold_on(other) == (old self).person_hold_on(other) }
 
   if @thread_of(id) is some(thread) { return thread }
@@ -176,11 +178,11 @@ fn Sets.merge(edit self, from: Id<Thread>, into: Id<Thread>) {
   }
 
   claim every id: Text {
-    @hold_on(id)
+    @id_hold_on(id)
       == if @thread_of(id) == into {
-        (old self).threads.at(from).hold else (old self).threads.at(into).hold
+        (old self).threads.at(from).id_hold else (old self).threads.at(into).id_hold
       } else {
-        (old self).hold_on(id)
+        (old self).id_hold_on(id)
       }
   }
 
@@ -204,7 +206,7 @@ fn Sets.merge(edit self, from: Id<Thread>, into: Id<Thread>) {
   }
 
   merged = @threads.remove(from)
-  if merged?.hold is some(id) { @threads.at(into).hold = id }
+  if merged?.id_hold is some(id) { @threads.at(into).id_hold = id }
   if merged?.person_hold is some(position) { @threads.at(into).add_person_hold(position) }
 }
 
@@ -214,7 +216,7 @@ spec fn first_of(a: Size?, b: Size?) -> Size? {
 
 // A hold of either kind covers this ID's thread.
 pub spec fn Threads.is_held(self, id: Str) -> Bool {
-  @hold_on(id) is not none or @person_hold_on(id) is not none
+  @id_hold_on(id) is not none or @person_hold_on(id) is not none
 }
 
 // Each thread is wholly inside `ids` or wholly outside.
@@ -251,7 +253,7 @@ pub spec fn Threads.is_chain(self, chain: [Text]) -> Bool {
 pub proof fn a_chain_is_one_thread(threads: Threads, chain: [Text]) {
   require chain.size >= 1 and threads.is_chain(chain)
   claim if chain.size >= 2 { threads.share_thread(chain[0], chain[chain.size - 1]) }
-  claim if threads.holds.has(chain[0]) { threads.hold_on(chain[chain.size - 1]) is not none }
+  claim if threads.id_holds.has(chain[0]) { threads.id_hold_on(chain[chain.size - 1]) is not none }
   claim if threads.is_held(chain[0]) { threads.is_held(chain[chain.size - 1]) }
 
   if chain.size >= 2 { a_chain_is_one_thread(threads, chain[..chain.size - 1]) }
@@ -276,8 +278,8 @@ pub proof fn unlinked_ids_stay_apart(threads: Threads, ids: Set<Text>, id: Str) 
     if threads.share_thread(id, other) { ids.has(other) }
   }
 
-  claim if threads.hold_on(id) is some(held) { ids.has(held) and threads.holds.has(held) }
+  claim if threads.id_hold_on(id) is some(held) { ids.has(held) and threads.id_holds.has(held) }
   claim if threads.person_hold_on(id) is not none {
-    any held in threads.people { ids.has(held.id) }
+    any held in threads.person_holds { ids.has(held.id) }
   }
 }

@@ -1,14 +1,14 @@
 test "a hold reaches what is linked before it and after it, in either direction" {
   var threads = Threads.new()
   threads.link("reply", "held")
-  threads.hold("held")
+  threads.hold_for_id("held")
   threads.link("late", "reply")
   threads.link("other", "its parent")
-  expect threads.hold_on("reply") == "held" and threads.hold_on("late") == "held"
-  expect threads.hold_on("other") is none and threads.hold_on("unknown") is none
+  expect threads.id_hold_on("reply") == "held" and threads.id_hold_on("late") == "held"
+  expect threads.id_hold_on("other") is none and threads.id_hold_on("unknown") is none
 
   threads.link("late", "its parent")
-  expect threads.hold_on("other") == "held"
+  expect threads.id_hold_on("other") == "held"
 }
 
 type Number = Int where 0 <= it < 8
@@ -31,16 +31,20 @@ test "threads and holds are just those of a plain search" (steps: List<Step>) {
   for step in steps {
     match step {
       :link(a, b) => threads.link("{a}", "{b}")
-      :hold(id) => threads.hold("{id}")
+      :hold(id) => threads.hold_for_id("{id}")
       :person(id, position) => threads.hold_for_person("{id}", position)
     }
   }
 
   for a in 0..8 {
     thread = reachable(steps, a)
-    holds =
+    id_holds =
       steps.filter_map(step => if step is :hold(id) and thread.has(id) { "{id}" } else { none })
-    expect if threads.hold_on("{a}") is some(id) { holds.has(id) } else { holds.is_empty() }
+    expect if threads.id_hold_on("{a}") is some(id) {
+      id_holds.has(id)
+    } else {
+      id_holds.is_empty()
+    }
 
     positions = steps.filter_map(step => {
       if step is :person(id, position) and thread.has(id) { some(Size(position)) } else { none }

@@ -73,8 +73,8 @@ fn has_expired(letter: Letter, days_passed: Int) -> Bool {
   }
 }
 
-fn should_go(letter: Letter, letters: [Letter], holds: [Int], days_passed: Int = 0) -> Bool {
-  has_expired(letter, days_passed) and not thread_of(letter, letters).has_any(Set.of(holds))
+fn should_go(letter: Letter, letters: [Letter], held: [Int], days_passed: Int = 0) -> Bool {
+  has_expired(letter, days_passed) and not thread_of(letter, letters).has_any(Set.of(held))
 }
 
 // A `hold person` line.
@@ -94,8 +94,8 @@ fn PersonLine.matches(self, letter: Letter) -> Bool {
 }
 
 // The held IDs are in no matter, and each matter's name is its position.
-fn write_policy(holds: [Int], matters: [List<PersonLine>] = []) {
-  var text = categories + holds.map(id => "hold <{id}@x>\n").join("")
+fn write_policy(id_holds: [Int], matters: [List<PersonLine>] = []) {
+  var text = categories + id_holds.map(id => "hold <{id}@x>\n").join("")
   for name, lines in matters {
     text.add("matter {name}\n" + lines.map(line => "hold person {line.words()}\n").join(""))
   }
@@ -113,7 +113,7 @@ type Firm {
   was_read: List<Int> = [],  // by a real run that finished
   matched: List<Int> = [],   // by a person hold, in such a run
   torn_lines: Int = 0,
-  holds: List<Int> = [],
+  id_holds: List<Int> = [],
   matters: List<List<PersonLine>> = [],
   days_passed: Int = 0,
 }
@@ -121,7 +121,7 @@ type Firm {
 fn Firm.deliver(edit self, letter: Letter) {
   write_file("mail/{letter.path(@letters.size)}", letter.contents())
   @letters.push(letter)
-  if letter.is_held { @holds.push(letter.id) }
+  if letter.is_held { @id_holds.push(letter.id) }
 }
 
 fn Firm.wait(edit self, days: Int) {
@@ -174,20 +174,20 @@ fn Firm.matched_by(self, lines: [PersonLine]) -> List<Int> {
 }
 
 // The positions of the letters that these holds cover, in the order of their paths.
-fn Firm.covered_by(self, holds: [Int], lines: [PersonLine]) -> List<Int> {
-  held = Set.of(holds + @matched_by(lines))
+fn Firm.covered_by(self, id_holds: [Int], lines: [PersonLine]) -> List<Int> {
+  held = Set.of(id_holds + @matched_by(lines))
   List
     .filled_by(@letters.size, number => Int(number))
     .filter(number => @has(number) and thread_of(@letters[number], @known()).has_any(held))
     .sorted_by(number => @letters[number].path(number))
 }
 
-fn Firm.list_matter(self, name: Str, holds: [Int], lines: [PersonLine]) -> Text {
-  covered = @covered_by(holds, lines)
+fn Firm.list_matter(self, name: Str, id_holds: [Int], lines: [PersonLine]) -> Text {
+  covered = @covered_by(id_holds, lines)
   var text = "matter {name}: {covered.size} held\n"
   for number in covered {
     letter = @letters[number]
-    is_direct = holds.has(letter.id) or lines.any(line => line.matches(letter))
+    is_direct = id_holds.has(letter.id) or lines.any(line => line.matches(letter))
     text.add("  {letter.path(number)} <{letter.id}@x>: ")
     text.add(if is_direct { "direct\n" } else { "by thread\n" })
   }
@@ -196,9 +196,9 @@ fn Firm.list_matter(self, name: Str, holds: [Int], lines: [PersonLine]) -> Text 
 }
 
 fn Firm.list_holds(self) -> Text {
-  var text = if @holds.is_empty() { "" } else { @list_matter("(none)", @holds, []) }
+  var text = if @id_holds.is_empty() { "" } else { @list_matter("(none)", @id_holds, []) }
   for name, lines in @matters { text.add(@list_matter("{name}", [], lines)) }
-  text + "total: {@covered_by(@holds, @matters.flatten()).size} held\n"
+  text + "total: {@covered_by(@id_holds, @matters.flatten()).size} held\n"
 }
 
 // A run with --only lists just those lines of a whole run that are about the folder, and counts
@@ -214,14 +214,14 @@ fn expect_share_of_whole(folder: Folder, listing: Str) {
 
 // Does each kind of run, and compares them, the archive and the audit log with the model.
 fn Firm.check_night(edit self, only: Folder? = none) {
-  write_policy(@holds, @matters)
+  write_policy(@id_holds, @matters)
   known = @known()
   lines = @matters.flatten()
-  is_refused = @holds.any(id => not known.any(letter => letter.ids().has(id)))
+  is_refused = @id_holds.any(id => not known.any(letter => letter.ids().has(id)))
     or lines.any(line => @matched_by([line]).is_empty())
   expect run_command(list_holds).stdout == if is_refused { "" } else { @list_holds() }
 
-  held = @holds + @matched_by(lines)
+  held = @id_holds + @matched_by(lines)
   var going = List<Int>()
   for number, letter in @letters {
     if is_refused or not @has(number) { continue }
@@ -280,8 +280,8 @@ data Amendment {
 type MatterNumber = Int where 0 <= it < 2
 
 fn Firm.amend(edit self, amendment: Amendment) {
-  if amendment.lifts_id_holds { @holds.clear() }
-  if amendment.id_hold is some(id) { @holds.push(id) }
+  if amendment.lifts_id_holds { @id_holds.clear() }
+  if amendment.id_hold is some(id) { @id_holds.push(id) }
   if amendment.replaces_lines { @matters[amendment.matter].clear() }
   for line in amendment.lines.filter_map(line => line) {
     if amendment.allows_mistakes or not @matched_by([line]).is_empty() {
@@ -291,7 +291,7 @@ fn Firm.amend(edit self, amendment: Amendment) {
 }
 
 fn Firm.live_through(edit self, day: Day, amendment: Amendment, only: Folder? = none) {
-  if day.lifts_id_holds { @holds.clear() }
+  if day.lifts_id_holds { @id_holds.clear() }
   for letter in day.mail.filter_map(letter => letter) { @deliver(letter) }
   for loss in day.losses.filter_map(loss => loss) { @suffer(loss) }
   @amend(amendment)
@@ -301,17 +301,17 @@ fn Firm.live_through(edit self, day: Day, amendment: Amendment, only: Folder? = 
 
 test "both kinds of run match a plain model of the spec" (drawn: [Letter?; 10]) with scenarios {
   letters = drawn.filter_map(letter => letter)
-  holds: List<Int> = letters.filter(letter => letter.is_held).map(letter => letter.id)
+  id_holds: List<Int> = letters.filter(letter => letter.is_held).map(letter => letter.id)
   with_empty_disk(() => {
     write_file("mail/index", "")
-    write_policy(holds)
+    write_policy(id_holds)
     for number, letter in letters { write_file("mail/{letter.path(number)}", letter.contents()) }
 
     listing = run_command(dry_run).stdout
     expect run_command(real_run).exit_code == 0
     for number, letter in letters {
       path = letter.path(number)
-      goes = should_go(letter, letters, holds)
+      goes = should_go(letter, letters, id_holds)
       expect listing.lines().any(line => line.starts_with("delete {path} ")) == goes
       expect (read_file("mail/{path}") is none) == goes
       expect (read_file("audit") else "").contains("\"path\":\"{path}\"") == goes
@@ -394,13 +394,13 @@ test "a late hold and a late reply meet across any gaps in a thread" with scenar
     firm.deliver(old_letter(9, :invoices, none))
     firm.check_night()
 
-    firm.holds.push(held)
+    firm.id_holds.push(held)
     firm.wait(Pause.years.days)
     firm.deliver(old_letter(4, :news, answered))
     firm.check_night()
     expect firm.deleted.size == u8(gaps).count_ones() + 1  // Only the unrelated letter has gone.
 
-    firm.holds.clear()
+    firm.id_holds.clear()
     firm.check_night()
     expect firm.deleted.size == 6
   })
@@ -427,7 +427,7 @@ test "a late hold reaches across a thread's gaps, whoever made them" with scenar
     firm.suffer(:log_rotated)
     firm.check_night()  // This run has only what the last one remembered, and has to pass it on.
 
-    firm.holds.push(held)
+    firm.id_holds.push(held)
     firm.wait(Pause.years.days)
     firm.check_night()
     expect firm.logged == [4]  // Only the unrelated letter has gone.
