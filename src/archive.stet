@@ -401,7 +401,7 @@ pub proof fn a_hold_keeps_its_reach(
     a_link_lasts(earlier, saved, later, chain[at - 1], chain[at])
   }
 
-  threads.a_hold_spreads(later.threads, chain)
+  threads.a_chain_is_one_thread(later.threads, chain)
 }
 
 proof fn a_link_lasts(earlier: Archive, saved: [List<Text>], later: Archive, a: Str, b: Str) {

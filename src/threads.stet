@@ -242,33 +242,22 @@ pub spec fn lists_together(lists: [List<Text>], a: Str, b: Str) -> Bool {
   a == b or any ids in lists { ids.has(a) and ids.has(b) }
 }
 
-// Each ID in `chain` was linked with the one before it, in one direction or the other.
+// Each ID in `chain` repeats the one before it, was linked with it in one direction or the other,
+// or is already known to share its thread.
 pub spec fn Threads.is_chain(self, chain: [Text]) -> Bool {
   every at in 1..chain.size {
-    @has_link(chain[at - 1], chain[at]) or @has_link(chain[at], chain[at - 1])
+    (a, b) = (chain[at - 1], chain[at])
+    a == b or @has_link(a, b) or @has_link(b, a) or @share_thread(a, b)
   }
 }
 
-// A chain of any length is in one thread, and a hold at its start reaches its end.
+// A chain of any length is in one thread, and a hold of either kind at its start reaches its end.
 pub proof fn a_chain_is_one_thread(threads: Threads, chain: [Text]) {
   require chain.size >= 1 and threads.is_chain(chain)
-  claim if chain.size >= 2 { threads.share_thread(chain[0], chain[chain.size - 1]) }
-  claim if threads.id_holds.has(chain[0]) { threads.id_hold_on(chain[chain.size - 1]) is not none }
+  claim chain[0] == chain[chain.size - 1] or threads.share_thread(chain[0], chain[chain.size - 1])
   claim if threads.is_held(chain[0]) { threads.is_held(chain[chain.size - 1]) }
 
   if chain.size >= 2 { a_chain_is_one_thread(threads, chain[..chain.size - 1]) }
-}
-
-// A hold also crosses steps that are each a whole thread long.
-pub proof fn a_hold_spreads(threads: Threads, chain: [Text]) {
-  require chain.size >= 1 and threads.is_held(chain[0])
-  require every at in 1..chain.size {
-    chain[at - 1] == chain[at] or threads.share_thread(chain[at - 1], chain[at])
-  }
-
-  claim threads.is_held(chain[chain.size - 1])
-
-  if chain.size >= 2 { a_hold_spreads(threads, chain[..chain.size - 1]) }
 }
 
 // A group of IDs that no link leaves shares no thread with another ID, and has only its own holds.
