@@ -8,9 +8,9 @@ import ./maildir
 
 pub data Reserved {}
 
-// Fails if the log is one of those files, or would be once it's created. `entries` is all that's in
-// the archive.
-pub fn check(log: Path, archive: Path, entries: [io.Entry]) {
+// Fails if the log is a message or the file of links, or would be once it's created. `entries` is
+// all that's in the archive.
+pub fn check_not_reserved(log: Path, archive: Path, entries: [io.Entry]) {
   is_taken = match io.stat(log) {
     // This finds the file by any of its names, even a hard link.
     some(stat) => stat.kind is :file
@@ -22,7 +22,7 @@ pub fn check(log: Path, archive: Path, entries: [io.Entry]) {
 }
 
 // Fails if the log has no folder to be in. That takes no right to write.
-pub fn check_folder(log: Path) {
+pub fn check_folder_exists(log: Path) {
   if io.stat(log) is not none { return }
   target = file_details.resolve_link(log)
   if target.display().cut_last('/').1 is some("" | ".") { fail io.error(log, :missing) }

@@ -19,20 +19,20 @@ claim before io.Folder.remove(_, path, _) {
 // given the paths and the --only on the command line, and the clock's time.
 claim never uses io.Folder.remove except [purge.purge]
 
-claim before purge.purge(paths, now) {
+claim before purge.purge(paths, run_scope, now) {
   last cli.read<Options> returned options
     and not options.dry_run
     and not options.holds
     and paths.archive == options.archive.path()
     and paths.policy == options.policy.path()
     and paths.audit == options.audit.path()
-    and paths.scope.is_for(options.only)
+    and run_scope.is_for(options.only)
     and last Clock.now returned time
     and time == now
 }
 
-claim before purge.dry_run(paths, _) {
-  last cli.read<Options> returned options and paths.scope.is_for(options.only)
+claim before purge.dry_run(_, run_scope, _) {
+  last cli.read<Options> returned options and run_scope.is_for(options.only)
 }
 
 // Only the file of links is ever replaced, and there's no other way to lose a file.
@@ -71,11 +71,11 @@ fn run(options: Options) -> u8 {
     io.Folder.remove never called and io.append_lines never called and io.Folder.save never called
   }
 
+  run_scope = scope.parse(options.only)
   paths = scan.Paths {
     archive: options.archive.path(),
     policy: options.policy.path(),
     audit: options.audit.path(),
-    scope: scope.parse(options.only),
   }
 
   if io.is_same_file(paths.audit, paths.policy) {
@@ -88,11 +88,11 @@ fn run(options: Options) -> u8 {
   }
 
   if options.dry_run {
-    for line in purge.dry_run(paths, Clock.now()) { Console.print(line) }
+    for line in purge.dry_run(paths, run_scope, Clock.now()) { Console.print(line) }
     return 0
   }
 
-  tally = purge.purge(paths, Clock.now())
+  tally = purge.purge(paths, run_scope, Clock.now())
   Console.print(tally.summary("deleted"))
   if tally.failed == 0 { 0 } else { 1 }
 }

@@ -13,18 +13,19 @@ import ./scope { Scope }
 
 // Returns a line for each message that would go, or that is kept for a reason other than its age,
 // and then a summary.
-pub fn dry_run(paths: Paths, now: Moment) -> List<Text> {
+pub fn dry_run(paths: Paths, scope: Scope, now: Moment) -> List<Text> {
   claim never uses files except [files.read, io.Folder.lock]
 
   // Nothing outside the scope is listed or counted.
-  claim before report.explain(message, _) { paths.scope.has_below(message.path) }
-  claim before Tally.count(_, _) { last_judged_is_in(paths.scope) }
+  claim before report.explain(message, _) { scope.has_below(message.path) }
+  claim before Tally.count(_, _) { last_judged_is_in(scope) }
 
   top = io.Folder.open_to_read(paths.archive)
   _lock = top.lock(shared: true)
-  var mail = Scan.start(top, paths, needs_log: true), lines = List<Text>(), tally = Tally {}
+  var mail = Scan.start(top, paths, scope, needs_log_folder: true)
+  var lines = List<Text>(), tally = Tally {}
   for id in mail.archive.messages.by_id.ids() {
-    invariant mail.paths == paths
+    invariant mail.paths == paths and mail.scope == scope
 
     verdict = mail.verdict(id, now) else continue
     tally.count(verdict)
@@ -41,16 +42,16 @@ pub fn list_holds(paths: Paths) -> List<Text> {
 
   top = io.Folder.open_to_read(paths.archive)
   _lock = top.lock(shared: true)
-  var mail = Scan.start(top, paths, needs_log: false)
+  var mail = Scan.start(top, paths, :whole_archive, needs_log_folder: false)
   files = mail.held_files()
   report.list_matters(mail.archive, files)
 }
 
 // Deletes what has expired and isn't held. Mail that arrives meanwhile is left for the next run.
-pub fn purge(paths: Paths, now: Moment) -> Tally {
+pub fn purge(paths: Paths, scope: Scope, now: Moment) -> Tally {
   // No other folder is opened to be changed, and this one is locked before anything is read.
   claim before io.Folder.open_to_edit(path) { path == paths.archive }
-  claim before Scan.start(_, _, _) { io.Folder.lock(shared: false) returned _ }
+  claim before Scan.start(_, _, _, _) { io.Folder.lock(shared: false) returned _ }
 
   // Only `delete_if_due` removes files. It's given these paths, this time, and an archive of just
   // the mail that has been read, with the links of what the audit log says earlier runs deleted,
@@ -58,6 +59,7 @@ pub fn purge(paths: Paths, now: Moment) -> Tally {
   claim never uses io.Folder.remove except [delete_if_due]
   claim before delete_if_due(mail, _, time) {
     mail.paths == paths
+      and mail.scope == scope
       and time == now
       and has_every_link(mail.archive)
       and scan.has_only_read_mail(mail.archive)
@@ -67,12 +69,13 @@ pub fn purge(paths: Paths, now: Moment) -> Tally {
 
   // The audit log's place has been checked by then, and what counts as saved really is.
   claim before delete_if_due(mail, _, _) {
-    audit_path.check(paths.audit, paths.archive, _) returned _ and is_on_disk(mail.saved)
+    audit_path.check_not_reserved(paths.audit, paths.archive, _) returned _
+      and is_on_disk(mail.saved)
   }
 
   // Nothing outside the scope is removed or counted.
-  claim before io.Folder.remove(_, path, _) { paths.scope.has_below(path) }
-  claim before Tally.count(_, _) { last_judged_is_in(paths.scope) }
+  claim before io.Folder.remove(_, path, _) { scope.has_below(path) }
+  claim before Tally.count(_, _) { last_judged_is_in(scope) }
 
   // A run that finishes has remembered every link that it read.
   claim if succeeds {
@@ -81,9 +84,9 @@ pub fn purge(paths: Paths, now: Moment) -> Tally {
 
   top = io.Folder.open_to_edit(paths.archive)
   _lock = top.lock()
-  var mail = Scan.start(top, paths, needs_log: true), tally = Tally {}
+  var mail = Scan.start(top, paths, scope, needs_log_folder: true), tally = Tally {}
   for id in mail.archive.messages.by_id.ids() {
-    invariant mail.paths == paths and is_on_disk(mail.saved)
+    invariant mail.paths == paths and mail.scope == scope and is_on_disk(mail.saved)
     invariant has_every_link(mail.archive) and scan.has_only_read_mail(mail.archive)
 
     match delete_if_due(edit mail, id, now) {
@@ -118,7 +121,8 @@ type Outcome =
   | failed       // The file couldn't be removed, which needn't hold up the others.
 
 fn delete_if_due(edit mail: Scan, id: Id<Message>, now: Moment) -> Outcome {
-  claim mail.paths == old mail.paths and scan.adds_what_was_read(old mail.archive, mail.archive)
+  claim mail.paths == old mail.paths and mail.scope == old mail.scope
+  claim scan.adds_what_was_read(old mail.archive, mail.archive)
 
   // The verdict behind a removal is for that file and for `now`. It's from the archive that was
   // passed in, with all that has been read since.
@@ -130,8 +134,8 @@ fn delete_if_due(edit mail: Scan, id: Id<Message>, now: Moment) -> Outcome {
       and expired.message.path == path
   }
 
-  claim before io.Folder.remove(_, path, _) { (old mail.paths.scope).has_below(path) }
-  claim if succeeds and result is :carried_out(_) { last_judged_is_in(mail.paths.scope) }
+  claim before io.Folder.remove(_, path, _) { (old mail.scope).has_below(path) }
+  claim if succeeds and result is :carried_out(_) { last_judged_is_in(mail.scope) }
 
   // It has the holds and the categories that were last read from the policy file.
   claim before io.Folder.remove(_, _, _) {

@@ -17,7 +17,7 @@ fn disk_with_expired_mail() -> FakeDisk {
 with Fs, Disk, FileInfo, FileControl, Disks = disk_with_expired_mail(), Watch = FakeWatch.new()
 
 test "each audit line is written and synced before its file is removed" {
-  expect purge(paths, Clock.now()).deleted == 3
+  expect purge(paths, :whole_archive, Clock.now()).deleted == 3
   expect FileControl.remove_in.calls.size == 3
   expect before FileControl.remove_in(_, name) {
     any FileControl.append(_, line) returned :done {
@@ -32,7 +32,7 @@ test "each audit line is written and synced before its file is removed" {
 
 test "after a power cut at any point, every message is in the archive or on record" {
   Disk.power_loss_after = each(0..30)
-  _ = purge(paths, Clock.now()) catch _ {}
+  _ = purge(paths, :whole_archive, Clock.now()) catch _ {}
   Disk.restart(each(0..10))
 
   log = Fs.files.get("audit") else []
@@ -42,6 +42,6 @@ test "after a power cut at any point, every message is in the archive or on reco
       or (log.contains("\"id\":\"{name}@x\"") and links.contains("before-{name}@x"))
   }
 
-  _ = purge(paths, Clock.now())
+  _ = purge(paths, :whole_archive, Clock.now())
   expect Fs.files.keys().filter(path => path.starts_with("mail/")) == ["mail/purger-links"]
 }

@@ -18,7 +18,7 @@ import ./people { PersonHold }
 import ./policy
 import ./scope { Scope }
 
-pub data Paths { archive: Path, policy: Path, audit: Path, scope: Scope = :whole_archive }
+pub data Paths { archive: Path, policy: Path, audit: Path }
 
 // A mistyped hold would leave the thread that it was meant for unprotected.
 pub data UnmatchedHolds { ids: List<Text>, people: List<PersonHold> }
@@ -31,6 +31,7 @@ pub data PolicyChanged {}
 
 pub unique type Scan {
   pub readonly paths: Paths,
+  pub readonly scope: Scope,
   pub readonly top: io.Folder,
   pub readonly archive: Archive,
   // The headers whose links were last saved, and the messages that have been read since.
@@ -49,10 +50,14 @@ pub unique type Scan {
     }
   }
 
-// Fails if anything can't be read, since any message may be the link between a hold and a thread.
-// With `needs_log`, it also fails if the audit log's folder is missing.
-pub fn Scan.start(take top: io.Folder, paths: Paths, needs_log: Bool) -> Scan {
-  claim if succeeds { result.paths == paths and result.saved.is_empty() }
+// Reads the policy, the audit log, all the mail and the file of links, whatever the scope. It fails
+// if anything can't be read, since any message may be the link between a hold and a thread.
+// `needs_log_folder` is for a run that adds to the audit log, and for the dry run that predicts it.
+pub fn Scan.start(take top: io.Folder, paths: Paths, scope: Scope, needs_log_folder: Bool) -> Scan {
+  claim if succeeds {
+    result.paths == paths and result.scope == scope and result.saved.is_empty()
+  }
+
   claim if succeeds {
     has_all_mail(result.archive) and has_only_read_mail(result.archive)
   }
@@ -66,8 +71,11 @@ pub fn Scan.start(take top: io.Folder, paths: Paths, needs_log: Bool) -> Scan {
     links.recall returned _ and links.has_all_recalled(result.archive)
   }
 
-  claim if succeeds { audit_path.check(paths.audit, paths.archive, _) returned _ }
-  claim if succeeds and needs_log { audit_path.check_folder(paths.audit) returned _ }
+  claim if succeeds {
+    audit_path.check_not_reserved(paths.audit, paths.archive, _) returned _
+  }
+
+  claim if succeeds and needs_log_folder { audit_path.check_folder_exists(paths.audit) returned _ }
 
   // The whole tree is read once the watch has begun, and no failure to read it is passed over.
   claim before maildir.list(_) { file_watch.watch_tree(paths.archive) returned _ }
@@ -75,26 +83,30 @@ pub fn Scan.start(take top: io.Folder, paths: Paths, needs_log: Bool) -> Scan {
     maildir.list returned _ and has_read_each_listing() and has_missed_nothing()
   }
 
+  // A user sees only the first failure, so the order of these steps is a rule (see NOTES.md).
+  // Mistakes in the policy and the command line come first, before the long read of the mail.
   policy_text = io.read_text(paths.policy)
   var archive = Archive.new(policy.parse(policy_text))
 
   // The watch has to begin before the listing, so that no change falls between them.
   watch = file_watch.watch_tree(paths.archive, [])
   entries = maildir.list(top)
-  audit_path.check(paths.audit, paths.archive, entries)
-  paths.scope.check(entries)
-  if needs_log { audit_path.check_folder(paths.audit) }
-  audit.link_deleted(paths.audit, edit archive)
+  audit_path.check_not_reserved(paths.audit, paths.archive, entries)
+  scope.check_has_maildir(entries)
+  if needs_log_folder { audit_path.check_folder_exists(paths.audit) }
 
-  var scan = Scan { paths, top, archive, watch, policy_text }
+  audit.link_deleted(paths.audit, edit archive)
+  var scan = Scan { paths, scope, top, archive, watch, policy_text }
   scan.read_all(entries)
   links.recall(scan.top, edit scan.archive)
   scan.catch_up()
-  check_holds(scan.archive)
+
+  // This has to be last, since anything that was read may be a hold's only match.
+  check_each_hold_matches(scan.archive)
   scan
 }
 
-fn check_holds(archive: Archive) {
+fn check_each_hold_matches(archive: Archive) {
   if archive.unmatched_id_holds.is_empty() and archive.unmatched_person_holds.is_empty() { return }
   fail UnmatchedHolds {
     ids: archive.unmatched_id_holds.keys().sorted(),
@@ -107,7 +119,7 @@ fn check_holds(archive: Archive) {
 // Returns the verdict on a message, or none if it's outside the run's scope. One to delete it rests
 // on how things stand at this moment, and is none if its file has been moved or removed.
 pub fn Scan.verdict(edit self, id: Id<Message>, now: Moment) -> Verdict? {
-  claim @paths == old @paths and @saved == old @saved
+  claim @paths == old @paths and @scope == old @scope and @saved == old @saved
   claim adds_what_was_read(old @archive, @archive)
   claim if succeeds { has_missed_nothing() }
   claim if succeeds and result is some(:delete(expired)) {
@@ -128,13 +140,12 @@ pub fn Scan.verdict(edit self, id: Id<Message>, now: Moment) -> Verdict? {
 
   // Nothing outside the scope gets a verdict, and all that's in it does unless it has gone.
   claim if succeeds and result is not none {
-    @archive.messages.get(id) is some(message) and @paths.scope.has_below(message.path)
+    @archive.messages.get(id) is some(message) and @scope.has_below(message.path)
   }
 
   claim if succeeds and result is none {
     @archive.messages.get(id) is some(message)
-      and (not @paths.scope.covers(message.folder)
-        or io.Folder.exists(_, message.path) returned false)
+      and (not @scope.covers(message.folder) or io.Folder.exists(_, message.path) returned false)
   }
 
   verdict = try @verdict_so_far(id, now)
@@ -148,8 +159,8 @@ pub fn Scan.verdict(edit self, id: Id<Message>, now: Moment) -> Verdict? {
 
 fn Scan.verdict_so_far(self, id: Id<Message>, now: Moment) -> Verdict? {
   message = @archive.messages.at(id)
-  if not @paths.scope.covers(message.folder) { return none }
-  proof scope.covered_mail_is_below(@paths.scope, message.path, message.folder)
+  if not @scope.covers(message.folder) { return none }
+  proof scope.covered_mail_is_below(@scope, message.path, message.folder)
   @archive.verdict(id, now)
 }
 

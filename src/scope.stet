@@ -55,7 +55,7 @@ pub proof fn covered_mail_is_below(scope: Scope, path: Str, folder: Str) {
 
 // Fails if the scope is a folder with no maildir at or below it. `entries` is all that's in the
 // archive.
-pub fn Scope.check(self, entries: [io.Entry]) {
+pub fn Scope.check_has_maildir(self, entries: [io.Entry]) {
   :only(folder) = self else return
   has_maildir = entries.any(entry => {
     entry.stat.kind is :folder and maildir.owner_of(entry.name) is some(path) and @covers(path)
