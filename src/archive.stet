@@ -1,7 +1,7 @@
 // The messages that have been found, and the decision about each. Nothing here touches a file.
 import idmap { Id, NamedIdMap }
 import ./header { Header }
-import ./people { Match, PersonHold }
+import ./people { Match, Origin }
 import ./policy { Category, Matter, Policy }
 import ./retention
 import ./threads { HeldPerson, Thread, Threads }
@@ -35,11 +35,10 @@ pub type Archive {
   threads: Threads,
   // The holds on IDs that no message has or names.
   pub readonly unmatched_id_holds: Set<Text>,
-  // What person holds have matched, and the positions in the policy of those that cover none of it.
-  pub readonly matches: Set<Match> = Set(),
-  pub readonly unmatched_person_holds: Set<Size>,
-  // The remembered matches that are held for someone whom they only may be.
-  pub readonly doubtful: Set<Match> = Set(),
+  // What person holds have matched. A match that's both fresh and remembered counts as remembered.
+  pub readonly matches: Map<Match, Origin> = Map(),
+  // The positions in the policy of the person holds that cover none of those.
+  pub readonly unmatched_person_holds: Set<Size> = Set(),
 }
   // Every hold is in force, and every message is linked with just what it names.
   claim @threads.id_holds == @policy.id_holds
@@ -53,41 +52,29 @@ pub type Archive {
   claim every header in @headers {
     if header.matched is some(found) { @matches.has(found) }
   }
-  claim every found in @matches { is_in_force(@threads, @policy, found) }
-  claim every found in @doubtful {
-    @matches.has(found) and is_in_force_if_doubtful(@threads, @policy, found)
-  }
-  claim every held in @threads.person_holds { has_match(@policy, @matches, @doubtful, held) }
+  claim every found, origin in @matches { is_in_force(@threads, @policy, found, origin) }
+  claim every held in @threads.person_holds { has_match(@policy, @matches, held) }
 
-spec fn is_in_force(threads: Threads, policy: Policy, found: Match) -> Bool {
+spec fn is_in_force(threads: Threads, policy: Policy, found: Match, origin: Origin) -> Bool {
   every position, hold in policy.person_holds {
-    if hold.covers(found) {
+    if hold.covers(found, origin) {
       threads.person_holds.has(HeldPerson { id: found.id, position })
     }
   }
 }
 
-spec fn is_in_force_if_doubtful(threads: Threads, policy: Policy, found: Match) -> Bool {
-  every position, hold in policy.person_holds {
-    if hold.may_cover(found) {
-      threads.person_holds.has(HeldPerson { id: found.id, position })
-    }
+spec fn has_match(policy: Policy, matches: Map<Match, Origin>, held: HeldPerson) -> Bool {
+  held.position < policy.person_holds.size and any found, origin in matches {
+    found.id == held.id and policy.person_holds[held.position].covers(found, origin)
   }
 }
 
-spec fn has_match(
-  policy: Policy,
-  matches: Set<Match>,
-  doubtful: Set<Match>,
-  held: HeldPerson,
-) -> Bool {
-  held.position < policy.person_holds.size and any found in matches {
-    found.id == held.id and counts_for(policy.person_holds[held.position], found, doubtful)
+// `after` has each match of `before` just as it was, and any others in it are fresh.
+pub spec fn adds_fresh_matches(before: Map<Match, Origin>, after: Map<Match, Origin>) -> Bool {
+  every found: Match {
+    after.get(found) == before.get(found)
+      or (not before.has(found) and after.get(found) == some(:fresh))
   }
-}
-
-spec fn counts_for(hold: PersonHold, found: Match, doubtful: Set<Match>) -> Bool {
-  hold.covers(found) or (hold.may_cover(found) and doubtful.has(found))
 }
 
 spec fn has_links(threads: Threads, header: Header) -> Bool {
@@ -115,7 +102,7 @@ pub fn Archive.new(take policy: Policy) -> Archive {
 pub fn Archive.add(edit self, message: Message) -> Id<Message> {
   claim @messages.get(result) == message
   claim @headers == old @headers + [message.header] and identical(@policy, old @policy)
-  claim @matches.has_all(old @matches) and @doubtful == old @doubtful
+  claim adds_fresh_matches(old @matches, @matches)
   claim every id: Id<Message> {
     if id != result { @messages.get(id) == (old self).messages.get(id) }
   }
@@ -131,10 +118,10 @@ pub fn Archive.add(edit self, message: Message) -> Id<Message> {
 pub fn Archive.add_links(edit self, header: Header) {
   claim @headers == old @headers + [header]
   claim every link in old @threads.links { @threads.links.has(link) }
-  claim @matches.has_all(old @matches) and @doubtful == old @doubtful
+  claim adds_fresh_matches(old @matches, @matches)
   claim identical(@messages, old @messages) and identical(@policy, old @policy)
 
-  if header.matched is some(found) { @add_match(found) }
+  if header.matched is some(found) { @add_match(found, :fresh) }
   _ = @unmatched_id_holds.swap_remove(header.id)
   for at, named in header.links {
     invariant every earlier in @headers { has_links(@threads, earlier) }
@@ -152,59 +139,30 @@ pub fn Archive.add_links(edit self, header: Header) {
 }
 
 // Holds the message's thread under each person hold that covers it.
-pub fn Archive.add_match(edit self, found: Match) {
-  claim @matches.has(found) and @matches.has_all(old @matches) and @doubtful == old @doubtful
+pub fn Archive.add_match(edit self, found: Match, origin: Origin) {
+  claim @matches.get(found)
+    == if old @matches.get(found) is some(:remembered) { Origin.remembered } else { origin }
+  claim every other: Match {
+    if other != found { @matches.get(other) == (old self).matches.get(other) }
+  }
+
   claim @headers == old @headers and @threads.links == old @threads.links
   claim identical(@messages, old @messages) and identical(@policy, old @policy)
 
-  if not @matches.add(found) { return }
+  if origin is :fresh and @matches.has(found) { return }
+  @matches[found] = origin
   for position, hold in @policy.person_holds {
     invariant every held in old @threads.person_holds { @threads.person_holds.has(held) }
     invariant every done in 0..position {
-      if @policy.person_holds[done].covers(found) {
+      if @policy.person_holds[done].covers(found, origin) {
         @threads.person_holds.has(HeldPerson { id: found.id, position: done })
       }
     }
 
-    if hold.covers(found) {
+    if hold.covers(found, origin) {
       _ = @unmatched_person_holds.swap_remove(position)
       @threads.hold_for_person(found.id, position)
     }
-  }
-}
-
-// Does the same for a match from an earlier run. Its message may have gone, so it counts for each
-// person hold that could have matched that message too.
-pub fn Archive.add_remembered(edit self, found: Match) {
-  claim @remembers(found) and @matches.has_all(old @matches) and @doubtful.has_all(old @doubtful)
-  claim @headers == old @headers and @threads.links == old @threads.links
-  claim identical(@messages, old @messages) and identical(@policy, old @policy)
-
-  @add_match(found)
-  if not @policy.person_holds.any(hold => hold.may_cover(found) and not hold.covers(found)) {
-    return
-  }
-
-  _ = @doubtful.add(found)
-  for position, hold in @policy.person_holds {
-    invariant every held in old @threads.person_holds { @threads.person_holds.has(held) }
-    invariant every done in 0..position {
-      if @policy.person_holds[done].may_cover(found) {
-        @threads.person_holds.has(HeldPerson { id: found.id, position: done })
-      }
-    }
-
-    if hold.may_cover(found) {
-      _ = @unmatched_person_holds.swap_remove(position)
-      @threads.hold_for_person(found.id, position)
-    }
-  }
-}
-
-// The match is kept, and counts for each person hold that may cover it.
-pub spec fn Archive.remembers(self, found: Match) -> Bool {
-  @matches.has(found) and every hold in @policy.person_holds {
-    if hold.may_cover(found) { counts_for(hold, found, @doubtful) }
   }
 }
 
@@ -284,30 +242,26 @@ pub fn Archive.held_for(self, matter: Matter, files: [HeldFile]) -> List<HeldFil
     if @threads.thread_of(id) is some(thread) { reached.add(thread) }
   }
 
-  for found in @matches {
+  for found, origin in @matches {
     invariant every thread in reached { @reaches(matter, thread) }
     invariant every id in matter.id_holds {
       if @threads.thread_of(id) is some(thread) { reached.has(thread) }
     }
 
-    invariant every done in @matches {
+    invariant every done, its_origin in @matches {
       if not _rest.has(done)
-          and @is_match_for(matter, done)
+          and matter.covers(done, its_origin)
           and @threads.thread_of(done.id) is some(thread) {
         reached.has(thread)
       }
     }
 
-    if @is_match_for(matter, found) and @threads.thread_of(found.id) is some(thread) {
+    if matter.covers(found, origin) and @threads.thread_of(found.id) is some(thread) {
       reached.add(thread)
     }
   }
 
   files.filter(file => reached.has(file.thread))
-}
-
-pub fn Archive.is_match_for(self, matter: Matter, found: Match) -> Bool {
-  matter.covers(found) or (matter.may_cover(found) and @doubtful.has(found))
 }
 
 // A hold covers the message's thread.
@@ -321,9 +275,10 @@ pub spec fn Archive.is_in_its_thread(self, file: HeldFile) -> Bool {
 
 // The thread has one of the matter's IDs, or a match for one of its person holds.
 pub spec fn Archive.reaches(self, matter: Matter, thread: Id<Thread>) -> Bool {
-  (any id in matter.id_holds { @threads.thread_of(id) == thread }) or any found in @matches {
-    @is_match_for(matter, found) and @threads.thread_of(found.id) == thread
-  }
+  (any id in matter.id_holds { @threads.thread_of(id) == thread })
+    or any found, origin in @matches {
+      matter.covers(found, origin) and @threads.thread_of(found.id) == thread
+    }
 }
 
 // So the matters' lists, taken together, have just the files that are protected.
@@ -335,8 +290,8 @@ pub proof fn matters_cover_what_is_protected(archive: Archive, file: HeldFile) {
 
 // The policy holds this ID, or a person hold covers a match for it, whether present or remembered.
 pub spec fn Archive.has_hold_for(self, id: Str) -> Bool {
-  @policy.id_holds.has(id) or any found in @matches {
-    found.id == id and any hold in @policy.person_holds { counts_for(hold, found, @doubtful) }
+  @policy.id_holds.has(id) or any found, origin in @matches {
+    found.id == id and any hold in @policy.person_holds { hold.covers(found, origin) }
   }
 }
 

@@ -32,7 +32,7 @@ pub fn save(top: io.Folder, archive: Archive) {
       and is_durable
       and parse(contents) is some(saved)
       and archive.is_listed_in(saved.threads)
-      and every found in archive.matches { saved.matches.has(found) }
+      and every found, _ in archive.matches { saved.matches.has(found) }
   }
 
   top.save(file_name, contents_for(Saved {
@@ -56,7 +56,7 @@ pub spec fn has_all_recalled(archive: Archive) -> Bool {
 }
 
 spec fn has_matches(archive: Archive, matches: [Match]) -> Bool {
-  every found in matches { archive.remembers(found) }
+  every found in matches { archive.matches.get(found) is some(:remembered) }
 }
 
 // Adds the links and matches in the file, which needn't exist yet.
@@ -79,7 +79,7 @@ pub fn recall(top: io.Folder, edit archive: Archive) {
   for at, found in saved.matches {
     invariant has_matches(archive, saved.matches[..at])
 
-    archive.add_remembered(found)
+    archive.add_match(found, :remembered)
 
     // Adding a header makes its ID known to a hold, which a match alone doesn't.
     repaired = old_ids.repair(:links_file, found.id, [])

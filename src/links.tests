@@ -1,7 +1,7 @@
 import system { Disks, FakeDisk }
 import unix { FileControl }
 import ./helpers { archive_with, hold_keeping }
-import ./people { PersonHold }
+import ./people { Origin, PersonHold }
 
 with Fs, Disk, FileInfo, FileControl, Disks = FakeDisk.new()
 
@@ -78,9 +78,9 @@ test "a power cut or a full disk leaves the old links or the new" {
 
 test "any match reads back" (matches: [Match; 2]) {
   var archive = archive_with()
-  for found in matches { archive.add_match(found) }
+  for found in matches { archive.add_match(found, :fresh) }
   save(open_top(), archive)
-  expect recalled().matches == Set.of(matches)
+  expect recalled().matches == Map.of(matches, found => (copy found, Origin.remembered))
 }
 
 test "a file from before there were matches opens, and is written back as it was" {
@@ -95,7 +95,7 @@ test "a file from before there were matches opens, and is written back as it was
 test "a word that was cut short, and remembered undecoded, still joins its thread" {
   word = "=?utf-8?q?=3Ca=40x=3E?"
   var earlier = archive_with([], [Header { id: "b@x", links: [word] }])
-  earlier.add_match(Match { id: "=?utf-8?b?PGNAeD4", addresses: ["ann@x"], dates: none })
+  earlier.add_match(Match { id: "=?utf-8?b?PGNAeD4", addresses: ["ann@x"], dates: none }, :fresh)
   save(open_top(), earlier)
   expect hold_keeping(recalled([each("a@x", word)]), "b@x") is not none
 

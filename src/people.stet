@@ -24,6 +24,16 @@ pub data Match { id: Text, addresses: List<Text>, dates: Dates? }
 
 pub Match is Json
 
+// How a run knows of a match, which decides the holds that it counts for.
+pub type Origin =
+  // This run read the message and tried each hold on it, so the match has every address that they
+  // name. It counts for just the holds that name one.
+  | fresh
+  // An earlier run saved it, perhaps under other holds, and the message may have gone. It has only
+  // as much of an address as those holds needed, and one on brien@ matches o'brien@ too. So it also
+  // counts for each hold that could have matched the same text.
+  | remembered
+
 // It has one @, and then a domain. Anything more, as in <ann@client.example>, would match only some
 // of that person's mail.
 pub fn is_address(word: Str) -> Bool {
@@ -48,14 +58,20 @@ pub fn find_match(holds: [PersonHold], id: Str, fields: [u8], dates: Dates?) -> 
   Match { id, addresses: addresses.keys().sorted(), dates }
 }
 
-pub fn PersonHold.covers(self, found: Match) -> Bool {
-  @includes(found.dates) and found.addresses.any(address => @names(address))
+pub fn PersonHold.covers(self, found: Match, origin: Origin) -> Bool {
+  claim result == counts_for(self, found, origin)
+
+  found.addresses.any(address => @names(address) or (origin is :remembered and @may_name(address)))
+    and @includes(found.dates)
 }
 
-// Returns true if this hold could have matched the message, going by `found` alone. That has only
-// as much of an address as some hold needed, and brien@ matches o'brien@ too.
-pub fn PersonHold.may_cover(self, found: Match) -> Bool {
-  found.addresses.any(address => @may_name(address)) and @includes(found.dates)
+spec fn counts_for(hold: PersonHold, found: Match, origin: Origin) -> Bool {
+  is_named = any address in found.addresses { hold.names(address) }
+  may_be_named = any address in found.addresses { hold.may_name(address) }
+  hold.includes(found.dates) and match origin {
+    :fresh => is_named
+    :remembered => is_named or may_be_named
+  }
 }
 
 // The two addresses could both stand whole around one @.
@@ -101,8 +117,13 @@ spec fn is_within_days(span: Dates, from: Date?, to: Date?) -> Bool {
     })
 }
 
-// A hold still covers all that it did, and may cover all that it might, once its dates are widened.
-pub proof fn widening_releases_nothing(narrow: PersonHold, wide: PersonHold, found: Match) {
+// A hold still covers all that it did once its dates are widened.
+pub proof fn widening_releases_nothing(
+  narrow: PersonHold,
+  wide: PersonHold,
+  found: Match,
+  origin: Origin,
+) {
   require wide.address == narrow.address
   require if wide.from is some(day) {
     narrow.from is some(was) and day.day_number() <= was.day_number()
@@ -112,8 +133,7 @@ pub proof fn widening_releases_nothing(narrow: PersonHold, wide: PersonHold, fou
     narrow.to is some(was) and day.day_number() >= was.day_number()
   }
 
-  claim if narrow.covers(found) { wide.covers(found) }
-  claim if narrow.may_cover(found) { wide.may_cover(found) }
+  claim if narrow.covers(found, origin) { wide.covers(found, origin) }
 }
 
 // Returns each address in `text` that stands whole and that this hold names.

@@ -52,7 +52,7 @@ test "an address is found just where it stands whole" (pieces: List<Piece>) {
   for (address, is_there) in [("a@b", has_address), ("@b", has_domain)] {
     expect found_in(text, address).is_empty() != is_there
     found = find_match([hold_on("@b"), hold_on(each("a@b", "c@d"))], "id", text, none)
-    expect (found is some(kept) and hold_on(address).may_cover(kept)) == is_there
+    expect (found is some(kept) and hold_on(address).covers(kept, :remembered)) == is_there
   }
 }
 

@@ -9,22 +9,20 @@
 // A line that isn't understood rejects the whole file, since it may have been meant as a hold.
 import time { Date }
 import ./header { Header }
-import ./people { Match, PersonHold }
+import ./people { Match, Origin, PersonHold }
 import ./retention { Period }
 
 pub data Category { name: Text, period: Period }
 
 pub data Matter { name: Text, id_holds: Set<Text> = Set(), person_holds: List<PersonHold> = [] }
 
-pub fn Matter.covers(self, found: Match) -> Bool { @person_holds.any(hold => hold.covers(found)) }
-
-pub fn Matter.may_cover(self, found: Match) -> Bool {
-  @person_holds.any(hold => hold.may_cover(found))
+pub fn Matter.covers(self, found: Match, origin: Origin) -> Bool {
+  @person_holds.any(hold => hold.covers(found, origin))
 }
 
 // Returns true if the matter would hold this message even if it had no thread.
 pub fn Matter.holds_directly(self, header: Header) -> Bool {
-  @id_holds.has(header.id) or (header.matched is some(found) and @covers(found))
+  @id_holds.has(header.id) or (header.matched is some(found) and @covers(found, :fresh))
 }
 
 pub data Policy {

@@ -280,8 +280,7 @@ pub spec fn has_only_read_mail(archive: Archive) -> Bool {
 pub spec fn adds_what_was_read(before: Archive, after: Archive) -> Bool {
   has_all_mail(after)
     and (every header in before.headers { after.headers.has(header) })
-    and after.matches.has_all(before.matches)
-    and after.doubtful == before.doubtful
+    and archive.adds_fresh_matches(before.matches, after.matches)
     and identical(after.policy, before.policy)
     and every id: Id<Message> {
       if after.messages.get(id) is some(message) {
