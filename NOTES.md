@@ -22,16 +22,13 @@ None.
 11. With `--only`, no message outside FOLDER is deleted, listed or counted.
 
 ## Other rules
-- A message's age begins at the latest date in its Date and Received fields. So a sender whose clock
-  is behind can't shorten the period, but one whose clock is ahead lengthens it.
 - Mail with no readable date, or in a folder with no category, is kept and reported.
-- A hold on an ID that no message has or names may be mistyped, so nothing at all is deleted until the
-  hold is corrected, or the message or a reply to it arrives. An ID in the audit log, or at either end
-  of a remembered link, is known. A message with no links leaves no known ID in `purger-links`.
+- A hold on an ID has a match if a message has or names that ID, or it's in the audit log, or at either end
+  of a remembered link. A message with no links leaves no such ID in `purger-links`. Each `hold person` line
+  needs a match of its own, even if another line has the same address.
 - A run that stops before it has begun to delete remembers nothing, neither links nor matches.
 - Every real run writes `purger-links` afresh before it deletes anything, so it needs room for a second
-  copy. A night with no new links or matches doesn't make it grow, though its checksum's length may vary
-  by a byte or so. An empty file is a damaged one.
+  copy. An empty file is a damaged one.
 - A message is a regular file in a folder named cur or new, unless its name begins with a dot.
 - A `folder` line covers just that maildir, and not those below it. It comes after its category's line.
 - Each copy of a message follows its own folder's category, and a hold covers every copy.
@@ -39,12 +36,12 @@ None.
 - A date with no known zone is taken in UTC-12, the latest that it could be. One with no time either
   counts as 23:59:59 of its day there, so the dry run, which uses UTC, shows the next day.
 - A date with a fraction of a second, after a point or a comma, counts as the next whole second, even if
-  the fraction is .000.
+  the fraction is .000. This rule and the last apply to a person hold's range as well as to a message's age.
 - IDs are compared exactly, including their case. Two replies to an absent message share a thread.
 - An ID with an @ counts if it has lost one angle bracket. With neither, it counts if its field is just
   a list of IDs, or has no brackets at all. An ID in a comment counts only if a comment is left open, or
-  the field has no well-formed ID.
-- An address in a phrase beside an ID is no link: `<a@x>; from ann@x on Monday` names only a@x.
+  the field has no well-formed ID. An address in a phrase beside an ID is no link, so
+  `<a@x>; from ann@x on Monday` names only a@x.
 - A field with encoded words (RFC 2047) names every ID and address that it would if it were plain: in the
   Q or B form, in either case, under any label that spells ASCII as ASCII, and split over words and lines.
   An address has to stand whole once it's decoded. Holds, the dry run and the audit log use the decoded ID.
@@ -61,37 +58,28 @@ None.
 - A header with a bare carriage return is read both with that as a line end and without.
 - A message with no Message-ID is held by its file's name up to the colon, as the dry run shows it. A
   copy under another name needs its own hold.
-- A file that's compressed (gzip, bzip2, xz, zstd or lz4), encrypted (by Dovecot or PGP) or in UTF-16
-  isn't opened up. While anything is held it stops the run, and otherwise it's kept as having no date.
-  So is a file in a form that isn't known, but that stops nothing, and its links aren't seen.
-- A message or folder that can't be read, or a symbolic link anywhere in the archive, stops the run,
-  since it may hide part of a held thread.
+- The files that stop a run while anything is held are those in gzip, bzip2, xz, zstd, lz4 or UTF-16, and
+  those encrypted by Dovecot or PGP. With no holds, they're kept as having no date. So is a file in a form
+  that isn't known, but that stops nothing, and its links aren't seen.
 - A policy line that isn't understood stops the run, and so does an edit to the policy during it.
-- Policy lines end in LF or CR LF. Any other line break inside one, even a comment, stops the run.
 - Mail that arrives or is renamed during a run counts toward threads at once, but may have to wait
   for the next run to be deleted.
 - If a deletion is announced and then doesn't happen, a `cancel` line follows it in the audit log. After
   a crash that line may be missing, and the next run announces the message again.
 - The audit log has to be a regular file. A damaged line in it is skipped, with a warning on each run.
-- An audit log that is a message or `purger-links`, by any name or link, or would be once created, is
-  refused with exit 2. Elsewhere in the archive it's allowed. If its path can't be followed far enough
-  to tell, as with `missing/../log`, the run stops with exit 1.
+- An audit log that's refused for being a message or `purger-links` gives exit 2. If its path can't be
+  followed far enough to tell, as with `missing/../log`, the run stops with exit 1.
 - A run reports the first of these that it has: a mistake in the policy, an audit log that's refused, a FOLDER
   with no maildir, a missing folder for the log, a message that can't be read, and a hold that matches nothing.
-- A second run on the same archive waits for the first.
 - A hold on a domain also matches `@client.example` with nothing before it.
-- A person hold's dates are compared with a message's as they count above. So a date with no zone is
-  taken in UTC-12, and a fraction in the range's last second falls outside it.
 - In a `hold person` line, `from` comes before `to`. A domain has only letters, digits, `._+-` and
   characters beyond ASCII, or is in square brackets. So `<ann@client.example>` is refused.
-- Each `hold person` line needs a match of its own, even if another line has the same address.
 - A match is remembered as the message's ID, its earliest and latest dates, and the addresses that holds
-  matched. Any line that could have matched those holds the thread, so narrowing a line's dates can
-  release it. Such a line has a match, so it doesn't stop the run, but makes no file `direct`.
+  matched. So narrowing a line's dates can release it. A line that holds a remembered match doesn't stop the
+  run, but that match makes no file `direct`.
 - A file is `direct` only by its own header, and not by that of another copy with the same ID.
 - Matter names are compared exactly. `matter (none)` is a repeat if there are holds above the first matter.
-- `--only` narrows what's judged, and not what's read. So holds reach in from other mailboxes, whatever
-  stops a whole run stops this one, and a real run remembers the links and matches of the whole archive.
+- Whatever stops a whole run stops one with `--only`, which remembers the links and matches of the whole archive.
 - `--only` goes by a message's maildir. So `ann/cur` is refused, and if `Clients/new` is a maildir, it
   doesn't take in the new mail of `Clients`. A plain file named `cur` or `new` makes no maildir.
 - FOLDER is compared exactly, as a `folder` line's is. So `./ann`, `ann//` and `Ann` don't name `ann`.
