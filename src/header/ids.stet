@@ -18,7 +18,7 @@ import ./plain_ids
 pub fn named_in(fields: [mime.Field], name: Str) -> List<Text> {
   fields
     .filter(field => field.name.equals_no_case_ascii(name))
-    .flat_map(field => { read_every_way(Value.of(field)) })
+    .flat_map(field => read_every_way(Value.of(field)))
 }
 
 fn read_every_way(value: Value) -> List<Text> {
@@ -33,8 +33,10 @@ fn read_every_way(value: Value) -> List<Text> {
   ids = match text {
     // It's plain, even if it has an encoded word inside.
     ['<', ..] => written + decoded + with_ends
-    ['=', '?', ..] => with_ends + decoded + written  // It's an encoded word, perhaps cut short.
-    else => decoded + written + with_ends  // What looks like a cut word may be part of a plain ID.
+    // It's an encoded word, which may be cut short.
+    ['=', '?', ..] => with_ends + decoded + written
+    // It may be an ID with no brackets, and part of that could pass for a cut word.
+    else => decoded + written + with_ends
   }
 
   ids + read_without_strays(value)
